@@ -1,0 +1,27 @@
+// A painting gives every seat the group that it's called in.
+import json { Json }
+import ./cabin { Seat, seat_count }
+
+pub const group_count = 6
+
+// Group 1 is called first.
+pub type Group = Int where 1 <= it <= group_count
+
+pub type Painting { groups: List<Group> } where groups.size == seat_count
+pub Painting is Json
+
+pub fn Painting.by(group_for: fn(Seat) -> Group) -> Painting {
+  Painting { groups: List.filled_by(seat_count, seat => group_for(seat)) }
+}
+
+pub fn Painting.group_of(self, seat: Seat) -> Group { @groups[seat] }
+
+pub fn Painting.seats_in(self, group: Group) -> Int { @groups.count(other => other == group) }
+
+pub fn Painting.painted(self, seats: [Seat], group: Group) -> Painting {
+  claim every seat: Seat {
+    result.group_of(seat) == if seats.has(seat) { group } else { @group_of(seat) }
+  }
+
+  Painting.by(seat => if seats.has(seat) { group } else { @groups[seat] })
+}
