@@ -1,0 +1,69 @@
+// Lines a flight's passengers up in the order that a painting calls them.
+import ./cabin { depth, seat_count }
+import ./load { Party, Passenger }
+import ./painting { Group, Painting, group_count }
+
+// A passenger in the line, with the group that they board in.
+pub data Called { passenger: Passenger, group: Group }
+
+pub fn line_up(passengers: [Passenger], painting: Painting) -> List<Called> {
+  // A painting changes the order of the line, but not who's in it, their bags or their speeds.
+  claim is_permutation(result.map(it => it.passenger), passengers)
+
+  // Everyone boards with the earliest group that anyone in their party holds.
+  claim every called in result {
+    every member in passengers {
+      if member.party == called.passenger.party { called.group <= painting.group_of(member.seat) }
+    }
+  }
+
+  claim every called in result {
+    is_held(called.group, called.passenger.party, passengers, painting)
+  }
+
+  // Groups board in order, and no stranger comes between two members of a family.
+  claim every later in 0..result.size {
+    every earlier in 0..later { result[earlier].group <= result[later].group }
+  }
+
+  claim every last in 0..result.size {
+    every between in 0..last {
+      every first in 0..between {
+        party = result[last].passenger.party
+        if result[first].passenger.party == party { result[between].passenger.party == party }
+      }
+    }
+  }
+
+  groups = earliest_groups(passengers, painting)
+
+  // A family sends its window seat in first, so that its members seldom stand up for each other.
+  line = passengers.sorted_by(it => (groups[it.party], it.party, -depth(it.seat)))
+  line.map(passenger => Called { passenger, group: groups[passenger.party] })
+}
+
+// The earliest group that each party holds, by the party's number.
+fn earliest_groups(passengers: [Passenger], painting: Painting) -> List<Group> {
+  claim result.size == seat_count
+  claim every member in passengers { result[member.party] <= painting.group_of(member.seat) }
+  claim every party: Party {
+    result[party] == group_count or is_held(result[party], party, passengers, painting)
+  }
+
+  var groups = List<Group>.filled(seat_count, group_count)
+  for passenger in passengers {
+    invariant every party: Party {
+      groups[party] == group_count or is_held(groups[party], party, passengers, painting)
+    }
+
+    groups[passenger.party] = min(groups[passenger.party], painting.group_of(passenger.seat))
+  }
+
+  groups
+}
+
+spec fn is_held(group: Group, party: Party, passengers: [Passenger], painting: Painting) -> Bool {
+  any member in passengers {
+    member.party == party and painting.group_of(member.seat) == group
+  }
+}

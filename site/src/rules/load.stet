@@ -1,0 +1,90 @@
+// Makes up the passengers for a flight. Nothing here knows of paintings, so a flight has the same
+// people, bags and walking speeds whichever plan boards it.
+import json { Json }
+import random { Rng }
+import ./cabin { Seat, column_count, opposite, row_of, seat_count }
+
+// The simulation's clock ticks twice a second.
+pub const ticks_per_second = 2
+
+// How long one thing that a passenger does takes.
+pub type Ticks = Int where 0 <= it <= 60
+
+pub type Percent = Int where 0 <= it <= 100
+
+// The kind of crowd to make up. Bags and families are shares of the passengers.
+pub data Crowd { seats_sold: Percent = 90, with_bags: Percent = 70, in_families: Percent = 30 }
+pub Crowd is Json
+
+// A party is a family, or one person who travels alone. Parties reach the gate in the order of
+// their numbers.
+pub type Party = Int where 0 <= it < seat_count
+
+pub data Passenger {
+  seat: Seat,
+  party: Party,
+  // How long it takes to walk the length of one row.
+  pace: Ticks,
+  // How long it takes to lift a bag into a bin, or none if there's no bag.
+  bag: Ticks?,
+}
+
+// The same crowd and flight number always give the same passengers.
+pub fn passengers(crowd: Crowd, flight: Int) -> List<Passenger> {
+  // No seat is sold twice.
+  claim every later in 0..result.size {
+    every earlier in 0..later { result[earlier].seat != result[later].seat }
+  }
+
+  var rng = random.new(flight)
+  parties = book_seats(edit rng, crowd)
+  var booked = List<Passenger>()
+  for seat in 0..seat_count {
+    party = parties[seat] else continue
+    pace = rng.between(2, 4)
+    lift = rng.between(10, 24) + rng.between(0, 12)
+    has_bag = rng.below(100) < crowd.with_bags
+    booked.push(Passenger { seat, party, pace, bag: if has_bag { lift } else { none } })
+  }
+
+  booked
+}
+
+pub fn passenger_count(crowd: Crowd) -> Int { (seat_count * crowd.seats_sold + 50) / 100 }
+
+// Gives the party in each seat, or none where it's unsold. A family sits side by side.
+fn book_seats(edit rng: Rng, crowd: Crowd) -> List<Party?> {
+  var sizes = party_sizes(edit rng, crowd)
+  rng.shuffle(edit sizes)
+
+  var blocks = List<(Party?, Int)>()
+  for party, size in sizes { blocks.push((party, size)) }
+  for _ in passenger_count(crowd)..seat_count { blocks.push((none, 1)) }
+  rng.shuffle(edit blocks)
+
+  var parties = List<Party?>.filled(seat_count, none), filled = 0
+  for (party, size) in blocks {
+    for place in filled..filled + size { parties[winding(place)] = party }
+    filled += size
+  }
+
+  parties
+}
+
+// Seats are booked across one row and back along the next, so that a family that doesn't fit in a
+// row carries on in the seats just behind.
+fn winding(place: Seat) -> Seat {
+  if row_of(place) % 2 == 0 { place } else { opposite(place) }
+}
+
+fn party_sizes(edit rng: Rng, crowd: Crowd) -> List<Int> {
+  everyone = passenger_count(crowd)
+  var sizes = List<Int>(), in_families = everyone * crowd.in_families / 100
+  while in_families >= 2 {
+    size = min(rng.between(2, 4), in_families)
+    sizes.push(size)
+    in_families -= size
+  }
+
+  sizes + List.filled(everyone - sizes.sum(), 1)
+}
