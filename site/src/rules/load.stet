@@ -8,7 +8,7 @@ import ./cabin { Seat, column_count, opposite, row_of, seat_count }
 pub const ticks_per_second = 2
 
 // How long one thing that a passenger does takes.
-pub type Ticks = Int where 0 <= it <= 60
+pub type Ticks = Int where 1 <= it <= 60
 
 pub type Percent = Int where 0 <= it <= 100
 

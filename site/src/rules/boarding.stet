@@ -1,0 +1,170 @@
+// Boards a line of passengers, half a second at a time. Nothing here is left to chance, so the same
+// line always boards in the same way.
+import ./aisle { Aisle, Cell, Place, Spot, Task, Wait, bridge_cells, cell_beside, cell_count }
+import ./bins { Bin, Bins }
+import ./cabin { Seat, depth, seat_count, seats_in_the_way }
+import ./load { Passenger }
+
+// How many ticks things take, apart from walking and lifting, which vary from person to person.
+const ticks_to_scan_a_pass = 6
+const ticks_to_open_a_bin = 4
+const ticks_to_sit = 4
+const ticks_to_pass_a_seat = 2
+const ticks_to_pass_a_person = 16
+
+pub type Boarding {
+  pub readonly line: List<Passenger>,
+  pub readonly aisle: Aisle,
+  pub readonly bins: Bins = Bins(),
+  // How many people have come through the gate.
+  pub readonly admitted: Size = 0,
+  // Who has reached each seat.
+  sitters: List<Size?> = List.filled(seat_count, none),
+}
+  claim @aisle.places.size == @line.size and @admitted <= @line.size
+  claim every who, place in @aisle.places { (place is :at_gate) == (who >= @admitted) }
+  claim every who, place in @aisle.places { is_on_course(place, @line[who].seat) }
+  claim @sitters.size == seat_count
+  claim every seat, sitter in @sitters {
+    if sitter is some(who) { who < @admitted and @line[who].seat == seat }
+  }
+
+// Nobody walks past their row, goes in anywhere else, or sits in a seat that isn't theirs.
+spec fn is_on_course(place: Place, ticket: Seat) -> Bool {
+  match place {
+    :at_gate => true
+    :seated(seat) => seat == ticket
+    :in_aisle(spot) => match spot.task {
+      :carrying | :hunting | :stowing | :walking => spot.cell <= cell_beside(ticket)
+      :sitting | :shuffling => spot.cell == cell_beside(ticket)
+      :standing => cell_beside(ticket) < spot.cell <= cell_beside(ticket) + 2
+    }
+  }
+}
+
+// Boards everyone, and shows `watch` each tick as it ends.
+pub fn board(line: [Passenger], watch: fn(Boarding)) -> Boarding {
+  // Every passenger ends in their assigned seat.
+  claim result.aisle.places.size == line.size
+  claim every who, passenger in line { result.aisle.places[who] == :seated(passenger.seat) }
+
+  var boarding = Boarding { line, aisle: Aisle(line.size) }
+  while not boarding.is_over() {
+    boarding.tick()
+    watch(boarding)
+  }
+
+  boarding
+}
+
+fn Boarding.is_over(self) -> Bool {
+  @admitted == @line.size and @aisle.cells.all(occupant => occupant is none)
+}
+
+// People move from the tail forward, so that each can step into a cell that has just been left.
+fn Boarding.tick(edit self) {
+  for cell in reverse 0..cell_count {
+    if @aisle.occupant(cell) is some((who, spot)) { @take_turn(who, spot) }
+  }
+
+  if @admitted < @line.size and @aisle.is_free(0) { @admit_next() }
+}
+
+fn Boarding.admit_next(edit self) {
+  proved require @admitted < @line.size and @aisle.is_free(0)
+
+  task: Task = if @line[@admitted].bag is none { :walking } else { :carrying }
+  @aisle.put(@admitted, doing(task, 0, ticks_to_scan_a_pass))
+  @admitted += 1
+}
+
+fn Boarding.take_turn(edit self, who: Size, spot: Spot) {
+  proved require @aisle.places.get(who) == :in_aisle(spot)
+
+  if spot.ticks_left > 1 {
+    @aisle.put(who, doing(spot.task, spot.cell, spot.ticks_left - 1))
+    return
+  }
+
+  seat = @line[who].seat
+  is_at_row = spot.cell == cell_beside(seat)
+  match spot.task {
+    :sitting | :shuffling | :standing => {
+      @aisle.put(who, :seated(seat))
+      @sitters[seat] = who
+    }
+    :hunting => @start_stowing(who, spot)
+    :carrying if is_at_row => @start_hunting(who, spot)
+    :carrying if @early_bin(spot.cell, seat) is some(bin) => {
+      @bins.stow(bin)
+      @start_stowing(who, spot)
+    }
+    :stowing | :walking if is_at_row => @go_in(who, spot)
+    else => @walk_on(who, spot)
+  }
+}
+
+fn Boarding.early_bin(self, cell: Cell, seat: Seat) -> Bin? {
+  if cell < bridge_cells or cell >= cell_beside(seat) { return none }
+  @bins.last_chance(cell - bridge_cells, seat)
+}
+
+fn Boarding.walk_on(edit self, who: Size, spot: Spot) {
+  proved require @aisle.places.get(who) == :in_aisle(spot) and not is_going_in(spot.task)
+  proved require spot.cell < cell_beside(@line[who].seat)
+
+  if @aisle.is_free(spot.cell + 1) {
+    task: Task = if spot.task == :carrying { :carrying } else { :walking }
+    @aisle.put(who, doing(task, spot.cell + 1, @line[who].pace))
+  } else {
+    @aisle.put(who, doing(spot.task, spot.cell, 0))
+  }
+}
+
+// The space is taken as the hunt begins, so that nobody else can be promised it.
+fn Boarding.start_hunting(edit self, who: Size, spot: Spot) {
+  proved require @aisle.places.get(who) == :in_aisle(spot) and spot.task == :carrying
+
+  find = @bins.hunt(@line[who].seat)
+  if find.bin is some(bin) { @bins.stow(bin) }
+  if find.full_bins == 0 {
+    @start_stowing(who, spot)
+  } else {
+    @aisle.put(who, doing(:hunting, spot.cell, find.full_bins * ticks_to_open_a_bin))
+  }
+}
+
+fn Boarding.start_stowing(edit self, who: Size, spot: Spot) {
+  proved require @aisle.places.get(who) == :in_aisle(spot) and spot.task is :carrying | :hunting
+
+  @aisle.put(who, doing(:stowing, spot.cell, @line[who].bag else 0))
+}
+
+// Those who are in the way stand in the cells just aft of the row, once there's room there.
+fn Boarding.go_in(edit self, who: Size, spot: Spot) {
+  proved require @aisle.places.get(who) == :in_aisle(spot) and not is_going_in(spot.task)
+  proved require spot.cell == cell_beside(@line[who].seat)
+
+  seat = @line[who].seat
+  in_the_way = seats_in_the_way(seat).filter_map(other => @sitters[other])
+  if @aisle.cells[spot.cell + 1..spot.cell + 1 + in_the_way.size].any(it => it is not none) {
+    @aisle.put(who, doing(spot.task, spot.cell, 0))
+    return
+  }
+
+  ticks =
+    ticks_to_sit + depth(seat) * ticks_to_pass_a_seat + in_the_way.size * ticks_to_pass_a_person
+  @aisle.put(
+    who,
+    doing(if in_the_way.is_empty() { :sitting } else { :shuffling }, spot.cell, ticks),
+  )
+  for order, neighbor in in_the_way {
+    @aisle.put(neighbor, doing(:standing, spot.cell + in_the_way.size - order, ticks))
+  }
+}
+
+fn is_going_in(task: Task) -> Bool { task is :sitting | :shuffling | :standing }
+
+fn doing(task: Task, cell: Cell, ticks_left: Wait) -> Place {
+  :in_aisle(Spot { cell, task, ticks_left })
+}

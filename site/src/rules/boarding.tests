@@ -1,0 +1,106 @@
+import ./cabin { seat }
+import ./gate
+import ./load { Crowd, Ticks }
+import ./patterns { Pattern }
+
+pub fn traveler(name: Str, pace: Ticks = 2, bag: Ticks? = none) -> Passenger {
+  Passenger { seat: seat(name), party: seat(name), pace, bag }
+}
+
+fn ticks_to_board(line: [Passenger]) -> Int {
+  var ticks = 0
+  _ = board(line, _ => ticks += 1)
+  ticks
+}
+
+// What one person does from the gate to their seat, as (task, cell), leaving out the walking.
+fn stops(line: [Passenger], who: Size) -> List<(Task, Cell)> {
+  var seen = List<(Task, Cell)>()
+  _ = board(line, boarding => {
+    :in_aisle(spot) = boarding.aisle.places[who] else return
+    if spot.task is :walking | :carrying { return }
+    if seen.last() != (spot.task, spot.cell) { seen.push((spot.task, spot.cell)) }
+  })
+
+  seen
+}
+
+// Passing the gate takes 1 tick and the scan 6. Row 1 is then 12 cells away.
+test "one passenger takes the time to walk, stow and sit" {
+  expect ticks_to_board([traveler("1C")]) == 1 + 6 + 12 * 2 + 4
+  expect ticks_to_board([traveler("10C", pace: 3)]) == 1 + 6 + 21 * 3 + 4
+  expect ticks_to_board([traveler("1A")]) == 1 + 6 + 12 * 2 + 4 + 2 * 2
+  expect ticks_to_board([traveler("1C", bag: 20)]) == 1 + 6 + 12 * 2 + 20 + 4
+  expect ticks_to_board([]) == 0
+}
+
+test "nobody gets past someone who is stowing a bag" {
+  // 1C leaves the aisle at tick 55. Then 2C crosses two cells, and sits.
+  expect ticks_to_board([traveler("1C", bag: 20), traveler("2C")]) == 55 + 2 * 2 + 4
+
+  // The other way round, they stow at the same time.
+  both = [traveler("2C", bag: 20), traveler("1C", bag: 20)]
+  expect ticks_to_board(both) == 1 + 6 + 6 + 12 * 2 + 20 + 4
+}
+
+test "two people stand up into cells of their own to let a window passenger in" {
+  line = [traveler("30B"), traveler("30C"), traveler("30A")]
+  expect stops(line, 0) == [(:sitting, 41), (:standing, 42)]
+  expect stops(line, 1) == [(:sitting, 41), (:standing, 43)]
+  expect stops(line, 2) == [(:shuffling, 41)]
+
+  // 30B arrives at tick 87 and is in by 95. 30C is in by 101, and 30A then takes 2 + 8 + 2 * 16.
+  expect ticks_to_board(line) == 143
+}
+
+test "nobody stands up for someone across the aisle, or nearer to it" {
+  expect stops([traveler("4D"), traveler("4A")], 0) == [(:sitting, 15)]
+  expect stops([traveler("4A"), traveler("4C")], 0) == [(:sitting, 15)]
+}
+
+fn twelve_bags_in_rows_4_and_5() -> List<Passenger> {
+  names = "5A 5F 5B 5E 5C 5D 4A 4F 4B 4E 4C 4D".words().list()
+  names.map(name => traveler(name, bag: 10))
+}
+
+test "someone who sees that their bins are full stows their bag a row before them" {
+  // The one in 2A takes so long that the bins have filled before 6C comes by.
+  line = twelve_bags_in_rows_4_and_5() + [traveler("2A", bag: 60), traveler("6C", bag: 10)]
+  expect stops(line, 13) == [(:stowing, 14), (:sitting, 17)]
+  expect board(line, _ => {}).bins.bags[..4] == [2, 0, 6, 6]
+}
+
+test "someone who finds the bin over their seat full hunts for another" {
+  line = "3A 3B 3C 2A 2B 2C 1C".words().list().map(name => traveler(name, bag: 10))
+  expect stops(line, 6) == [(:hunting, 12), (:stowing, 12), (:sitting, 12)]
+  expect board(line, _ => {}).bins.bags[..2] == [6, 1]
+}
+
+test "people move one cell at a time, and each bag is stowed while there's room" (
+  crowd: Crowd,
+  flight: u8,
+  pattern: Pattern,
+) {
+  set_time_limit(2m)
+  line = gate.line_up(load.passengers(crowd, flight), pattern.painting()).map(it => it.passenger)
+  var before = List.filled(line.size, Place.at_gate)
+  boarded = board(line, boarding => {
+    for occupant in boarding.aisle.cells {
+      who = occupant else continue
+      expect can_follow(before[who], boarding.aisle.places[who])
+    }
+
+    before = boarding.aisle.places
+  })
+
+  expect boarded.bins.bags.sum() == min(120, line.count(it => it.bag is not none))
+}
+
+fn can_follow(before: Place, after: Place) -> Bool {
+  :in_aisle(to) = after else return false
+  match before {
+    :at_gate => to.cell == 0
+    :in_aisle(from) => to.cell == from.cell or to.cell == from.cell + 1
+    :seated(_) => to.task == :standing
+  }
+}
