@@ -42,14 +42,46 @@ spec fn is_on_course(place: Place, ticket: Seat) -> Bool {
   }
 }
 
+// Boarding can't jam, because this measure of what's left to do falls at every tick. Whoever is
+// furthest aft has nobody to wait for, and no turn makes it rise.
+spec fn Boarding.work_left(self) -> Int { @aisle.places.sum(work_for) }
+
+// A stage outweighs the longest wait. The four that are spent on going in to a seat pay for the
+// neighbors who have to stand up again.
+spec fn work_for(place: Place) -> Int {
+  claim result >= 0
+
+  match place {
+    :at_gate => 200 * (cell_count + 8)
+    :seated(_) => 0
+    :in_aisle(spot) => 1
+      + spot.ticks_left
+      + 200 * match spot.task {
+        :carrying => cell_count - spot.cell + 7
+        :hunting => cell_count - spot.cell + 6
+        :stowing => cell_count - spot.cell + 5
+        :walking => cell_count - spot.cell + 4
+        :sitting | :shuffling | :standing => 0
+      }
+  }
+}
+
+spec fn Boarding.is_clear_from(self, first: Int) -> Bool {
+  every cell in first..cell_count { @aisle.cells[cell] is none }
+}
+
 // Boards everyone, and shows `watch` each tick as it ends.
 pub fn board(line: [Passenger], watch: fn(Boarding)) -> Boarding {
-  // Every passenger ends in their assigned seat.
+  // Boarding always comes to an end, with every passenger in their assigned seat.
+  claim terminates
+  claim never panics
   claim result.aisle.places.size == line.size
   claim every who, passenger in line { result.aisle.places[who] == :seated(passenger.seat) }
 
   var boarding = Boarding { line, aisle: Aisle(line.size) }
   while not boarding.is_over() {
+    decreases boarding.work_left()
+
     boarding.tick()
     watch(boarding)
   }
@@ -63,7 +95,13 @@ fn Boarding.is_over(self) -> Bool {
 
 // People move from the tail forward, so that each can step into a cell that has just been left.
 fn Boarding.tick(edit self) {
+  proved require not @is_over()
+  claim @work_left() < old @work_left() and @line == old @line
+
   for cell in reverse 0..cell_count {
+    invariant @work_left() < old @work_left()
+      or (identical(self, old self) and @is_clear_from(cell))
+
     if @aisle.occupant(cell) is some((who, spot)) { @take_turn(who, spot) }
   }
 
@@ -80,6 +118,8 @@ fn Boarding.admit_next(edit self) {
 
 fn Boarding.take_turn(edit self, who: Size, spot: Spot) {
   proved require @aisle.places.get(who) == :in_aisle(spot)
+  claim @work_left() <= old @work_left()
+  claim if (old self).is_clear_from(spot.cell + 1) { @work_left() < old @work_left() }
 
   if spot.ticks_left > 1 {
     @aisle.put(who, doing(spot.task, spot.cell, spot.ticks_left - 1))
@@ -144,6 +184,8 @@ fn Boarding.start_stowing(edit self, who: Size, spot: Spot) {
 fn Boarding.go_in(edit self, who: Size, spot: Spot) {
   proved require @aisle.places.get(who) == :in_aisle(spot) and not is_going_in(spot.task)
   proved require spot.cell == cell_beside(@line[who].seat)
+  claim @work_left() <= old @work_left()
+  claim if (old self).is_clear_from(spot.cell + 1) { @work_left() < old @work_left() }
 
   seat = @line[who].seat
   in_the_way = seats_in_the_way(seat).filter_map(other => @sitters[other])
@@ -159,6 +201,8 @@ fn Boarding.go_in(edit self, who: Size, spot: Spot) {
     doing(if in_the_way.is_empty() { :sitting } else { :shuffling }, spot.cell, ticks),
   )
   for order, neighbor in in_the_way {
+    invariant @work_left() < old @work_left() - 200 * (2 - order)
+
     @aisle.put(neighbor, doing(:standing, spot.cell + in_the_way.size - order, ticks))
   }
 }
