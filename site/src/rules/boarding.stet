@@ -74,7 +74,6 @@ spec fn Boarding.is_clear_from(self, first: Int) -> Bool {
 pub fn board(line: [Passenger], watch: fn(Boarding)) -> Boarding {
   // Boarding always comes to an end, with every passenger in their assigned seat.
   claim terminates
-  claim never panics
   claim result.aisle.places.size == line.size
   claim every who, passenger in line { result.aisle.places[who] == :seated(passenger.seat) }
 
@@ -96,6 +95,7 @@ fn Boarding.is_over(self) -> Bool {
 // People move from the tail forward, so that each can step into a cell that has just been left.
 fn Boarding.tick(edit self) {
   proved require not @is_over()
+  claim never panics
   claim @work_left() < old @work_left() and @line == old @line
 
   for cell in reverse 0..cell_count {

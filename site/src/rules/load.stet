@@ -13,7 +13,7 @@ pub type Ticks = Int where 1 <= it <= 60
 pub type Percent = Int where 0 <= it <= 100
 
 // The kind of crowd to make up. Bags and families are shares of the passengers.
-pub data Crowd { seats_sold: Percent = 90, with_bags: Percent = 70, in_families: Percent = 30 }
+pub data Crowd { seats_sold: Percent = 90, with_bags: Percent = 75, in_families: Percent = 30 }
 pub Crowd is Json
 
 // A party is a family, or one person who travels alone. Parties reach the gate in the order of

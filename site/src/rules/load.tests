@@ -29,7 +29,7 @@ test "about the share that was asked for bring bags" {
     bags += passengers(Crowd {}, flight).count(it => it.bag is not none)
   }
 
-  expect 68 <= bags * 100 / (50 * 162) <= 71
+  expect 73 <= bags * 100 / (50 * 162) <= 76
 }
 
 test "families of two to four sit side by side" (crowd: Crowd, flight: u16) {

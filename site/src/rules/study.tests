@@ -1,0 +1,64 @@
+import ./boarding { traveler }
+import ./holdups { Cause }
+import ./patterns { Pattern }
+
+fn study_of(pattern: Pattern, crowd: Crowd = Crowd {}) -> Study {
+  Study(Trial { crowd, flights: 20 }, pattern.painting())
+}
+
+fn total(study: Study, cause: Cause) -> Int { study.costs.sum(cost => cost.ticks_for(cause)) }
+
+test "a percentile is a time that some flight really took" {
+  times = [70, 20, 100, 40, 10, 90, 30, 60, 50, 80]
+  expect percentile(times, 50) == 50 and percentile(times, 90) == 90
+  expect percentile([7], 50) == 7 and percentile([5, 5, 9], 50) == 5
+}
+
+test "of twenty flights, the tenth fastest is typical and the eighteenth is slow" {
+  study = study_of(:one_group)
+  expect study.typical_ticks() == study.ticks.sorted()[9]
+  expect study.slow_ticks() == study.ticks.sorted()[17]
+  expect study.flight_taking(study.ticks[0]) == 1
+}
+
+test "a plan wins the flights that it boards sooner, and a tie is no win" {
+  (fast, slow) = (study_of(:outside_in), study_of(:front_to_back))
+  expect fast.wins_over(slow) == 20 and slow.wins_over(fast) == 0
+  expect fast.wins_over(fast) == 0
+}
+
+test "the patterns finish in the order that published studies find" {
+  order: List<Pattern> = [:outside_in, :one_group, :back_to_front, :front_to_back]
+  expect order.map(pattern => study_of(pattern).typical_ticks()).is_sorted()
+}
+
+test "with no families, boarding outside in needs no shuffles" {
+  alone = study_of(:outside_in, Crowd { in_families: 0 })
+  expect total(alone, :shuffling) == 0 and alone.early_boarders == 0
+
+  together = study_of(:outside_in)
+  expect total(together, :shuffling) > 0 and together.early_boarders > 0
+}
+
+test "with no bags, no time goes on bins" {
+  study = study_of(:one_group, Crowd { with_bags: 0 })
+  expect total(study, :stowing) == 0 and total(study, :hunting) == 0
+}
+
+test "only those whom a family pulls ahead count as boarding early" {
+  family = ["5A", "5B", "5C"].map(name => Passenger { ..traveler(name), party: 0 })
+  expect fly(family + [traveler("9C")], Pattern.outside_in.painting()).early_boarders == 2
+}
+
+test "a study's costs are the sum of its flights' costs" {
+  painting = Pattern.back_to_front.painting()
+  study = Study(Trial { flights: 2 }, painting)
+  first = fly(load.passengers(Crowd {}, 1), painting)
+  second = fly(load.passengers(Crowd {}, 2), painting)
+  expect study.ticks == [first.ticks, second.ticks]
+  expect study.early_boarders == first.early_boarders + second.early_boarders
+  for seat, cost in study.costs {
+    expect cost.people == first.costs[seat].people + second.costs[seat].people
+    expect cost.ticks.sum() == first.costs[seat].ticks.sum() + second.costs[seat].ticks.sum()
+  }
+}
