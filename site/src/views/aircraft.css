@@ -1,0 +1,13 @@
+.aircraft { display: block; width: 100%; user-select: none; -webkit-user-select: none; }
+.aircraft :global(text) { text-anchor: middle; dominant-baseline: central; }
+.upright :global(text) { rotate: -90deg; transform-box: fill-box; transform-origin: center; }
+
+.wing { fill: var(--wing); }
+.fuselage { fill: var(--floor); stroke: var(--hull); stroke-width: 3; }
+.windshield { fill: var(--hull); }
+.marking { fill: var(--muted-foreground); font-size: 12px; }
+
+.seat-space { fill: transparent; }
+.cushion { fill: var(--seat); transition: fill 150ms; }
+.backrest { fill: black; opacity: 0.16; }
+.seat text { fill: var(--seat-text); font-size: 13px; font-weight: 600; }

@@ -1,0 +1,26 @@
+.plans { display: grid; gap: 0.5rem; }
+ul { display: grid; gap: 0.25rem; margin: 0; padding: 0; list-style: none; }
+
+.plan {
+  display: grid;
+  grid-template-columns: auto 1fr;
+  align-items: center;
+  gap: 0 0.7rem;
+  width: 100%;
+  min-height: 3.25rem;
+  padding: 0.4rem 0.6rem;
+  border: 1px solid transparent;
+  border-radius: var(--radius);
+  text-align: start;
+}
+.plan:hover { background: var(--muted); }
+.plan[aria-current="true"] { background: var(--card); border-color: var(--primary); }
+.plan-name { overflow: hidden; font-weight: 600; text-overflow: ellipsis; white-space: nowrap; }
+
+.thumbnail { flex: none; width: 4.5rem; border-radius: 4px; }
+.thumbnail path { fill: var(--seat); }
+
+@media (max-width: 1100px) {
+  ul { grid-template-columns: repeat(auto-fill, minmax(10rem, 1fr)); }
+  .thumbnail { width: 2.6rem; }
+}

@@ -1,0 +1,43 @@
+// The list of plans, from which one is opened.
+import ../rules/cabin { column_count, column_of, is_on_left, row_count, row_of, seat_count }
+import ../rules/painting { Group, Painting, group_count }
+import ../state/plans
+
+pub view PlanList() {
+  <section class="plans" aria-label="Plans">
+    <h2>"Plans"</h2>
+    <ul>
+      for plan in plans.all {
+        <li>
+          <button
+            class="plain plan"
+            aria-label="Open {plan.name}"
+            aria-current={plan.id == plans.open_plan.id}
+            on.click={plans.open(plan.id)}
+          >
+            <Thumbnail painting={plan.painting}/>
+            <span class="plan-name">{plan.name}</span>
+          </button>
+        </li>
+      }
+    </ul>
+  </section>
+}
+
+pub view Thumbnail(painting: Painting) {
+  <svg class="thumbnail" viewBox="0 0 {row_count * 2} {column_count * 3 + 2}" aria-hidden="true">
+    for group in 1..=group_count { <path class="group-{group}" d={squares(painting, group)}/> }
+  </svg>
+}
+
+// One path for a whole group is much lighter than a shape for each seat.
+fn squares(painting: Painting, group: Group) -> Text {
+  var path = ""
+  for seat in 0..seat_count {
+    if painting.group_of(seat) != group { continue }
+    y = 3 * (column_count - 1 - column_of(seat)) + (if is_on_left(seat) { 2 } else { 0 })
+    path.add("M{2 * row_of(seat)} {y}h2v3h-2z")
+  }
+
+  path
+}
