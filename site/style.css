@@ -39,6 +39,8 @@ h2 { margin: 0; font-size: 1rem; }
 .masthead p { margin: 0; color: var(--muted-foreground); }
 
 .panel { overflow: clip; border: 1px solid var(--border); border-radius: 14px; background: var(--card); }
+.panel > header { display: flex; flex-wrap: wrap; align-items: center; gap: 0.6rem 1rem; margin: 0; padding: 0.6rem 0.9rem; }
+.panel > header p { margin: 0; font-size: 0.875rem; }
 .panel .aircraft { background: var(--sky); }
 
 @media (max-width: 1100px) {

@@ -1,5 +1,7 @@
 import icons { Icon }
 import site
+import widgets/tooltips
+import ./state/commands
 import ./state/plans
 import ./views/painter { Painter }
 import ./views/plan_list { PlanList }
@@ -7,7 +9,7 @@ import ./views/plan_list { PlanList }
 const config = site.Config { base: "./" }
 
 view Page() {
-  <div class="page">
+  <div class="page" on.keydown={commands.press(event)}>
     <header class="masthead">
       <Icon name={icons.plane_takeoff}/>
       <h1>"Boarding Group Painter"</h1>
@@ -18,5 +20,6 @@ view Page() {
       <h2>{plans.open_plan.name}</h2>
       <Painter/>
     </main>
+    <tooltips.Tooltips/>
   </div>
 }

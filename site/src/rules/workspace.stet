@@ -1,6 +1,7 @@
 // The plans that someone is working on.
 import json { Json }
-import ./painting { Painting }
+import ./cabin { Seat }
+import ./painting { Group, Painting }
 import ./patterns { Pattern }
 
 pub const max_plans = 8
@@ -11,6 +12,7 @@ pub Plan is Json
 // There's always an open plan.
 pub type Workspace { pub readonly plans: List<Plan>, open_at: Size }
   claim @open_at < @plans.size <= max_plans
+  // allow(slow-guard): there are at most eight plans.
   claim every later in 0..@plans.size {
     every earlier in 0..later { @plans[earlier].id < @plans[later].id }
   }
@@ -35,4 +37,9 @@ pub fn Workspace.open_plan(self) -> Plan { @plans[@open_at] }
 
 pub fn Workspace.open(edit self, id: Int) {
   @open_at = @plans.find_where(plan => plan.id == id) else return
+}
+
+pub fn Workspace.paint(edit self, id: Int, seats: [Seat], group: Group) {
+  at = @plans.find_where(plan => plan.id == id) else return
+  @plans[at].painting = @plans[at].painting.painted(seats, group)
 }

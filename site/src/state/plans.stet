@@ -1,10 +1,37 @@
-// The plans, which are kept in the browser.
+// The plans, which are kept in the browser, and the history of changes to them.
 import storage
+import extra/undo
+import ../rules/cabin { Seat }
+import ../rules/painting { Group }
 import ../rules/workspace { Workspace }
 
-live saved = storage.slot("workspace", Workspace())
+var history = undo.History<Workspace>.new(max_steps: 200)
+
+// Undoing past another tab's change would erase it.
+live saved = storage.slot("workspace", Workspace(), on.outside_change: @history.clear())
 
 pub live all = @saved.value.plans
 pub live open_plan = @saved.value.open_plan()
+pub live can_undo = @history.can_undo()
+pub live can_redo = @history.can_redo()
 
 pub fn open(id: Int) { @saved.change(it => it.open(id)) }
+
+pub fn paint(id: Int, seats: [Seat], group: Group) { change(it => it.paint(id, seats, group)) }
+
+// Makes a change that can be undone. One that changes nothing isn't a step.
+fn change(make_change: pure fn(edit Workspace)) {
+  before = copy @saved.value
+  @saved.change(make_change)
+  if @saved.value != before { @history.record(before) }
+}
+
+pub fn undo_change() {
+  var workspace = copy @saved.value
+  if @history.undo(edit workspace) { @saved.set(workspace) }
+}
+
+pub fn redo_change() {
+  var workspace = copy @saved.value
+  if @history.redo(edit workspace) { @saved.set(workspace) }
+}

@@ -1,6 +1,6 @@
 // Where things are in a drawing of the cabin. It's seen from above with the nose to the left, and
 // the aisle runs along y = 0.
-import ../rules/cabin { Column, Seat, column_of, row_of }
+import ../rules/cabin { Column, Seat, column_count, column_of, row_count, row_of, seat_at }
 
 pub data Point { x: F64, y: F64 }
 
@@ -28,3 +28,31 @@ pub fn seat_point(seat: Seat) -> Point {
 }
 
 pub fn Point.transform(self) -> Text { "translate({@x.to_fixed(1)} {@y.to_fixed(1)})" }
+
+// The seat that's nearest to the pointer, for an event on a whole drawing that has no apron.
+pub fn seat_nearest(event: PointerEvent, is_upright: Bool) -> Seat {
+  (along, across) = (event.x / event.width, event.y / event.height)
+  (x, y) = if is_upright { (across, 1.0 - along) } else { (along, across) }
+  row = ((x * length - first_row_x) / row_pitch).round().to_int_clamped(0, row_count - 1)
+
+  from_aisle = (2.0 * y - 1.0) * half_width
+  depth = ((from_aisle.abs() - aisle_seat_y) / seat_pitch).round().to_int_clamped(0, 2)
+  seat_at(row, if from_aisle > 0.0 { 2 - depth } else { 3 + depth })
+}
+
+// The seat that an arrow key leads to, or none for any other key.
+pub fn seat_toward(key: Str, from: Seat, is_upright: Bool) -> Seat? {
+  (right, down) = match key {
+    "ArrowLeft" => (-1, 0)
+    "ArrowRight" => (1, 0)
+    "ArrowUp" => (0, -1)
+    "ArrowDown" => (0, 1)
+    else => return none
+  }
+
+  (rows, columns) = if is_upright { (down, right) } else { (right, -down) }
+  seat_at(
+    (row_of(from) + rows).clamp(0, row_count - 1),
+    (column_of(from) + columns).clamp(0, column_count - 1),
+  )
+}

@@ -1,15 +1,125 @@
-// The cabin that's painted on.
-import ../rules/cabin { seat_count }
+// The cabin that's painted on, and its tools.
+import icons { Icon }
+import ../rules/cabin { Seat, seat_count, seat_name }
+import ../rules/painting { group_count }
+import ../rules/stroke { Tool }
+import ../state/brush
 import ../state/plans
+import ../state/screen
 import ./aircraft { Aircraft, SeatShape }
+import ./layout
 
 pub view Painter() {
   <section class="panel" aria-label="Boarding groups">
-    <Aircraft id="painter" role="group" aria-label="Seats to paint">
-      for seat in 0..seat_count {
-        group = plans.open_plan.painting.group_of(seat)
-        <SeatShape seat={seat} label="{group}" id="seat-{seat}" class="group-{group}"/>
-      }
-    </Aircraft>
+    <header>
+      <Swatches/>
+      <p class="muted">"Pick a group, then drag over seats. Group 1 boards first."</p>
+      <Tools/>
+    </header>
+    <Seats/>
   </section>
+}
+
+view Swatches() {
+  <div class="swatches" role="group" aria-label="Group to paint with">
+    for group in 1..=group_count {
+      seats = brush.painting.seats_in(group)
+      <button
+        class="plain swatch group-{group}"
+        aria-label="Group {group}"
+        aria-pressed={group == brush.group}
+        data-tip="Group {group} has {seats.with_noun("seat", "seats")}"
+        data-tip-keys="{group}"
+        on.click={brush.choose_group(group)}
+      >
+        <b>"{group}"</b>
+        <small>"{seats}"</small>
+      </button>
+    }
+  </div>
+}
+
+view Tools() {
+  <div class="tools">
+    <div class="segmented" role="group" aria-label="Tool">
+      for tool in Tool.all {
+        <button aria-pressed={tool == brush.tool} on.click={brush.choose_tool(tool)}>
+          {tool.title}
+        </button>
+      }
+    </div>
+    <button
+      class="ghost"
+      aria-pressed={brush.is_mirrored}
+      data-tip="Paint both sides of the aisle at once"
+      on.click={brush.toggle_mirror()}
+    >
+      "Mirror"
+    </button>
+    <button
+      class="ghost icon"
+      aria-label="Undo"
+      data-tip="Undo"
+      disabled={not plans.can_undo}
+      on.click={plans.undo_change()}
+    >
+      <Icon name={icons.undo_2}/>
+    </button>
+    <button
+      class="ghost icon"
+      aria-label="Redo"
+      data-tip="Redo"
+      disabled={not plans.can_redo}
+      on.click={plans.redo_change()}
+    >
+      <Icon name={icons.redo_2}/>
+    </button>
+  </div>
+}
+
+view Seats() {
+  // The Tab key stops at just this seat, and the arrows move it.
+  var cursor: Seat = 0
+
+  fn press_key(key: KeyEvent) {
+    if key.key is "Enter" | " " {
+      brush.dab(@cursor)
+    } else {
+      @cursor = layout.seat_toward(key.key, @cursor, screen.is_upright) else return
+      Window.focus("seat-{@cursor}")
+      if key.shift { brush.dab(@cursor) }
+    }
+
+    key.prevent_default()
+  }
+
+  <Aircraft
+    id="painter"
+    role="group"
+    aria-label="Seats to paint"
+    on.pointermove={brush.move(event.id, layout.seat_nearest(event, screen.is_upright))}
+    on.pointerup={brush.release(event.id)}
+    on.pointercancel={brush.cancel()}
+  >
+    for seat in 0..seat_count {
+      group = brush.painting.group_of(seat)
+
+      // The empty `on.pointermove` has a seat follow the pointer outside the drawing. A screen
+      // reader's click comes with no press before it.
+      <SeatShape
+        seat={seat}
+        label="{group}"
+        id="seat-{seat}"
+        class="group-{group}"
+        role="button"
+        aria-label="{seat_name(seat)}, group {group}"
+        tabindex={if seat == @cursor { 0 } else { -1 }}
+        on.keydown={press_key(event)}
+        on.focus={@cursor = seat}
+        on.pointerdown={if event.button == 0 { brush.press(event.id, seat) }}
+        on.pointermove={}
+        on.click={if event.click_count == 0 { brush.dab(seat) }}
+      />
+    }
+  </Aircraft>
 }

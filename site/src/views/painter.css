@@ -1,0 +1,24 @@
+.swatches { display: flex; gap: 0.4rem; }
+.swatch {
+  display: grid;
+  place-content: center;
+  width: 2.6rem;
+  height: 2.6rem;
+  padding: 0;
+  border-radius: 9px;
+  background: var(--seat);
+  color: var(--seat-text);
+  line-height: 1.1;
+  text-align: center;
+}
+.swatch b { font-size: 1.05rem; }
+.swatch small { color: inherit; font-size: 0.68rem; }
+.swatch[aria-pressed="true"] { box-shadow: 0 0 0 2px var(--card), 0 0 0 4px var(--foreground); }
+
+.tools { display: flex; align-items: center; gap: 0.25rem; margin-inline-start: auto; }
+
+/* A finger can still scroll the page. Once a drag has begun sideways, it paints in any direction. */
+:global(#painter) { touch-action: pan-y pinch-zoom; }
+:global(#painter .seat) { cursor: crosshair; outline: none; }
+:global(#painter .seat:hover .cushion),
+:global(#painter .seat:focus-visible .cushion) { stroke: var(--foreground); stroke-width: 2.5; }

@@ -1,0 +1,97 @@
+import test_tabs { BrowserTab, css, open_tab }
+import ../app { groups_shown }
+import ../rules/cabin { seat }
+
+with test_tabs
+
+pub fn at_seat(name: Str) -> Text { css("#seat-{seat(name)}") }
+
+fn blank_plan() -> BrowserTab {
+  tab = open_tab("/")
+  tab.click("Open One group")
+  tab.click("Group 4")
+  tab
+}
+
+fn begin_drag(tab: BrowserTab, from: Str, to: Str) {
+  tab.point_at(at_seat(from), 8.0, 8.0)
+  tab.pointer_down()
+  tab.point_at(at_seat(to), 8.0, 8.0)
+}
+
+test "a click paints one seat of the open plan, and it's kept" {
+  tab = blank_plan()
+  tab.click(at_seat("12C"))
+  tab.reload()
+  expect groups_shown(tab, "12B 12C 12D") == "141"
+  expect tab.texts(css(".swatch small")) == ["179", "0", "0", "1", "0", "0"]
+  tab.click("Open Outside in")
+  expect groups_shown(tab, "12C") == "3"
+}
+
+test "a drag paints a block, which is one step to undo and redo" {
+  tab = blank_plan()
+  tab.drag(at_seat("3B"), at_seat("5D"))
+  expect groups_shown(tab, "3B 5D 3D 5B 2B 6D 3A 5E") == "44441111"
+  tab.click("Undo")
+  expect groups_shown(tab, "3B 5D") == "11" and tab.is_disabled("Undo")
+  tab.click("Redo")
+  expect tab.texts(css(".swatch small"))[3] == "9" and tab.is_disabled("Redo")
+}
+
+test "a drag finds the same seats on a phone, where the aircraft points up" {
+  tab = blank_plan()
+  tab.resize(390, 800)
+  tab.drag(at_seat("2A"), at_seat("3E"))
+  expect groups_shown(tab, "2A 3E 3A 2E 1A 4E 2F") == "4444111"
+}
+
+test "the brush paints just what it passes, on both sides if it's mirrored" {
+  tab = blank_plan()
+  tab.click("Brush")
+  tab.click("Mirror")
+  tab.drag(at_seat("10A"), at_seat("12C"))
+  expect groups_shown(tab, "10A 11B 12C 10F 11E 12D 10C 12A") == "44444411"
+}
+
+test "Escape abandons a stroke" {
+  tab = blank_plan()
+  begin_drag(tab, "3A", "5A")
+  expect groups_shown(tab, "4A") == "4"
+  tab.press("escape")
+  tab.pointer_up()
+  expect groups_shown(tab, "3A 4A 5A") == "111" and tab.is_disabled("Undo")
+}
+
+test "a stroke that's let go outside the aircraft still ends" {
+  tab = blank_plan()
+  begin_drag(tab, "3D", "3E")
+  tab.point_at(css("h1"), 2.0, 2.0)
+  tab.pointer_up()
+  tab.point_at(at_seat("20A"), 8.0, 8.0)
+  expect groups_shown(tab, "1F 3D 4D 20A") == "4411"
+}
+
+test "painting a seat the color that it already has leaves nothing to undo" {
+  tab = blank_plan()
+  tab.click("Group 1")
+  tab.click(at_seat("1A"))
+  expect tab.is_disabled("Undo")
+}
+
+test "the keyboard alone can paint" {
+  tab = blank_plan()
+  tab.focus(at_seat("1A"))
+  for key in ["left", "6", "enter", "right", "up", "2", "space", "shift+right"] { tab.press(key) }
+  expect groups_shown(tab, "1A 2A 2B 3B") == "6122" and tab.is_focused(at_seat("3B"))
+  tab.press("ctrl+z")
+  expect groups_shown(tab, "2B 3B") == "21"
+}
+
+test "two tabs keep each other's strokes, and can't undo them" {
+  first = blank_plan()
+  second = blank_plan()
+  first.click(at_seat("1A"))
+  second.click(at_seat("2A"))
+  expect groups_shown(first, "1A 2A") == "44" and first.is_disabled("Undo")
+}
