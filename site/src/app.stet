@@ -1,9 +1,10 @@
 import icons { Icon }
 import site
+import widgets/toasts
 import widgets/tooltips
 import ./state/commands
-import ./state/plans
 import ./views/painter { Painter }
+import ./views/plan_header { PlanHeader }
 import ./views/plan_list { PlanList }
 
 const config = site.Config { base: "./" }
@@ -17,9 +18,10 @@ view Page() {
     </header>
     <aside class="sidebar"><PlanList/></aside>
     <main>
-      <h2>{plans.open_plan.name}</h2>
+      <PlanHeader/>
       <Painter/>
     </main>
+    <toasts.ToastList/>
     <tooltips.Tooltips/>
   </div>
 }

@@ -1,10 +1,12 @@
 // The plans that someone is working on.
 import json { Json }
+import unicode
 import ./cabin { Seat }
 import ./painting { Group, Painting }
 import ./patterns { Pattern }
 
 pub const max_plans = 8
+pub const max_name_length = 40
 
 pub data Plan { key id: Int, name: Text, painting: Painting }
 pub Plan is Json
@@ -42,4 +44,51 @@ pub fn Workspace.open(edit self, id: Int) {
 pub fn Workspace.paint(edit self, id: Int, seats: [Seat], group: Group) {
   at = @plans.find_where(plan => plan.id == id) else return
   @plans[at].painting = @plans[at].painting.painted(seats, group)
+}
+
+pub fn Workspace.is_full(self) -> Bool { @plans.size == max_plans }
+
+// Adds a plan and opens it, unless there's no room.
+pub fn Workspace.add(edit self, name: Str, painting: Painting) {
+  if @is_full() { return }
+
+  id = @plans[@plans.size - 1].id + 1
+  @plans.push(Plan { id, name: @free_name(tidy(name) else "Untitled", id), painting })
+  @open_at = @plans.size - 1
+}
+
+pub fn Workspace.rename(edit self, id: Int, name: Str) {
+  at = @plans.find_where(plan => plan.id == id) else return
+  @plans[at].name = @free_name(tidy(name) else return, id)
+}
+
+// The last plan is never removed.
+pub fn Workspace.remove(edit self, id: Int) {
+  at = @plans.find_where(plan => plan.id == id) else return
+  if @plans.size == 1 { return }
+
+  _ = @plans.remove(at)
+  if at < @open_at or @open_at == @plans.size { @open_at -= 1 }
+}
+
+// Trims a name and cuts it to length. It's none if that leaves nothing.
+fn tidy(name: Str) -> Text? {
+  var kept = ""
+  for char in unicode.trim(name).chars {
+    if kept.char_count() == max_name_length { break }
+    kept.push_char(char)
+  }
+
+  if kept.is_empty() { none } else { kept }
+}
+
+// Numbers a name if a plan other than `id` has it.
+fn Workspace.free_name(self, wanted: Str, id: Int) -> Text {
+  var name: Text = wanted, number = 1
+  while @plans.any(plan => plan.id != id and plan.name == name) {
+    number += 1
+    name = "{wanted} {number}"
+  }
+
+  name
 }

@@ -2,7 +2,7 @@
 import storage
 import extra/undo
 import ../rules/cabin { Seat }
-import ../rules/painting { Group }
+import ../rules/painting { Group, Painting }
 import ../rules/workspace { Workspace }
 
 var history = undo.History<Workspace>.new(max_steps: 200)
@@ -12,11 +12,15 @@ live saved = storage.slot("workspace", Workspace(), on.outside_change: @history.
 
 pub live all = @saved.value.plans
 pub live open_plan = @saved.value.open_plan()
+pub live is_full = @saved.value.is_full()
 pub live can_undo = @history.can_undo()
 pub live can_redo = @history.can_redo()
 
 pub fn open(id: Int) { @saved.change(it => it.open(id)) }
 
+pub fn add(name: Str, painting: Painting) { change(it => it.add(name, painting)) }
+pub fn rename(id: Int, name: Str) { change(it => it.rename(id, name)) }
+pub fn remove(id: Int) { change(it => it.remove(id)) }
 pub fn paint(id: Int, seats: [Seat], group: Group) { change(it => it.paint(id, seats, group)) }
 
 // Makes a change that can be undone. One that changes nothing isn't a step.

@@ -1,10 +1,8 @@
 // The cabin that's painted on, and its tools.
-import icons { Icon }
 import ../rules/cabin { Seat, seat_count, seat_name }
 import ../rules/painting { group_count }
 import ../rules/stroke { Tool }
 import ../state/brush
-import ../state/plans
 import ../state/screen
 import ./aircraft { Aircraft, SeatShape }
 import ./layout
@@ -55,24 +53,6 @@ view Tools() {
       on.click={brush.toggle_mirror()}
     >
       "Mirror"
-    </button>
-    <button
-      class="ghost icon"
-      aria-label="Undo"
-      data-tip="Undo"
-      disabled={not plans.can_undo}
-      on.click={plans.undo_change()}
-    >
-      <Icon name={icons.undo_2}/>
-    </button>
-    <button
-      class="ghost icon"
-      aria-label="Redo"
-      data-tip="Redo"
-      disabled={not plans.can_redo}
-      on.click={plans.redo_change()}
-    >
-      <Icon name={icons.redo_2}/>
     </button>
   </div>
 }

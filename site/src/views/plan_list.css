@@ -1,4 +1,5 @@
 .plans { display: grid; gap: 0.5rem; }
+header { display: flex; align-items: center; justify-content: space-between; }
 ul { display: grid; gap: 0.25rem; margin: 0; padding: 0; list-style: none; }
 
 .plan {
@@ -17,7 +18,9 @@ ul { display: grid; gap: 0.25rem; margin: 0; padding: 0; list-style: none; }
 .plan[aria-current="true"] { background: var(--card); border-color: var(--primary); }
 .plan-name { overflow: hidden; font-weight: 600; text-overflow: ellipsis; white-space: nowrap; }
 
-.thumbnail { flex: none; width: 4.5rem; border-radius: 4px; }
+.pattern { display: grid; }
+
+.thumbnail { flex: none; width: 4.5rem; height: auto; border-radius: 4px; }
 .thumbnail path { fill: var(--seat); }
 
 @media (max-width: 1100px) {

@@ -1,11 +1,14 @@
 // The list of plans, from which one is opened.
+import icons { Icon }
+import widgets/menus
 import ../rules/cabin { column_count, column_of, is_on_left, row_count, row_of, seat_count }
 import ../rules/painting { Group, Painting, group_count }
+import ../rules/patterns { Pattern }
 import ../state/plans
 
 pub view PlanList() {
   <section class="plans" aria-label="Plans">
-    <h2>"Plans"</h2>
+    <header><h2>"Plans"</h2><NewPlanMenu/></header>
     <ul>
       for plan in plans.all {
         <li>
@@ -22,6 +25,18 @@ pub view PlanList() {
       }
     </ul>
   </section>
+}
+
+view NewPlanMenu() {
+  <menus.Menu class="small" disabled={plans.is_full}>
+    view label() { <Icon name={icons.plus}/>"New plan" }
+    for pattern in Pattern.all {
+      <menus.MenuItem on.click={plans.add(pattern.title, pattern.painting())}>
+        <Thumbnail painting={pattern.painting()}/>
+        <span class="pattern">{pattern.title}<small class="muted">{pattern.summary}</small></span>
+      </menus.MenuItem>
+    }
+  </menus.Menu>
 }
 
 pub view Thumbnail(painting: Painting) {

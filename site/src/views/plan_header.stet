@@ -1,0 +1,56 @@
+// The open plan's name, and what can be done with the plan as a whole.
+import icons { Icon }
+import widgets/toasts
+import ../rules/workspace { Plan, max_name_length }
+import ../state/plans
+
+pub view PlanHeader() {
+  <header class="plan-header">
+    <NameField key={(plans.open_plan.id, plans.open_plan.name)} plan={plans.open_plan}/>
+    <div class="actions">
+      <IconButton label="Undo" disabled={not plans.can_undo} on.click={plans.undo_change()}>
+        <Icon name={icons.undo_2}/>
+      </IconButton>
+      <IconButton label="Redo" disabled={not plans.can_redo} on.click={plans.redo_change()}>
+        <Icon name={icons.redo_2}/>
+      </IconButton>
+      <IconButton label="Duplicate plan" disabled={plans.is_full} on.click={duplicate()}>
+        <Icon name={icons.copy_plus}/>
+      </IconButton>
+      <IconButton label="Delete plan" disabled={plans.all.size == 1} on.click={delete(event)}>
+        <Icon name={icons.trash_2}/>
+      </IconButton>
+    </div>
+  </header>
+}
+
+fn duplicate() { plans.add(plans.open_plan.name, plans.open_plan.painting) }
+
+fn delete(click: PointerEvent) {
+  // The second click of a double click would take the next plan too.
+  if click.click_count > 1 { return }
+  toasts.show("Deleted “{plans.open_plan.name}”. Undo brings it back.")
+  plans.remove(plans.open_plan.id)
+}
+
+view NameField(plan: Plan) {
+  var typed = plan.name
+
+  // A blank name is refused and a repeated one is numbered, so the field shows what was kept.
+  fn save() {
+    plans.rename(plan.id, @typed)
+    @typed = plans.open_plan.name
+  }
+
+  <input
+    class="name"
+    aria-label="Plan name"
+    maxlength={max_name_length}
+    value={edit @typed}
+    on.change={save()}
+  />
+}
+
+view IconButton(label: Str, children: view(), ...button) {
+  <button class="ghost icon" aria-label={label} data-tip={label} ...>children()</button>
+}

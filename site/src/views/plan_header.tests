@@ -1,0 +1,66 @@
+import test_tabs { BrowserTab, css, open_tab }
+import ../app { groups_shown }
+
+with test_tabs
+
+pub fn plan_names(tab: BrowserTab) -> List<Text> { tab.texts(css(".plan-name")) }
+
+fn rename(tab: BrowserTab, name: Str) {
+  tab.type("Plan name", name)
+  tab.press("enter")
+}
+
+test "a new plan starts from a pattern, and is opened" {
+  tab = open_tab("/")
+  tab.click("New plan")
+  tab.click(css("[role=menuitem]", showing: "Front to back"))
+  expect tab.value("Plan name") == "Front to back" and plan_names(tab).size == 5
+  expect groups_shown(tab, "1A 30A") == "16"
+}
+
+test "copies are numbered, and stop at eight plans" {
+  tab = open_tab("/")
+  for _ in 0..4 {
+    tab.click("Open Outside in")
+    tab.click("Duplicate plan")
+  }
+
+  expect plan_names(tab)[4..] == ["Outside in 2", "Outside in 3", "Outside in 4", "Outside in 5"]
+  expect groups_shown(tab, "1A 1C") == "13"
+  expect tab.is_disabled("Duplicate plan") and tab.is_disabled("New plan")
+}
+
+test "a plan can be renamed, but not to nothing or to another's name" {
+  tab = open_tab("/")
+  rename(tab, "  Gate 12 ")
+  expect plan_names(tab)[0] == "Gate 12" and tab.value("Plan name") == "Gate 12"
+  rename(tab, " ")
+  expect plan_names(tab)[0] == "Gate 12" and tab.value("Plan name") == "Gate 12"
+  rename(tab, "One group")
+  expect plan_names(tab)[0] == "One group 2"
+  tab.click("Undo")
+  expect tab.value("Plan name") == "Gate 12"
+}
+
+test "a half-typed name stays with its own plan when another is opened" {
+  tab = open_tab("/")
+  tab.type("Plan name", "Tail first")
+  tab.click("Open One group")
+  expect plan_names(tab) == ["Tail first", "Outside in", "Reverse pyramid", "One group"]
+  expect tab.value("Plan name") == "One group"
+}
+
+test "a deleted plan can be brought back, and the last one can't be deleted" {
+  tab = open_tab("/")
+  tab.click("Open One group")
+  for _ in 0..3 { tab.click("Delete plan") }
+  expect plan_names(tab) == ["Back to front"] and tab.is_disabled("Delete plan")
+  tab.click("Undo")
+  expect plan_names(tab) == ["Back to front", "Outside in"]
+}
+
+test "a double click deletes just one plan" {
+  tab = open_tab("/")
+  tab.double_click("Delete plan")
+  expect plan_names(tab) == ["Outside in", "Reverse pyramid", "One group"]
+}
