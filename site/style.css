@@ -22,6 +22,9 @@
 html, body { background: var(--page); }
 h2 { margin: 0; font-size: 1rem; }
 
+/* Figures fade while new ones are worked out, unless that's over in a moment. */
+.stale { opacity: 0.45; transition: opacity 200ms 150ms; }
+
 .page {
   display: grid;
   grid-template: "masthead masthead" auto "sidebar main" 1fr / 16.5rem minmax(0, 1fr);

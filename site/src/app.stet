@@ -3,6 +3,8 @@ import site
 import widgets/toasts
 import widgets/tooltips
 import ./state/commands
+import ./views/crowd_form { CrowdForm }
+import ./views/figures { Figures }
 import ./views/painter { Painter }
 import ./views/plan_header { PlanHeader }
 import ./views/plan_list { PlanList }
@@ -16,9 +18,10 @@ view Page() {
       <h1>"Boarding Group Painter"</h1>
       <p>"Paint who's called first, and see who holds everyone up."</p>
     </header>
-    <aside class="sidebar"><PlanList/></aside>
+    <aside class="sidebar"><PlanList/><CrowdForm/></aside>
     <main>
       <PlanHeader/>
+      <Figures/>
       <Painter/>
     </main>
     <toasts.ToastList/>

@@ -17,6 +17,9 @@ ul { display: grid; gap: 0.25rem; margin: 0; padding: 0; list-style: none; }
 .plan:hover { background: var(--muted); }
 .plan[aria-current="true"] { background: var(--card); border-color: var(--primary); }
 .plan-name { overflow: hidden; font-weight: 600; text-overflow: ellipsis; white-space: nowrap; }
+.plan-time { color: var(--muted-foreground); font-variant-numeric: tabular-nums; white-space: nowrap; }
+.plan-time b { color: var(--foreground); }
+.plan .thumbnail { grid-row: span 2; }
 
 .pattern { display: grid; }
 

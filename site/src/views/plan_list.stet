@@ -2,9 +2,11 @@
 import icons { Icon }
 import widgets/menus
 import ../rules/cabin { column_count, column_of, is_on_left, row_count, row_of, seat_count }
+import ../rules/clock
 import ../rules/painting { Group, Painting, group_count }
 import ../rules/patterns { Pattern }
 import ../state/plans
+import ../state/results
 
 pub view PlanList() {
   <section class="plans" aria-label="Plans">
@@ -20,11 +22,21 @@ pub view PlanList() {
           >
             <Thumbnail painting={plan.painting}/>
             <span class="plan-name">{plan.name}</span>
+            <Times plan_id={plan.id}/>
           </button>
         </li>
       }
     </ul>
   </section>
+}
+
+view Times(plan_id: Int) {
+  study = results.comparison.studies.get(plan_id) else return
+
+  <small class="plan-time" class.stale={results.is_stale}>
+    <b>{clock.time(study.typical_ticks())}</b>
+    " · slow {clock.time(study.slow_ticks())}"
+  </small>
 }
 
 view NewPlanMenu() {

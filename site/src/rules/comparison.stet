@@ -1,0 +1,38 @@
+// The studies of several plans, side by side.
+import ./painting { Painting }
+import ./study { Study, Trial }
+import ./workspace { Plan }
+
+// The studies are kept by their plans' ids.
+pub type Comparison { pub readonly trial: Trial, pub readonly studies: Map<Int, Study> = Map() }
+  // Compared plans are always tried on the same flights.
+  claim every _, study in @studies { study.trial == @trial }
+
+pub fn Comparison.new(trial: Trial) -> Comparison { Comparison { trial } }
+
+pub fn Comparison.add(edit self, plan_id: Int, study: Study) {
+  if study.trial != @trial { panic("a study of other flights can't be compared") }
+  @studies[plan_id] = study
+}
+
+// A study that needn't be run again, since it's of just this trial and painting.
+pub fn Comparison.find(self, trial: Trial, painting: Painting) -> Study? {
+  claim if result is some(study) { study.trial == trial and study.painting == painting }
+
+  for _, study in @studies {
+    if study.trial == trial and study.painting == painting { return study }
+  }
+
+  none
+}
+
+pub fn Comparison.is_up_to_date(self, trial: Trial, plans: [Plan]) -> Bool {
+  @trial == trial and plans.all(plan => @studies.get(plan.id)?.painting == plan.painting)
+}
+
+// The plan that has the shortest typical time, apart from this one.
+pub fn Comparison.best_rival(self, plan_id: Int, plans: [Plan]) -> (Plan, Study)? {
+  rivals = plans.filter(plan => plan.id != plan_id)
+  studied = rivals.filter_map(plan => @studies.get(plan.id).map(study => (plan, study)))
+  studied.min_by(((_, study)) => study.typical_ticks())
+}

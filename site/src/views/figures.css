@@ -1,0 +1,7 @@
+.figures { display: flex; flex-wrap: wrap; gap: 0.5rem 2.25rem; margin: 0; }
+dt { max-width: 14rem; overflow: hidden; color: var(--muted-foreground); font-size: 0.8rem; font-weight: 400; text-overflow: ellipsis; white-space: nowrap; }
+dd { margin: 0; font-size: 1.5rem; font-weight: 700; font-variant-numeric: tabular-nums; line-height: 1.2; }
+
+@media (max-width: 760px) {
+  .figures { display: grid; grid-template-columns: repeat(2, minmax(0, 1fr)); gap: 0.5rem 1rem; width: 100%; }
+}

@@ -1,0 +1,86 @@
+import test_tabs { BrowserTab, css, open_tab, wait }
+import ../rules/load { Crowd }
+import ../rules/patterns { Pattern }
+import ../rules/study { Trial }
+import ./painter { at_seat }
+
+with test_tabs
+
+// Opens the page with a trial of 20 flights, and waits for its results.
+pub fn open_with_results() -> BrowserTab {
+  tab = open_tab("/")
+  tab.click("20 flights")
+  wait(1s)
+  tab
+}
+
+pub fn study_of(pattern: Pattern, crowd: Crowd = Crowd {}) -> Study {
+  Study(Trial { crowd, flights: 20 }, pattern.painting())
+}
+
+// The whole seconds that the flight of this rank took, where the fastest is 1.
+pub fn seconds_at(study: Study, rank: Int) -> Int { (study.ticks.sorted()[rank - 1] + 1) / 2 }
+
+pub fn written(seconds: Int) -> Text { "{seconds / 60}:{seconds % 60 / 10}{seconds % 10}" }
+
+fn figures(tab: BrowserTab) -> List<Text> { tab.texts(css(".figures dd")) }
+
+test "the figures are the open plan's, and it's measured against the best of the others" {
+  tab = open_with_results()
+  (open, best) = (study_of(:back_to_front), study_of(:outside_in))
+  expect figures(tab) == [
+    written(seconds_at(open, 10)),
+    written(seconds_at(open, 18)),
+    written(seconds_at(open, 10) - seconds_at(best, 10)),
+    "{(open.early_boarders + 10) / 20}",
+  ]
+  expect tab.is_visible("Behind Outside in")
+
+  tab.click("Open Outside in")
+  expect tab.is_visible("Ahead of Reverse pyramid")
+  expect figures(tab)[3] == "{(best.early_boarders + 10) / 20}"
+
+  tab.click("Duplicate plan")
+  wait(1s)
+  expect tab.is_visible("Level with Outside in") and figures(tab)[2] == "0:00"
+}
+
+test "the sliders change every plan's passengers, and are remembered" {
+  tab = open_with_results()
+  tab.type("Seats sold", "50")
+  tab.type("Bring a bag", "20")
+  tab.type("Travel as a family", "60")
+  tab.reload()
+  wait(1s)
+
+  crowd = Crowd { seats_sold: 50, with_bags: 20, in_families: 60 }
+  expected = [Pattern.back_to_front, :outside_in, :pyramid, :one_group].map(pattern => {
+    written(seconds_at(study_of(pattern, crowd), 10))
+  })
+
+  expect tab.texts(css(".plan-time b")) == expected
+  expect tab.is_visible("Every plan boards the same 90 people on each flight.")
+}
+
+test "figures are marked as out of date until a stroke has been tried" {
+  tab = open_with_results()
+  before = figures(tab)
+  expect tab.count(css(".stale")) == 0
+
+  tab.drag(at_seat("1A"), at_seat("30F"))
+  expect tab.count(css(".figures.stale")) == 1 and figures(tab) == before
+  wait(1s)
+  expect tab.count(css(".stale")) == 0
+  expect figures(tab)[0] == written(seconds_at(study_of(:one_group), 10))
+}
+
+test "changes that come while flights are being boarded are all counted" {
+  tab = open_with_results()
+  tab.type("Seats sold", "30")
+  wait(65ms)
+  tab.click("Delete plan")
+  wait(65ms)
+  tab.type("Seats sold", "40")
+  wait(1s)
+  expect figures(tab)[0] == written(seconds_at(study_of(:outside_in, Crowd { seats_sold: 40 }), 10))
+}
