@@ -8,6 +8,7 @@ import ./views/figures { Figures }
 import ./views/painter { Painter }
 import ./views/plan_header { PlanHeader }
 import ./views/plan_list { PlanList }
+import ./views/standings { Standings }
 
 const config = site.Config { base: "./" }
 
@@ -23,6 +24,7 @@ view Page() {
       <PlanHeader/>
       <Figures/>
       <Painter/>
+      <Standings/>
     </main>
     <toasts.ToastList/>
     <tooltips.Tooltips/>

@@ -30,9 +30,15 @@ pub fn Comparison.is_up_to_date(self, trial: Trial, plans: [Plan]) -> Bool {
   @trial == trial and plans.all(plan => @studies.get(plan.id)?.painting == plan.painting)
 }
 
-// The plan that has the shortest typical time, apart from this one.
-pub fn Comparison.best_rival(self, plan_id: Int, plans: [Plan]) -> (Plan, Study)? {
+// The plan that has the shortest typical time, apart from this one, and that time.
+pub fn Comparison.best_rival(self, plan_id: Int, plans: [Plan]) -> (Plan, Int)? {
   rivals = plans.filter(plan => plan.id != plan_id)
-  studied = rivals.filter_map(plan => @studies.get(plan.id).map(study => (plan, study)))
-  studied.min_by(((_, study)) => study.typical_ticks())
+  timed = rivals.filter_map(plan => (plan, (try @studies.get(plan.id)).typical_ticks()))
+  timed.min_by(((_, ticks)) => ticks)
+}
+
+pub fn Comparison.all_ticks(self) -> List<Int> {
+  var ticks = List<Int>()
+  for _, study in @studies { ticks.extend(study.ticks) }
+  ticks
 }

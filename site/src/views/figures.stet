@@ -30,7 +30,7 @@ pub view Figures() {
 
 view Margin(study: Study) {
   (rival, theirs) = results.comparison.best_rival(plans.open_plan.id, plans.all) else return
-  behind = clock.seconds(study.typical_ticks()) - clock.seconds(theirs.typical_ticks())
+  behind = clock.seconds(study.typical_ticks()) - clock.seconds(theirs)
   relation = if behind > 0 { "Behind" } else if behind < 0 { "Ahead of" } else { "Level with" }
 
   <Figure

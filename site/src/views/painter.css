@@ -2,6 +2,7 @@
 .swatch {
   display: grid;
   place-content: center;
+  gap: 0;
   width: 2.6rem;
   height: 2.6rem;
   padding: 0;

@@ -1,0 +1,14 @@
+test "times from 11:00 to 28:30 are drawn on a scale from 10 to 30 minutes" {
+  times = [1320, 1349, 1350, 3420]
+  scale = Scale.around(times)
+  expect scale.marks() == [(15, 25.0), (20, 50.0), (25, 75.0)]
+
+  // Each bar is 15 seconds wide.
+  bars = scale.bars(times)
+  expect bars[4] == 2 and bars[5] == 1 and bars[74] == 1
+}
+
+test "every time is in one bar" (times: List<u16>) {
+  ticks = times.map(time => Int(time))
+  expect Scale.around(ticks).bars(ticks).sum() == ticks.size
+}
