@@ -12,6 +12,9 @@ const ticks_to_sit = 4
 const ticks_to_pass_a_seat = 2
 const ticks_to_pass_a_person = 16
 
+// After opening this many full bins, a passenger leaves it to the crew to place the bag.
+const most_bins_opened = 6
+
 pub type Boarding {
   pub readonly line: List<Passenger>,
   pub readonly aisle: Aisle,
@@ -170,7 +173,8 @@ fn Boarding.start_hunting(edit self, who: Size, spot: Spot) {
   if find.full_bins == 0 {
     @start_stowing(who, spot)
   } else {
-    @aisle.put(who, doing(:hunting, spot.cell, find.full_bins * ticks_to_open_a_bin))
+    opened = min(find.full_bins, most_bins_opened)
+    @aisle.put(who, doing(:hunting, spot.cell, opened * ticks_to_open_a_bin))
   }
 }
 

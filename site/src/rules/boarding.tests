@@ -76,6 +76,20 @@ test "someone who finds the bin over their seat full hunts for another" {
   expect board(line, _ => {}).bins.bags[..2] == [6, 1]
 }
 
+test "a hunt ends after six bins, even when the whole aircraft is full" {
+  line = load.passengers(Crowd { seats_sold: 100, with_bags: 100 }, 1)
+  var longest = 0
+  _ = board(line, boarding => {
+    for place in boarding.aisle.places {
+      if place is :in_aisle(spot) and spot.task == :hunting {
+        longest = max(longest, spot.ticks_left)
+      }
+    }
+  })
+
+  expect longest == 6 * 4
+}
+
 test "people move one cell at a time, and each bag is stowed while there's room" (
   crowd: Crowd,
   flight: u8,
