@@ -19,6 +19,25 @@
 .group-5 { --seat: #fbc540; --seat-text: #3d2c00; }
 .group-6 { --seat: #f68fb0; --seat-text: #470b20; }
 
+/* A seat that held up more people stands out more from the floor. */
+.shade-0 { --seat: light-dark(#eef1f6, #232e40); --seat-text: light-dark(#667085, #8b98ad); }
+.shade-1 { --seat: light-dark(#fdefdc, #3b2b3a); --seat-text: light-dark(#5a3410, #e6cfd2); }
+.shade-2 { --seat: light-dark(#fdd7ab, #61303f); --seat-text: light-dark(#5a3410, #f5dfe0); }
+.shade-3 { --seat: light-dark(#fbb077, #96393f); --seat-text: light-dark(#4a2408, #fff); }
+.shade-4 { --seat: light-dark(#f47f50, #c9482f); --seat-text: light-dark(#351203, #fff); }
+.shade-5 { --seat: light-dark(#d13c2a, #f5863b); --seat-text: light-dark(#fff, #2e1200); }
+.shade-6 { --seat: light-dark(#8f1220, #ffcb6b); --seat-text: light-dark(#fff, #2e1200); }
+
+/* The reasons for stopping in the aisle, and a key to them. */
+.task-stowing { --task: #f08c00; }
+.task-hunting { --task: light-dark(#1f2937, #f3f4f6); }
+.task-sitting { --task: #8b9bb4; }
+.task-shuffling { --task: #d6249f; }
+
+.key { display: flex; flex-wrap: wrap; gap: 0.15rem 1.25rem; margin: 0; padding: 0; font-size: 0.85rem; list-style: none; }
+.key li { margin: 0; }
+.key li::before { content: ""; display: inline-block; width: 0.7em; height: 0.7em; margin-inline-end: 0.4em; border-radius: 50%; background: var(--task); }
+
 html, body { background: var(--page); }
 h2 { margin: 0; font-size: 1rem; }
 

@@ -5,6 +5,7 @@ import widgets/tooltips
 import ./state/commands
 import ./views/crowd_form { CrowdForm }
 import ./views/figures { Figures }
+import ./views/holdup_map { HoldupMap }
 import ./views/painter { Painter }
 import ./views/plan_header { PlanHeader }
 import ./views/plan_list { PlanList }
@@ -24,6 +25,7 @@ view Page() {
       <PlanHeader/>
       <Figures/>
       <Painter/>
+      <HoldupMap/>
       <Standings/>
     </main>
     <toasts.ToastList/>

@@ -6,6 +6,7 @@ import ./cabin { Seat, column_count, opposite, row_of, seat_count }
 
 // The simulation's clock ticks twice a second.
 pub const ticks_per_second = 2
+pub const ticks_per_minute: Int = 60 * ticks_per_second
 
 // How long one thing that a passenger does takes.
 pub type Ticks = Int where 1 <= it <= 60

@@ -1,8 +1,7 @@
 // Sorts boarding times into bars, on one scale that all the plans share.
-import ./load { ticks_per_second }
+import ./load { ticks_per_minute }
 
 pub const bar_count = 80
-const ticks_per_minute: Int = 60 * ticks_per_second
 
 pub type Scale { pub readonly first_minute: Int, pub readonly last_minute: Int }
   where first_minute < last_minute

@@ -3,8 +3,8 @@ import json { Json }
 import ./boarding
 import ./cabin { seat_count }
 import ./gate
-import ./holdups { Cost, Ledger }
-import ./load { Crowd, Passenger }
+import ./holdups { Cause, Cost, Ledger }
+import ./load { Crowd, Passenger, ticks_per_minute }
 import ./painting { Painting }
 
 pub type FlightCount = Int where 1 <= it <= 500
@@ -60,6 +60,12 @@ fn fly(passengers: [Passenger], painting: Painting) -> Outcome {
 
 pub fn Study.typical_ticks(self) -> Int { percentile(@ticks, 50) }
 pub fn Study.slow_ticks(self) -> Int { percentile(@ticks, 90) }
+
+pub fn Study.ticks_lost_to(self, cause: Cause) -> Int { @costs.sum(cost => cost.ticks_for(cause)) }
+
+pub fn Study.minutes_lost_per_flight(self, cause: Cause) -> F64 {
+  F64(@ticks_lost_to(cause)) / F64(@trial.flights * ticks_per_minute)
+}
 
 // The number of the first flight that took this long.
 pub fn Study.flight_taking(self, ticks: Int) -> Int? { @ticks.find(ticks).map(i => i + 1) }

@@ -1,12 +1,9 @@
 import ./boarding { traveler }
-import ./holdups { Cause }
 import ./patterns { Pattern }
 
 fn study_of(pattern: Pattern, crowd: Crowd = Crowd {}) -> Study {
   Study(Trial { crowd, flights: 20 }, pattern.painting())
 }
-
-fn total(study: Study, cause: Cause) -> Int { study.costs.sum(cost => cost.ticks_for(cause)) }
 
 test "a percentile is a time that some flight really took" {
   times = [70, 20, 100, 40, 10, 90, 30, 60, 50, 80]
@@ -34,15 +31,15 @@ test "the patterns finish in the order that published studies find" {
 
 test "with no families, boarding outside in needs no shuffles" {
   alone = study_of(:outside_in, Crowd { in_families: 0 })
-  expect total(alone, :shuffling) == 0 and alone.early_boarders == 0
+  expect alone.ticks_lost_to(:shuffling) == 0 and alone.early_boarders == 0
 
   together = study_of(:outside_in)
-  expect total(together, :shuffling) > 0 and together.early_boarders > 0
+  expect together.ticks_lost_to(:shuffling) > 0 and together.early_boarders > 0
 }
 
 test "with no bags, no time goes on bins" {
   study = study_of(:one_group, Crowd { with_bags: 0 })
-  expect total(study, :stowing) == 0 and total(study, :hunting) == 0
+  expect study.ticks_lost_to(:stowing) == 0 and study.ticks_lost_to(:hunting) == 0
 }
 
 test "only those whom a family pulls ahead count as boarding early" {

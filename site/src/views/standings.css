@@ -1,4 +1,4 @@
-.standings { --background: var(--card); }
+.standings :global(:is(tr, th, td)) { background: var(--card); }
 .standings :global(table) { margin-bottom: -1px; }
 .standings > :global(:not(header)) { margin-inline: 0.9rem; }
 

@@ -1,0 +1,61 @@
+// Ranks and shades the seats by what their occupants cost everyone else.
+import ./cabin { Seat, seat_count }
+import ./holdups { Cost }
+import ./load { ticks_per_second }
+
+pub table Measure | title: Str       | explanation: Str {
+  people          | "People held up" | "People that each seat's occupant stops or stands up, on an average flight."
+  blocking        | "Aisle blocking" | "Seconds that others lose while each seat's occupant stows a bag or sits, on an average flight."
+  shuffles        | "Seat shuffles"  | "Seconds that others lose while each seat's occupant is let in, on an average flight."
+}
+
+// In people or in ticks, over all the flights.
+fn Measure.total(self, cost: Cost) -> Int {
+  match self {
+    :people => cost.people
+    :blocking => cost.ticks_for(:stowing) + cost.ticks_for(:hunting) + cost.ticks_for(:sitting)
+    :shuffles => cost.ticks_for(:shuffling)
+  }
+}
+
+// In people or in seconds.
+pub fn Measure.per_flight(self, cost: Cost, flights: Int) -> F64 {
+  unit = if self == :people { 1 } else { ticks_per_second }
+  F64(@total(cost)) / F64(flights * unit)
+}
+
+pub const darkest = 6
+pub type Shade = Int where 0 <= it <= darkest
+
+pub fn Measure.shades(self, costs: [Cost]) -> List<Shade> {
+  totals = costs.map(cost => @total(cost))
+  worst = totals.max() else 0
+  totals.map(total => shade(total, worst))
+}
+
+// Only a seat that cost nothing is left unshaded, and the worst seat is always darkest.
+fn shade(total: Int, worst: Int) -> Shade {
+  require 0 <= total <= worst
+  claim (result == 0) == (total == 0)
+  claim if total == worst and total > 0 { result == darkest }
+
+  if total == 0 { 0 } else { (darkest * total).ceil_div(worst) }
+}
+
+// A seat that cost more is never paler.
+pub proof fn shades_keep_order(less: Int, more: Int, worst: Int) {
+  require 0 <= less <= more <= worst
+  claim shade(less, worst) <= shade(more, worst)
+}
+
+// Up to three of the seats that cost something, worst first.
+pub fn Measure.worst_seats(self, costs: [Cost]) -> List<Seat> {
+  var seats = List<Seat>()
+  for seat in 0..seat_count {
+    if @total(costs[seat]) > 0 { seats.push(seat) }
+  }
+
+  seats.sort_by(seat => -@total(costs[seat]))
+  seats.truncate(3)
+  seats
+}

@@ -1,0 +1,60 @@
+import test_tabs { BrowserTab, css, wait }
+import ../rules/cabin { seat }
+import ./figures { open_with_results, study_of }
+
+with test_tabs
+
+fn labels(tab: BrowserTab) -> List<Text> { tab.texts(css("#holdups .seat")) }
+
+fn averaged(totals: [Int], divisor: F64) -> List<Text> {
+  totals.map(total => (F64(total) / divisor).to_fixed(0))
+}
+
+test "every seat shows its average for the chosen measure" {
+  tab = open_with_results()
+  costs = study_of(:back_to_front).costs
+  expect labels(tab) == averaged(costs.map(it => it.people), 20.0)
+  tab.click("Aisle blocking")
+  expect labels(tab) == averaged(costs.map(it => it.ticks[..3].sum()), 40.0)
+  tab.click("Seat shuffles")
+  expect labels(tab) == averaged(costs.map(it => it.ticks[3]), 40.0)
+
+  // Nobody has to be let in to an aisle seat, so all sixty are unshaded.
+  expect labels(tab)[seat("14C")] == "0" and tab.count(css("#holdups .shade-0")) == 60
+}
+
+test "the seat that held up the most people is darkest, and is named first" {
+  tab = open_with_results()
+  tab.click("Open One group")
+  people = study_of(:one_group).costs.map(it => it.people)
+  most = people.sorted()[179]
+  name = seat_name(people.find(most) else panic("no seat has the most"))
+  held_up = (F64(most) / 20.0).to_fixed(1)
+
+  expect tab.texts(css(".worst li"))[0] == "{name} {held_up} people"
+  expect tab.count(css("#holdups .shade-6[aria-label^='{name} holds up {held_up} people.']")) == 1
+  expect tab.count(css("#holdups .shade-6")) == people.count(total => 6 * total > 5 * most)
+}
+
+test "the lost minutes are added up by cause" {
+  tab = open_with_results()
+  costs = study_of(:back_to_front).costs
+  minutes = [0, 1, 2, 3].map(i => (F64(costs.sum(it => it.ticks[i])) / 2400.0).to_fixed(1))
+  expect tab.texts(css(".causes li")) == [
+    "Lifting bags {minutes[0]}",
+    "Hunting for bin space {minutes[1]}",
+    "Sitting down {minutes[2]}",
+    "Seat shuffles {minutes[3]}",
+  ]
+}
+
+test "a plan with no shuffles says so" {
+  tab = open_with_results()
+  tab.click("Open Outside in")
+  tab.click("Seat shuffles")
+  expect tab.count(css(".worst li")) == 3
+  tab.type("Travel as a family", "0")
+  wait(1s)
+  expect tab.is_visible("Nobody was held up in this way.")
+  expect tab.count(css("#holdups .shade-0")) == 180
+}
