@@ -1,0 +1,43 @@
+import ./boarding { traveler }
+import ./cabin { seat }
+import ./load { Passenger }
+import ./patterns { Pattern }
+import ./study { Trial }
+
+test "a replay takes just as long as the study's flight did" (pattern: Pattern) {
+  study = Study(Trial { flights: 3 }, pattern.painting())
+  expect [1, 2, 3].map(flight => Replay(study, flight).last_tick()) == study.ticks
+}
+
+fn two_groups() -> Replay {
+  record([
+    Called { passenger: traveler("1C", bag: 20), group: 1 },
+    Called { passenger: Passenger { ..traveler("2C"), party: 9 }, group: 3 },
+    Called { passenger: Passenger { ..traveler("2D"), party: 9 }, group: 3 },
+  ])
+}
+
+test "a replay begins with everyone at the gate" {
+  scene = two_groups().scene_at(0)
+  expect scene.people.is_empty() and scene.seated == 0 and scene.expected == 3
+  expect scene.calling == 1 and two_groups().scene_at(1).calling == 3
+}
+
+test "a scene shows who is doing what, and the bags that are up" {
+  // 1C lifts a bag from tick 31 to 51.
+  scene = two_groups().scene_at(40)
+  expect scene.people.map(it => it.spot) == [
+    Spot { cell: 12, task: :stowing, ticks_left: 11 },
+    Spot { cell: 11, task: :walking, ticks_left: 0 },
+    Spot { cell: 10, task: :walking, ticks_left: 0 },
+  ]
+  expect scene.people.map(it => it.is_in_family) == [false, true, true]
+  expect scene.bags[0] == 1 and scene.calling is none
+  expect two_groups().scene_at(55).seated == 1
+}
+
+test "a replay stays at its end, with everyone seated" {
+  scene = two_groups().scene_at(9999)
+  expect scene.seated == 3 and scene.people.all(it => it.spot is none)
+  expect scene.people.map(it => it.seat) == ["1C", "2C", "2D"].map(seat)
+}
