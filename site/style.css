@@ -33,6 +33,7 @@
 .task-hunting { --task: light-dark(#1f2937, #f3f4f6); }
 .task-sitting { --task: #8b9bb4; }
 .task-shuffling { --task: #d6249f; }
+.task-waiting { --task: light-dark(#ffc2bb, #8a3038); }
 
 .key { display: flex; flex-wrap: wrap; gap: 0.15rem 1.25rem; margin: 0; padding: 0; font-size: 0.85rem; list-style: none; }
 .key li { margin: 0; }
@@ -54,6 +55,9 @@ h2 { margin: 0; font-size: 1rem; }
 }
 .page > main { grid-area: main; display: grid; grid-template-columns: minmax(0, 1fr); gap: 0.9rem; align-content: start; padding: 0; }
 .sidebar { grid-area: sidebar; display: grid; gap: 1.75rem; align-content: start; }
+
+.overview { display: flex; flex-wrap: wrap; align-items: end; justify-content: space-between; gap: 0.75rem 2rem; }
+.mode { display: grid; grid-template-columns: minmax(0, 1fr); gap: 0.9rem; margin: 0; padding: 0; }
 
 .masthead { grid-area: masthead; display: flex; align-items: center; gap: 0.25rem 0.75rem; }
 .masthead > svg { flex: none; width: 2.1rem; height: 2.1rem; padding: 0.4rem; border-radius: var(--radius); background: var(--primary); color: var(--primary-foreground); }

@@ -1,5 +1,6 @@
 import icons { Icon }
 import site
+import widgets/tabs
 import widgets/toasts
 import widgets/tooltips
 import ./state/commands
@@ -10,8 +11,16 @@ import ./views/painter { Painter }
 import ./views/plan_header { PlanHeader }
 import ./views/plan_list { PlanList }
 import ./views/standings { Standings }
+import ./views/watch { Watch }
 
 const config = site.Config { base: "./" }
+
+table Mode | title: Str {
+  paint    | "Paint the groups"
+  watch    | "Watch it board"
+}
+
+var mode = Mode.paint
 
 view Page() {
   <div class="page" on.keydown={commands.press(event)}>
@@ -23,9 +32,30 @@ view Page() {
     <aside class="sidebar"><PlanList/><CrowdForm/></aside>
     <main>
       <PlanHeader/>
-      <Figures/>
-      <Painter/>
-      <HoldupMap/>
+      <div class="overview">
+        <Figures/>
+        <tabs.Tabs
+          id="modes"
+          aria-label="Mode"
+          items={Mode.all}
+          selected={@mode}
+          on.select={@mode = value}
+        >
+          view label(choice) {
+            <Icon name={if choice == :paint { icons.paintbrush } else { icons.circle_play }}/>
+            {choice.title}
+          }
+        </tabs.Tabs>
+      </div>
+      <tabs.Panel id="modes" class="mode">
+        match @mode {
+          :paint => {
+            <Painter/>
+            <HoldupMap/>
+          }
+          :watch => <Watch/>
+        }
+      </tabs.Panel>
       <Standings/>
     </main>
     <toasts.ToastList/>

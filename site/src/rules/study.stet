@@ -68,7 +68,9 @@ pub fn Study.minutes_lost_per_flight(self, cause: Cause) -> F64 {
 }
 
 // The number of the first flight that took this long.
-pub fn Study.flight_taking(self, ticks: Int) -> Int? { @ticks.find(ticks).map(i => i + 1) }
+pub fn Study.flight_taking(self, ticks: Int) -> Int {
+  1 + (@ticks.find(ticks) else panic("no flight took that long"))
+}
 
 // How many of the flights this boarded sooner than the other did.
 pub fn Study.wins_over(self, other: Study) -> Int {
@@ -85,6 +87,7 @@ pub fn Study.wins_over(self, other: Study) -> Int {
 // The shortest time in which at least this share of the flights had boarded.
 fn percentile(times: [Int], percent: Int) -> Int {
   require not times.is_empty() and 1 <= percent <= 100
+  claim times.has(result)
   claim 100 * times.count(time => time <= result) >= percent * times.size
   claim 100 * times.count(time => time < result) < percent * times.size
 

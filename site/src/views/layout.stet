@@ -1,5 +1,7 @@
 // Where things are in a drawing of the cabin. It's seen from above with the nose to the left, and
 // the aisle runs along y = 0.
+import ../rules/aisle { Cell, bridge_cells }
+import ../rules/bins { Bin, rows_per_bin }
 import ../rules/cabin { Column, Seat, column_count, column_of, row_count, row_of, seat_at }
 
 pub data Point { x: F64, y: F64 }
@@ -26,6 +28,30 @@ pub fn column_y(column: Column) -> F64 {
 pub fn seat_point(seat: Seat) -> Point {
   Point { x: row_x(row_of(seat)), y: column_y(column_of(seat)) }
 }
+
+// Someone who is seated is drawn clear of the backrest.
+pub fn sitter_point(seat: Seat) -> Point {
+  Point { ..seat_point(seat), x: seat_point(seat).x - 2.0 }
+}
+
+pub fn bin_point(bin: Bin) -> Point {
+  Point { x: row_x(bin / 2 * rows_per_bin + 1), y: if bin % 2 == 0 { 110.0 } else { -110.0 } }
+}
+
+// The jet bridge runs forward beside the fuselage, and turns in at the door to meet the aisle.
+const bridge_y = 143.0
+const cells_from_corner_to_aisle = 4
+
+pub fn cell_point(cell: Cell) -> Point {
+  before_aisle = bridge_cells - 1 - cell
+  if before_aisle <= 0 { return Point { x: row_x(cell - bridge_cells), y: 0.0 } }
+
+  before_corner = max(before_aisle - cells_from_corner_to_aisle, 0)
+  across = F64(before_aisle - before_corner) / F64(cells_from_corner_to_aisle)
+  Point { x: row_x(before_corner - 1), y: bridge_y * across }
+}
+
+pub fn bridge_path() -> Text { "M {cell_point(0).x + 20.0} {bridge_y} H {row_x(-1)} V 116" }
 
 pub fn Point.transform(self) -> Text { "translate({@x.to_fixed(1)} {@y.to_fixed(1)})" }
 

@@ -1,0 +1,13 @@
+.transport { display: flex; flex-wrap: wrap; align-items: center; gap: 0.5rem 0.9rem; padding: 0 0.9rem 0.6rem; }
+.primary { min-width: 6.25rem; }
+.clock { min-width: 3.6rem; font-size: 1.25rem; font-weight: 700; font-variant-numeric: tabular-nums; text-align: end; }
+input { flex: 1 1 8rem; width: auto; }
+
+.key { padding: 0.7rem 0.9rem; }
+.key li::before { box-sizing: border-box; width: 1em; height: 1em; vertical-align: -0.15em; }
+.key .ring::before { border: 2.5px solid var(--task); background: none; }
+.key .family::before { border: 0.33em solid #4338ca; background: white; }
+
+@media (max-width: 760px) {
+  .lanes { display: grid; grid-auto-columns: minmax(0, 15rem); grid-auto-flow: column; justify-content: center; }
+}

@@ -1,0 +1,118 @@
+import test_tabs { BrowserTab, css, wait }
+import ../rules/cabin { seat_name }
+import ../rules/load { Crowd }
+import ../rules/patterns { Pattern }
+import ./figures { open_with_results, seconds_at, study_of, written }
+
+with test_tabs
+
+fn watching() -> BrowserTab {
+  tab = open_with_results()
+  tab.set_frame_rate(5)
+  tab.click("Watch it board")
+  tab
+}
+
+fn skip_to_end(tab: BrowserTab) {
+  tab.type("Time", tab.attribute("Time", "max") else panic("the slider has no end"))
+}
+
+fn clock_shown(tab: BrowserTab) -> Text { tab.texts(css(".clock"))[0] }
+fn badges(tab: BrowserTab) -> List<Text> { tab.texts(css(".lane .badge")) }
+
+fn done_in(pattern: Pattern, flight: Int) -> Text {
+  "Done in {written((study_of(pattern).ticks[flight - 1] + 1) / 2)}"
+}
+
+fn flight_ranked(rank: Int) -> Int {
+  ticks = study_of(:back_to_front).ticks
+  1 + (ticks.find(ticks.sorted()[rank - 1]) else panic("no flight has that rank"))
+}
+
+test "the typical flight takes the typical time, and the best rival boards that same flight" {
+  tab = watching()
+  flight = flight_ranked(10)
+  expect tab.is_visible("Flight {flight} of 20")
+  expect tab.texts(css(".lane h3")) == ["Back to front", "Outside in"]
+
+  skip_to_end(tab)
+  expect clock_shown(tab) == written(seconds_at(study_of(:back_to_front), 10))
+  expect badges(tab) == [done_in(:back_to_front, flight), done_in(:outside_in, flight)]
+  expect tab.texts(css(".seated")) == ["162 of 162 seated", "162 of 162 seated"]
+}
+
+test "another flight and another rival can be chosen, and each starts from the beginning" {
+  tab = watching()
+  skip_to_end(tab)
+  tab.click("Slow flight")
+  expect clock_shown(tab) == "0:00" and tab.is_visible("Flight {flight_ranked(18)} of 20")
+
+  tab.click("Previous flight")
+  tab.type(css(".rival select"), "One group")
+  skip_to_end(tab)
+  flight = flight_ranked(18) - 1
+  expect badges(tab) == [done_in(:back_to_front, flight), done_in(:one_group, flight)]
+
+  tab.type(css(".rival select"), "No other plan")
+  expect tab.texts(css(".lane h3")) == ["Back to front"]
+}
+
+test "a plan never races itself, or one that has been deleted" {
+  tab = watching()
+  tab.type(css(".rival select"), "One group")
+  tab.click("Open One group")
+  expect tab.texts(css(".lane h3")) == ["One group", "Outside in"]
+  for _ in 0..3 { tab.click("Delete plan") }
+  expect tab.texts(css(".lane h3")) == ["Back to front"]
+}
+
+test "the clock runs at the chosen speed, and stops for Pause" {
+  tab = watching()
+  wait(200ms)
+  tab.click("Pause")
+  tab.type("Time", "120")
+  wait(1s)
+  expect clock_shown(tab) == "1:00"
+
+  tab.click("60×")
+  tab.click("Play")
+  wait(1s)
+  expect clock_shown(tab) == "2:00"
+}
+
+test "it stops when the last passenger sits, and can be replayed" {
+  tab = watching()
+  last = (tab.attribute("Time", "max") else "").to_int() else panic("the slider has no end")
+  tab.type("Time", "{last - 5}")
+  tab.click("Play")
+  wait(1s)
+  expect tab.count(css(".in-aisle")) == 0
+  tab.click("Replay")
+  expect clock_shown(tab) == "0:00" and tab.count(css(".person")) == 0
+  expect badges(tab) == ["Calling group 1", "Calling group 1"]
+}
+
+fn position(tab: BrowserTab, name: Str) -> Text? {
+  tab.attribute(css(".lane:first-child [data-seat='{name}']"), "style")
+}
+
+test "people in the aisle are drawn apart, and each ends up drawn in their own seat" {
+  tab = watching()
+  people = load.passengers(Crowd {}, flight_ranked(10))
+  tab.type("Time", "900")
+  walkers = people.map(it => seat_name(it.seat)).filter(name => {
+    tab.count(css(".lane:first-child .in-aisle[data-seat='{name}']")) == 1
+  })
+
+  expect walkers.size > 10 and Set.of(walkers.map(name => position(tab, name))).size == walkers.size
+
+  skip_to_end(tab)
+  for passenger in people {
+    x = 128 + 32 * (passenger.seat / 6)
+    y = [89, 60, 31, -31, -60, -89][passenger.seat % 6]
+    expect (position(tab, seat_name(passenger.seat)) else "").contains("translate: {x}px {y}px")
+  }
+
+  bags = min(people.count(it => it.bag is not none), 120)
+  expect tab.count(css(".lane:first-child .bin .bag")) == bags
+}
