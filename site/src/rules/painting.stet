@@ -25,3 +25,17 @@ pub fn Painting.painted(self, seats: [Seat], group: Group) -> Painting {
 
   Painting.by(seat => if seats.has(seat) { group } else { @groups[seat] })
 }
+
+// One digit for each seat, from 1A to 30F.
+pub fn Painting.digits(self) -> Text { @groups.map(group => "{group}").join("") }
+
+pub fn Painting.from_digits(digits: Str) -> Painting? {
+  var groups = List<Group>()
+  for digit in digits.bytes { groups.push(try Group.of(try digit.to_digit(10))) }
+  if groups.size == seat_count { Painting { groups } } else { none }
+}
+
+test "a painting reads back from its digits" (groups: [Group; 7]) {
+  painting = Painting.by(seat => groups[seat % 7])
+  expect Painting.from_digits(painting.digits()) == painting
+}

@@ -2,6 +2,7 @@
 import icons { Icon }
 import widgets/toasts
 import ../rules/workspace { Plan, max_name_length }
+import ../state/links
 import ../state/plans
 
 pub view PlanHeader() {
@@ -13,6 +14,9 @@ pub view PlanHeader() {
       </IconButton>
       <IconButton label="Redo" disabled={not plans.can_redo} on.click={plans.redo_change()}>
         <Icon name={icons.redo_2}/>
+      </IconButton>
+      <IconButton label="Copy a link to this plan" on.click={links.copy_link(plans.open_plan)}>
+        <Icon name={icons.link}/>
       </IconButton>
       <IconButton label="Duplicate plan" disabled={plans.is_full} on.click={duplicate()}>
         <Icon name={icons.copy_plus}/>
