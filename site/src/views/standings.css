@@ -2,6 +2,7 @@
 .standings :global(table) { margin-bottom: -1px; }
 .standings > :global(:not(header)) { margin-inline: 0.9rem; }
 
+.download { margin-inline-start: auto; }
 .named { display: flex; align-items: center; gap: 0.7rem; font-weight: 600; }
 
 .standings :global(td) { padding-block: 0.3rem; vertical-align: middle; }

@@ -1,7 +1,10 @@
 // The table that compares the plans.
+import browser
 import fields
+import icons { Icon }
 import extra/data_table
 import ../rules/clock
+import ../rules/report
 import ../rules/spread { Scale }
 import ../rules/study { Study }
 import ../rules/workspace { Plan }
@@ -32,7 +35,7 @@ const columns: List<data_table.Column> = [
   data_table.column("name", "Plan"),
   data_table.column("typical", "Typical", numeric: true),
   data_table.column("slow", "Slow", numeric: true),
-  data_table.column("wins", "Beats the open plan", numeric: true),
+  data_table.column("wins", "Beats open plan", numeric: true),
   data_table.column(
     "spread",
     "Every flight",
@@ -51,6 +54,9 @@ pub view Standings() {
       <p class="muted">
         "On the same {results.comparison.trial.flights} flights. Half are seated by the typical time, and nine in ten by the slow one."
       </p>
+      <button class="ghost small download" disabled={results.is_stale} on.click={download()}>
+        <Icon name={icons.download}/>"Download CSV"
+      </button>
     </header>
     <data_table.Table
       table={@table}
@@ -61,6 +67,10 @@ pub view Standings() {
       view cell(standing, field) { <Cell standing={standing} field={field}/> }
     </data_table.Table>
   </section>
+}
+
+fn download() {
+  Files.download(File([report.times_as_csv(results.comparison, plans.all)], "boarding-times.csv"))
 }
 
 view Cell(standing: Standing, field: Str) {

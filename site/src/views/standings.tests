@@ -57,3 +57,19 @@ test "a plan leaves the table as soon as it's deleted" {
   tab.click("Delete plan")
   expect column(tab, 1) == ["Outside in", "Reverse pyramid", "One group"]
 }
+
+test "the download has each flight's seconds under each plan's name" {
+  tab = open_with_results()
+  tab.type("Plan name", "Tail, then nose")
+  tab.press("enter")
+  tab.click("Download CSV")
+
+  lines = tab.downloads()[0].text().lines()
+  expect lines.size == 21
+  expect lines[0].contains("Flight,\"Tail, then nose (seconds)\",Outside in (seconds),")
+  listed: List<Pattern> = [:back_to_front, :outside_in, :pyramid, :one_group]
+  expect lines[7] == "7," + listed.map(it => "{(study_of(it).ticks[6] + 1) / 2}").join(",")
+
+  tab.type("Seats sold", "50")
+  expect tab.is_disabled("Download CSV")
+}

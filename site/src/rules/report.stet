@@ -1,0 +1,21 @@
+// Writes every flight's boarding times for a spreadsheet.
+import csv
+import ./clock
+import ./comparison { Comparison }
+import ./workspace { Plan }
+
+// There's a row for each flight, and a column of seconds for each plan that has been studied.
+pub fn times_as_csv(comparison: Comparison, plans: [Plan]) -> Text {
+  var rows = List<List<Text>>.filled_by(comparison.trial.flights, i => ["{i + 1}"])
+  var heading: List<Text> = ["Flight"]
+  for plan in plans {
+    study = comparison.studies.get(plan.id) else continue
+    heading.push("{plan.name} (seconds)")
+    for i, ticks in study.ticks { rows[i].push("{clock.seconds(ticks)}") }
+  }
+
+  var out = csv.Writer.for_people(',')
+  out.write_row(heading)
+  for row in rows { out.write_row(row) }
+  out.take_text()
+}
