@@ -6,6 +6,7 @@ import widgets/tooltips
 import ./state/commands
 import ./views/crowd_form { CrowdForm }
 import ./views/figures { Figures }
+import ./views/help { Help }
 import ./views/holdup_map { HoldupMap }
 import ./views/painter { Painter }
 import ./views/plan_header { PlanHeader }
@@ -28,6 +29,7 @@ view Page() {
       <Icon name={icons.plane_takeoff}/>
       <h1>"Boarding Group Painter"</h1>
       <p>"Paint who's called first, and see who holds everyone up."</p>
+      <Help/>
     </header>
     <aside class="sidebar"><PlanList/><CrowdForm/></aside>
     <main>

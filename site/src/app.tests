@@ -17,3 +17,18 @@ test "opening a plan shows its painting, and it's still open after a reload" {
   tab.reload()
   expect groups_shown(tab, "1A 1C 30A 30C") == "1313"
 }
+
+test "the help opens, lists the shortcuts and closes" {
+  tab = open_tab("/")
+  tab.click("How it works")
+  expect tab.is_visible("Mirror across the aisle")
+  tab.press("escape")
+  expect not tab.is_visible("Mirror across the aisle")
+}
+
+test "a digit chooses a group, unless it's typed in a plan's name" {
+  tab = open_tab("/")
+  tab.press("3")
+  tab.press_in("Plan name", "5")
+  expect tab.attribute("Group 3", "aria-pressed") == "true"
+}
