@@ -57,6 +57,9 @@ h2 { margin: 0; font-size: 1rem; }
 .sidebar { grid-area: sidebar; display: grid; gap: 1.75rem; align-content: start; }
 
 .overview { display: flex; flex-wrap: wrap; align-items: end; justify-content: space-between; gap: 0.75rem 2rem; }
+.overview [role="tablist"] { gap: 0.25rem; margin: 0; padding: 0.25rem; border: 1px solid var(--border); border-radius: 12px; background: var(--card); box-shadow: none; }
+.overview [role="tab"] { justify-content: center; margin: 0; padding: 0.4rem 0.9rem; border: 0; border-radius: 9px; box-shadow: none; color: var(--foreground); }
+.overview [role="tab"][aria-selected="true"] { background: var(--foreground); color: var(--card); }
 .mode { display: grid; grid-template-columns: minmax(0, 1fr); gap: 0.9rem; margin: 0; padding: 0; }
 
 .masthead { grid-area: masthead; display: flex; align-items: center; gap: 0.25rem 0.75rem; }
@@ -66,10 +69,18 @@ h2 { margin: 0; font-size: 1rem; }
 
 .panel { overflow: clip; border: 1px solid var(--border); border-radius: 14px; background: var(--card); }
 .panel > header { display: flex; flex-wrap: wrap; align-items: center; gap: 0.6rem 1rem; margin: 0; padding: 0.6rem 0.9rem; }
-.panel > header p { margin: 0; font-size: 0.875rem; }
-.panel .aircraft { background: var(--sky); }
+.panel > header p { flex: 1 1 12rem; max-width: none; margin: 0; font-size: 0.875rem; }
 
 @media (max-width: 1100px) {
   .page { display: flex; flex-direction: column; padding-inline: 0.75rem; }
   .masthead p { display: none; }
+
+  /* The plans stay on top, and the passengers go below the results. */
+  .sidebar { display: contents; }
+  .sidebar > :last-child { order: 1; }
+}
+
+@media (max-width: 760px) {
+  .overview [role="tablist"] { width: 100%; }
+  .overview [role="tab"] { flex: 1; }
 }

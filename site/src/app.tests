@@ -1,5 +1,6 @@
 import test_tabs { BrowserTab, css, open_tab }
 import ./rules/cabin { seat }
+import ./views/figures { open_with_results }
 
 with test_tabs
 
@@ -31,4 +32,15 @@ test "a digit chooses a group, unless it's typed in a plan's name" {
   tab.press("3")
   tab.press_in("Plan name", "5")
   expect tab.attribute("Group 3", "aria-pressed") == "true"
+}
+
+test "both modes fit a phone and a tablet" {
+  tab = open_with_results()
+  for width in [360, 800] {
+    tab.resize(width, 800)
+    for mode in ["Watch it board", "Paint the groups"] {
+      tab.click(mode)
+      expect not tab.overflows_horizontally(css("html"))
+    }
+  }
 }

@@ -4,7 +4,7 @@ import ./holdups { Cost }
 import ./load { ticks_per_second }
 
 pub table Measure | title: Str       | explanation: Str {
-  people          | "People held up" | "People that each seat's occupant stops or stands up, on an average flight."
+  people          | "People held up" | "How many people each seat's occupant holds up, on an average flight."
   blocking        | "Aisle blocking" | "Seconds that others lose while each seat's occupant stows a bag or sits, on an average flight."
   shuffles        | "Seat shuffles"  | "Seconds that others lose while each seat's occupant is let in, on an average flight."
 }

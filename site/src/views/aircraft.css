@@ -1,5 +1,8 @@
-.aircraft { display: block; width: 100%; user-select: none; -webkit-user-select: none; }
+.sky { overflow: clip; background: var(--sky); }
+
+.aircraft { display: block; width: 100%; overflow: visible; user-select: none; -webkit-user-select: none; }
 .aircraft :global(text) { text-anchor: middle; dominant-baseline: central; }
+.upright { max-width: 16rem; margin-inline: auto; }
 .upright :global(text) { rotate: -90deg; transform-box: fill-box; transform-origin: center; }
 
 .wing { fill: var(--wing); }

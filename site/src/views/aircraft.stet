@@ -7,7 +7,7 @@ const fuselage = "M 110 -120 C 40 -120 2 -40 2 0 C 2 40 40 120 110 120 H 1085 "
   + "C 1140 120 1198 36 1198 0 C 1198 -36 1140 -120 1085 -120 Z"
 
 const windshield = "M 44 -46 Q 16 0 44 46 L 56 38 Q 36 0 56 -38 Z"
-const wings = "M 440 -100 L 480 -170 H 700 L 690 -100 V 100 L 700 170 H 480 L 440 100 Z"
+const wings = "M 440 -100 L 620 -420 H 736 L 690 -100 V 100 L 736 420 H 620 L 440 100 Z"
 const tailplane = "M 1110 -80 L 1176 -170 H 1204 L 1188 0 L 1204 170 H 1176 L 1110 80 Z"
 
 // `apron` is extra room on the door's side.
@@ -19,23 +19,25 @@ pub view Aircraft(children: view(), apron: F64 = 0.0, ...svg) {
     "0 {-half_width} {length} {@width}"
   }
 
-  <svg class="aircraft" class.upright={screen.is_upright} viewBox={@view_box} ...>
-    <g transform={if screen.is_upright { "rotate(90)" } else { "rotate(0)" }}>
-      <g aria-hidden="true">
-        <path class="wing" d={wings}/>
-        <path class="wing" d={tailplane}/>
-        <path class="fuselage" d={fuselage}/>
-        <path class="windshield" d={windshield}/>
-        for row in 0..row_count { <text class="marking" x={row_x(row)}>"{row + 1}"</text> }
-        for column in 0..column_count {
-          <text class="marking" x={row_x(row_count) - 4.0} y={column_y(column)}>
-            {letter(column)}
-          </text>
-        }
+  <div class="sky">
+    <svg class="aircraft" class.upright={screen.is_upright} viewBox={@view_box} ...>
+      <g transform={if screen.is_upright { "rotate(90)" } else { "rotate(0)" }}>
+        <g aria-hidden="true">
+          <path class="wing" d={wings}/>
+          <path class="wing" d={tailplane}/>
+          <path class="fuselage" d={fuselage}/>
+          <path class="windshield" d={windshield}/>
+          for row in 0..row_count { <text class="marking" x={row_x(row)}>"{row + 1}"</text> }
+          for column in 0..column_count {
+            <text class="marking" x={row_x(row_count) - 4.0} y={column_y(column)}>
+              {letter(column)}
+            </text>
+          }
+        </g>
+        children()
       </g>
-      children()
-    </g>
-  </svg>
+    </svg>
+  </div>
 }
 
 // A seat takes its color from `--seat`, and that of its label from `--seat-text`.

@@ -14,12 +14,18 @@ pub view Help() {
     <dialog.Dialog class="help" aria-label="How it works" on.close={@is_open = false}>
       <header>
         <h2>"How it works"</h2>
-        <button class="ghost icon" aria-label="Close" on.click={@is_open = false}><Icon name={icons.x}/></button>
+        <button class="ghost icon" aria-label="Close" on.click={@is_open = false}>
+          <Icon name={icons.x}/>
+        </button>
       </header>
-      <p>"The passengers are made up, and the timings are guesses. Trust the differences between plans more than the minutes themselves."</p>
+      <p>
+        "The passengers are made up, and the timings are guesses. Trust the differences between plans more than the minutes themselves."
+      </p>
       <Assumptions/>
       <h3>"Keys"</h3>
-      <p>"In the cabin, the arrows move from seat to seat. Enter paints one, and Shift paints as you go. Escape abandons a drag."</p>
+      <p>
+        "In the cabin, the arrows move from seat to seat. Enter paints one, and Shift paints as you go. Escape abandons a drag."
+      </p>
       <shortcuts.Sheet commands={commands.all}/>
     </dialog.Dialog>
   }
@@ -28,14 +34,24 @@ pub view Help() {
 view Assumptions() {
   <dl class="assumptions">
     <dt>"At the gate"</dt>
-    <dd>"Groups are called in order, and a pass takes 3 seconds to scan. A family of two to four sits together, and boards together with the earliest group that any of them holds."</dd>
+    <dd>
+      "Groups are called in order, and a pass takes 3 seconds to scan. A family of two to four sits together, and boards together with the earliest group that any of them holds."
+    </dd>
     <dt>"In the aisle"</dt>
-    <dd>"There's room for one person beside each row, and nobody overtakes. People take 1 to 2 seconds to walk a row."</dd>
+    <dd>
+      "There's room for one person beside each row, and nobody overtakes. People take 1 to 2 seconds to walk a row."
+    </dd>
     <dt>"Bags"</dt>
-    <dd>"Each of the 20 bins holds 6 bags, and lifting one takes 5 to 18 seconds. Someone who sees that both of their bins are full stops a row short of them, if there's room there. Otherwise they hunt from their own row, at 2 seconds for each full bin, and after six bins the crew takes over."</dd>
+    <dd>
+      "Each of the 20 bins holds 6 bags, and lifting one takes 5 to 18 seconds. Someone who sees that both of their bins are full stops a row short of them, if there's room there. Otherwise they hunt from their own row, at 2 seconds for each full bin, and after six bins the crew takes over."
+    </dd>
     <dt>"Seats"</dt>
-    <dd>"Sitting down takes 2 to 4 seconds, and 8 more for each neighbor who has to stand. Those neighbors need free space in the aisle to stand in."</dd>
+    <dd>
+      "Sitting down takes 2 to 4 seconds, and 8 more for each neighbor who has to stand. Those neighbors need free space in the aisle to stand in."
+    </dd>
     <dt>"Hold-ups"</dt>
-    <dd>"A queue is charged to whoever has stopped at its head, and a shuffle to whoever is being let in. Waiting in the aisle and on the jet bridge counts. Waiting at the gate, or behind a slow walker, doesn't."</dd>
+    <dd>
+      "A queue is charged to whoever has stopped at its head, and a shuffle to whoever is being let in. Waiting in the aisle and on the jet bridge counts. Waiting at the gate, or behind a slow walker, doesn't."
+    </dd>
   </dl>
 }

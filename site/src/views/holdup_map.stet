@@ -11,6 +11,7 @@ var measure = Measure.people
 pub view HoldupMap() {
   <section class="panel" aria-label="Hold-ups">
     <header>
+      <h2>"Hold-ups"</h2>
       <div class="segmented" role="group" aria-label="Shade by">
         for choice in Measure.all {
           <button aria-pressed={choice == @measure} on.click={@measure = choice}>

@@ -16,10 +16,20 @@
 .swatch small { color: inherit; font-size: 0.68rem; }
 .swatch[aria-pressed="true"] { box-shadow: 0 0 0 2px var(--card), 0 0 0 4px var(--foreground); }
 
-.tools { display: flex; align-items: center; gap: 0.25rem; margin-inline-start: auto; }
+.tools { display: flex; align-items: center; gap: 0.9rem; margin-inline-start: auto; }
 
 /* A finger can still scroll the page. Once a drag has begun sideways, it paints in any direction. */
 :global(#painter) { touch-action: pan-y pinch-zoom; }
+@media not (any-pointer: coarse) { .touch-hint { display: none; } }
+
 :global(#painter .seat) { cursor: crosshair; outline: none; }
 :global(#painter .seat:hover .cushion),
 :global(#painter .seat:focus-visible .cushion) { stroke: var(--foreground); stroke-width: 2.5; }
+
+/* The aircraft is taller than a phone's screen, so the colors stay in reach. */
+@media (max-width: 760px) {
+  header { position: sticky; top: 0; z-index: 1; border-bottom: 1px solid var(--border); background: var(--card); }
+  .swatches { flex: 1 0 100%; }
+  .swatch { flex: 1; }
+  .tools { margin-inline-start: 0; }
+}

@@ -11,7 +11,10 @@ pub view Painter() {
   <section class="panel" aria-label="Boarding groups">
     <header>
       <Swatches/>
-      <p class="muted">"Pick a group, then drag over seats. Group 1 boards first."</p>
+      <p class="muted">
+        "Pick a group, then drag over seats. Group 1 boards first."
+        <span class="touch-hint">" Begin a drag sideways, or it scrolls."</span>
+      </p>
       <Tools/>
     </header>
     <Seats/>
@@ -46,14 +49,15 @@ view Tools() {
         </button>
       }
     </div>
-    <button
-      class="ghost"
-      aria-pressed={brush.is_mirrored}
-      data-tip="Paint both sides of the aisle at once"
-      on.click={brush.toggle_mirror()}
-    >
+    <label data-tip="Paint both sides of the aisle at once">
+      <input
+        type="checkbox"
+        role="switch"
+        checked={brush.is_mirrored}
+        on.change={brush.toggle_mirror()}
+      />
       "Mirror"
-    </button>
+    </label>
   </div>
 }
 

@@ -1,4 +1,4 @@
-import test_tabs { BrowserTab, css, open_tab }
+import test_tabs { BrowserTab, css, open_blank_tab, open_tab }
 import ../app { groups_shown }
 import ../rules/cabin { seat }
 
@@ -94,4 +94,22 @@ test "two tabs keep each other's strokes, and can't undo them" {
   first.click(at_seat("1A"))
   second.click(at_seat("2A"))
   expect groups_shown(first, "1A 2A") == "44" and first.is_disabled("Undo")
+}
+
+test "a finger paints if it starts sideways, and paints nothing if it scrolls the page" {
+  tab = open_blank_tab()
+  tab.add_touch_screen()
+  tab.resize(390, 1200)
+  tab.visit("/")
+
+  tab.finger_down(at_seat("2A"), 8.0, 8.0)
+  tab.finger_move(at_seat("2C"), 8.0, 8.0)
+  tab.finger_move(at_seat("3C"), 8.0, 8.0)
+  tab.finger_up()
+  expect groups_shown(tab, "2A 3C 3D") == "116"
+
+  tab.finger_down(at_seat("5F"), 8.0, 8.0)
+  tab.finger_move(at_seat("2F"), 8.0, 8.0)
+  tab.finger_up()
+  expect groups_shown(tab, "5F 4F 2F") == "666"
 }

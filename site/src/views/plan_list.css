@@ -21,12 +21,12 @@ ul { display: grid; gap: 0.25rem; margin: 0; padding: 0; list-style: none; }
 .plan-time b { color: var(--foreground); }
 .plan .thumbnail { grid-row: span 2; }
 
-.pattern { display: grid; }
+.pattern { display: grid; padding: 0.3rem 0.25rem; }
 
 .thumbnail { flex: none; width: 4.5rem; height: auto; border-radius: 4px; }
 .thumbnail path { fill: var(--seat); }
 
 @media (max-width: 1100px) {
-  ul { grid-template-columns: repeat(auto-fill, minmax(10rem, 1fr)); }
+  ul { grid-template-columns: repeat(auto-fill, minmax(min(13rem, 48%), 1fr)); }
   .thumbnail { width: 2.6rem; }
 }

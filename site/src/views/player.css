@@ -6,8 +6,9 @@ input { flex: 1 1 8rem; width: auto; }
 .key { padding: 0.7rem 0.9rem; }
 .key li::before { box-sizing: border-box; width: 1em; height: 1em; vertical-align: -0.15em; }
 .key .ring::before { border: 2.5px solid var(--task); background: none; }
+.key .full-bin::before { height: 0.45em; border-radius: 2px; background: var(--foreground); vertical-align: 0.1em; }
 .key .family::before { border: 0.33em solid #4338ca; background: white; }
 
 @media (max-width: 760px) {
-  .lanes { display: grid; grid-auto-columns: minmax(0, 15rem); grid-auto-flow: column; justify-content: center; }
+  .lanes { display: grid; grid-auto-columns: minmax(0, 1fr); grid-auto-flow: column; }
 }

@@ -102,6 +102,7 @@ view Key() {
   <ul class="key">
     for cause in Cause.all { <li class="ring task-{cause.name}">{cause.title}</li> }
     <li class="task-waiting">"Held up"</li>
+    <li class="full-bin">"Full bin"</li>
     <li class="family">"In a family, colored by the group it boards with"</li>
   </ul>
 }

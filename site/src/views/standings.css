@@ -9,7 +9,7 @@
 .standings :global(.spread-cell) { width: 45%; }
 
 .spread { display: block; width: 100%; min-width: 13rem; height: 42px; overflow: visible; }
-.spread path { fill: var(--primary); opacity: 0.5; }
+.spread path { fill: var(--primary-text); opacity: 0.55; }
 .spread text { fill: var(--muted-foreground); font-size: 10px; text-anchor: middle; }
 .grid { stroke: var(--border); }
 .typical, .slow { stroke: var(--foreground); stroke-width: 1.5; }
