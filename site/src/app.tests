@@ -1,4 +1,4 @@
-import test_tabs { BrowserTab, css, open_tab }
+import test_tabs { BrowserTab, css, open_tab, wait }
 import ./rules/cabin { seat }
 import ./views/figures { open_with_results }
 
@@ -43,4 +43,40 @@ test "both modes fit a phone and a tablet" {
       expect not tab.overflows_horizontally(css("html"))
     }
   }
+}
+
+test "saved plans that can't be read give way to the usual ones" {
+  tab = open_tab("/")
+  tab.store(:local, "workspace", `{"plans": [], "open_at": 3}`)
+  tab.reload()
+  expect tab.count(css(".plan-name")) == 4 and groups_shown(tab, "1A 30A") == "61"
+}
+
+test "a flight with nobody on it takes no time, and can still be watched" {
+  tab = open_tab("/")
+  crowd = `{"seats_sold": 0, "with_bags": 0, "in_families": 0}`
+  tab.store(:local, "trial", "\{\"crowd\": {crowd}, \"flights\": 20}")
+  wait(1s)
+  expect tab.texts(css(".figures dd")) == ["0:00", "0:00", "0:00", "0"]
+  tab.click("Watch it board")
+  expect tab.texts(css(".lane .badge")) == ["Done in 0:00", "Done in 0:00"]
+}
+
+test "watching can begin before the first results are in" {
+  tab = open_tab("/")
+  tab.click("20 flights")
+  tab.set_frame_rate(2)
+  tab.click("Watch it board")
+  expect tab.count(css(".lane")) == 0
+  wait(1s)
+  expect tab.count(css(".lane")) == 2
+}
+
+test "clicking and typing at random breaks nothing" {
+  set_time_limit(5m)
+  tab = open_with_results()
+  tab.type("Seats sold", "10")
+  tab.set_frame_rate(2)
+  tab.click("Watch it board")
+  tab.run_random_steps(60)
 }
