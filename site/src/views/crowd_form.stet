@@ -12,7 +12,7 @@ pub view CrowdForm() {
     <header>
       <h2>"Passengers"</h2>
       <p class="muted">
-        "Every plan boards the same {passenger_count(@crowd)} people on each flight."
+        "Each flight has {passenger_count(@crowd)} made-up people, the same for every plan."
       </p>
     </header>
     <Slider

@@ -59,7 +59,7 @@ test "the sliders change every plan's passengers, and are remembered" {
   })
 
   expect tab.texts(css(".plan-time b")) == expected
-  expect tab.is_visible("Every plan boards the same 90 people on each flight.")
+  expect tab.is_visible("Each flight has 90 made-up people, the same for every plan.")
 }
 
 test "figures are marked as out of date until a stroke has been tried" {

@@ -37,12 +37,15 @@ pub view HoldupMap() {
 view ShadedSeats(study: Study) {
   live shades = @measure.shades(study.costs)
 
+  // On a quiet flight, whole numbers would nearly all be 0.
+  live is_quiet = study.costs.all(cost => @measure.per_flight(cost, study.trial.flights) < 5.0)
+
   <Aircraft id="holdups" role="group" aria-label="Seats shaded by {@measure.title}">
     for seat in 0..seat_count {
       details = describe(study, seat)
       <SeatShape
         seat={seat}
-        label={average(study, seat, @measure).to_fixed(0)}
+        label={average(study, seat, @measure).to_fixed(if @is_quiet { 1 } else { 0 })}
         class="shade-{@shades[seat]}"
         role="img"
         aria-label={details}

@@ -1,5 +1,6 @@
 import test_tabs { BrowserTab, css, wait }
 import ../rules/cabin { seat }
+import ../rules/load { Crowd }
 import ./figures { open_with_results, study_of }
 
 with test_tabs
@@ -57,4 +58,12 @@ test "a plan with no shuffles says so" {
   wait(1s)
   expect tab.is_visible("Nobody was held up in this way.")
   expect tab.count(css("#holdups .shade-0")) == 180
+}
+
+test "on a nearly empty flight, the seats show tenths" {
+  tab = open_with_results()
+  tab.type("Seats sold", "10")
+  wait(1s)
+  costs = study_of(:back_to_front, Crowd { seats_sold: 10 }).costs
+  expect labels(tab) == costs.map(it => (F64(it.people) / 20.0).to_fixed(1))
 }
