@@ -46,6 +46,11 @@ pub fn Study.new(trial: Trial, painting: Painting) -> Study {
 data Outcome { ticks: Int, costs: List<Cost>, early_boarders: Int }
 
 fn fly(passengers: [Passenger], painting: Painting) -> Outcome {
+  // Those who are boarded are just those who were lined up, in that order.
+  claim before boarding.board(boarded, _) {
+    boarded == gate.line_up(passengers, painting).map(it => it.passenger)
+  }
+
   called = gate.line_up(passengers, painting)
   line = called.map(it => it.passenger)
   var ledger = Ledger(), ticks = 0
