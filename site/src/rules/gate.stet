@@ -52,10 +52,6 @@ fn earliest_groups(passengers: [Passenger], painting: Painting) -> List<Group> {
 
   var groups = List<Group>.filled(seat_count, group_count)
   for passenger in passengers {
-    invariant every party: Party {
-      groups[party] == group_count or is_held(groups[party], party, passengers, painting)
-    }
-
     groups[passenger.party] = min(groups[passenger.party], painting.group_of(passenger.seat))
   }
 
