@@ -84,3 +84,14 @@ test "changes that come while flights are being boarded are all counted" {
   wait(1s)
   expect figures(tab)[0] == written(seconds_at(study_of(:outside_in, Crowd { seats_sold: 40 }), 10))
 }
+
+test "the list gives each plan its own times and picture" {
+  tab = open_with_results()
+  study = study_of(:outside_in)
+  (typical, slow) = (written(seconds_at(study, 10)), written(seconds_at(study, 18)))
+  expect tab.texts(css(".plan-time"))[1] == "{typical} · slow {slow}"
+
+  // Group 1 is the windows, which are along the bottom and the top.
+  windows = tab.attribute(css("[aria-label='Open Outside in'] .group-1"), "d") else ""
+  expect windows.starts_with("M0 17h2v3h-2zM0 0h2v3h-2zM2 17h2v3h-2z")
+}

@@ -67,3 +67,23 @@ test "on a nearly empty flight, the seats show tenths" {
   costs = study_of(:back_to_front, Crowd { seats_sold: 10 }).costs
   expect labels(tab) == costs.map(it => (F64(it.people) / 20.0).to_fixed(1))
 }
+
+test "the bar gives each cause its share of the lost time" {
+  tab = open_with_results()
+  costs = study_of(:back_to_front).costs
+  total = F64(costs.sum(it => it.ticks.sum()))
+  for i, name in ["stowing", "hunting", "sitting", "shuffling"] {
+    share = (100.0 * F64(costs.sum(it => it.ticks[i])) / total).round_to(1)
+    expect tab.attribute(css(".bar .task-{name}"), "style") == "width: {share}%;"
+  }
+}
+
+test "a seat's tooltip gives all three of its figures" {
+  tab = open_with_results()
+  cost = study_of(:back_to_front).costs[seat("21A")]
+  people = (F64(cost.people) / 20.0).to_fixed(1)
+  blocking = (F64(cost.ticks[..3].sum()) / 40.0).to_fixed(1)
+  shuffles = (F64(cost.ticks[3]) / 40.0).to_fixed(1)
+  expect tab.attribute(css("#holdups [aria-label^='21A ']"), "data-tip")
+    == "21A holds up {people} people. They lose {blocking} s to aisle blocking and {shuffles} s to seat shuffles."
+}

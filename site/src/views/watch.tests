@@ -1,7 +1,9 @@
 import test_tabs { BrowserTab, css, wait }
+import ../rules/aisle { Spot }
 import ../rules/cabin { seat_name }
 import ../rules/load { Crowd }
 import ../rules/patterns { Pattern }
+import ../rules/replay { Replay }
 import ./figures { open_with_results, seconds_at, study_of, written }
 
 with test_tabs
@@ -115,4 +117,36 @@ test "people in the aisle are drawn apart, and each ends up drawn in their own s
 
   bags = min(people.count(it => it.bag is not none), 120)
   expect tab.count(css(".lane:first-child .bin .bag")) == bags
+}
+
+fn ring_for(spot: Spot) -> Text {
+  if spot.ticks_left == 0 { return "waiting" }
+  match spot.task {
+    :carrying => "walking"
+    :standing => "shuffling"
+    else => spot.task.name
+  }
+}
+
+test "in the middle of a shuffle, everyone is drawn in their place, group and task" {
+  tab = watching()
+  replay = Replay(study_of(:back_to_front), flight_ranked(10))
+  var tick = 900
+  while not replay.scene_at(tick).people.any(it => it.spot?.task == :standing) { tick += 1 }
+  tab.type("Time", "{tick}")
+
+  people = replay.scene_at(tick).people
+  expect tab.texts(css(".seated"))[0] == "{people.count(it => it.spot is none)} of 162 seated"
+  expect tab.count(css(".lane:first-child .family")) == people.count(it => it.is_in_family)
+  for person in people {
+    spot = person.spot else continue
+    name = seat_name(person.seat)
+    drawn = ".lane:first-child .group-{person.group}[data-seat='{name}'] .task-{ring_for(spot)}"
+    expect tab.count(css(drawn)) == 1
+
+    // Cell 12 is beside row 1.
+    if spot.cell >= 12 {
+      expect (position(tab, name) else "").contains("translate: {130 + 32 * (spot.cell - 12)}px")
+    }
+  }
 }
