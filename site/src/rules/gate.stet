@@ -35,6 +35,16 @@ pub fn line_up(passengers: [Passenger], painting: Painting) -> List<Called> {
     }
   }
 
+  // Within a group, parties keep the order that they reached the gate in, whatever their sizes
+  // and seats.
+  claim every later in 0..result.size {
+    every earlier in 0..later {
+      if result[earlier].group == result[later].group {
+        result[earlier].passenger.party <= result[later].passenger.party
+      }
+    }
+  }
+
   groups = earliest_groups(passengers, painting)
 
   // A family sends its window seat in first, so that its members seldom stand up for each other.

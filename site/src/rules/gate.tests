@@ -1,4 +1,5 @@
-import ./cabin { seat, seat_name }
+import ./cabin { column_of, row_of, seat, seat_name }
+import ./load { Crowd }
 import ./patterns { Pattern }
 
 fn traveler(name: Str, party: Party) -> Passenger {
@@ -29,4 +30,79 @@ test "an empty seat's color calls nobody early" {
 
 test "an empty flight has an empty line" {
   expect line_up([], Pattern.one_group.painting()).is_empty()
+}
+
+// A party as it comes through the gate, and which quarter of its flight's parties it's in.
+data Arrival { leader: Passenger, size: Int, quarter: Int }
+
+// The parties of 300 flights, in the order that they board when everyone is called at once.
+fn arrivals() -> List<Arrival> {
+  var all = List<Arrival>()
+  for flight in 1..=300 {
+    var parties = List<Arrival>()
+    for called in line_up(load.passengers(Crowd {}, flight), Pattern.one_group.painting()) {
+      if parties.last()?.leader.party == called.passenger.party {
+        parties[parties.size - 1].size += 1
+      } else {
+        parties.push(Arrival { leader: called.passenger, size: 1, quarter: 0 })
+      }
+    }
+
+    for i, party in parties { all.push(Arrival { ..party, quarter: 4 * i / parties.size }) }
+  }
+
+  all
+}
+
+// Says whether a count is within four standard deviations of what chance would give.
+fn is_by_chance(count: Int, tries: Int, odds: F64) -> Bool {
+  tries >= 1000
+    and (F64(count) - F64(tries) * odds).abs() <= 4.0 * (F64(tries) * odds * (1.0 - odds)).sqrt()
+}
+
+// Says whether parties of this kind are as likely as any others to be in each quarter of the line.
+fn is_spread_evenly(all: [Arrival], is_of_kind: fn(Arrival) -> Bool) -> Bool {
+  kind = all.filter(is_of_kind)
+  [0, 1, 2, 3].all(quarter => {
+    odds = F64(all.count(it => it.quarter == quarter)) / F64(all.size)
+    is_by_chance(kind.count(it => it.quarter == quarter), kind.size, odds)
+  })
+}
+
+test "a party's place in its group doesn't depend on its size, seats, bag or pace" {
+  all = arrivals()
+  for size in 1..=4 { expect is_spread_evenly(all, it => it.size == size) }
+  for block in 0..6 {
+    expect is_spread_evenly(all, it => row_of(it.leader.seat) / 5 == block)
+  }
+
+  for column in 0..6 {
+    expect is_spread_evenly(all, it => column_of(it.leader.seat) == column)
+  }
+
+  for pace in 2..=4 { expect is_spread_evenly(all, it => it.leader.pace == pace) }
+  expect is_spread_evenly(all, it => it.leader.bag is none)
+}
+
+// A line could be even over many flights, and still be in runs on each of them.
+test "neither families nor neighbors reach the gate in runs" {
+  all = arrivals()
+  pairs = List.filled_by(all.size - 1, i => (all[i], all[i + 1]))
+
+  after_families = pairs.filter(((first, _)) => first.size > 1)
+  family_odds = F64(after_families.size) / F64(pairs.size)
+  families = after_families.count(((_, second)) => second.size > 1)
+  expect is_by_chance(families, after_families.size, family_odds)
+
+  in_one_half = pairs.count(((a, b)) => row_of(a.leader.seat) / 15 == row_of(b.leader.seat) / 15)
+  expect is_by_chance(in_one_half, pairs.size, 0.5)
+}
+
+test "families are as likely to sit in one part of the cabin as in another" {
+  all = arrivals()
+  odds = F64(all.count(it => it.size > 1)) / F64(all.size)
+  for block in 0..6 {
+    here = all.filter(it => row_of(it.leader.seat) / 5 == block)
+    expect is_by_chance(here.count(it => it.size > 1), here.size, odds)
+  }
 }
