@@ -13,6 +13,17 @@ fn ticks_to_board(line: [Passenger]) -> Int {
   ticks
 }
 
+// How many ticks the last person in the line spends at the given spots, apart from waiting.
+pub fn ticks_spent(line: [Passenger], is_counted: fn(Spot) -> Bool) -> Int {
+  var ticks = 0
+  _ = board(line, boarding => {
+    :in_aisle(spot) = boarding.aisle.places[line.size - 1] else return
+    if spot.ticks_left > 0 and is_counted(spot) { ticks += 1 }
+  })
+
+  ticks
+}
+
 // What one person does from the gate to their seat, as (task, cell), leaving out the walking.
 fn stops(line: [Passenger], who: Size) -> List<(Task, Cell)> {
   var seen = List<(Task, Cell)>()

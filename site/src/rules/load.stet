@@ -37,6 +37,12 @@ pub fn passengers(crowd: Crowd, flight: Int) -> List<Passenger> {
     every earlier in 0..later { result[earlier].seat != result[later].seat }
   }
 
+  // People walk a row in 1 to 2 seconds, and lift a bag in 5 to 18, as "How it works" says.
+  claim every passenger in result { ticks_per_second <= passenger.pace <= 2 * ticks_per_second }
+  claim every passenger in result {
+    if passenger.bag is some(lift) { 5 * ticks_per_second <= lift <= 18 * ticks_per_second }
+  }
+
   var rng = random.new(flight)
   parties = book_seats(edit rng, crowd)
   var booked = List<Passenger>()
