@@ -32,6 +32,16 @@ pub type Boarding {
     if sitter is some(who) { who < @admitted and @line[who].seat == seat }
   }
 
+  // Nobody overtakes. Of two people who are on their way to their seats, the one who came through
+  // the gate first is further aft.
+  claim every earlier, ahead in @aisle.places {
+    every later, behind in @aisle.places {
+      if earlier < later and ahead is :in_aisle(a) and behind is :in_aisle(b) {
+        a.task == :standing or b.task == :standing or a.cell > b.cell
+      }
+    }
+  }
+
 // Nobody walks past their row, goes in anywhere else, or sits in a seat that isn't theirs.
 spec fn is_on_course(place: Place, ticket: Seat) -> Bool {
   match place {
