@@ -3,7 +3,8 @@
 import ./aisle { Aisle, Cell, Place, Spot, Task, Wait, bridge_cells, cell_beside, cell_count }
 import ./bins { Bin, Bins }
 import ./cabin { Seat, depth, seat_count, seats_in_the_way }
-import ./load { Passenger }
+import ./load { Passenger, has_no_seat_twice }
+import ./manners { is_in_step, is_in_the_way, nobody_passes_a_sitter, nobody_stands_for_nothing }
 
 // How many ticks things take, apart from walking and lifting, which vary from person to person.
 const ticks_to_scan_a_pass = 6
@@ -27,10 +28,17 @@ pub type Boarding {
   claim @aisle.places.size == @line.size and @admitted <= @line.size
   claim every who, place in @aisle.places { (place is :at_gate) == (who >= @admitted) }
   claim every who, place in @aisle.places { is_on_course(place, @line[who].seat) }
+  claim has_no_seat_twice(@line)
   claim @sitters.size == seat_count
   claim every seat, sitter in @sitters {
-    if sitter is some(who) { who < @admitted and @line[who].seat == seat }
+    if sitter is some(who) {
+      who < @admitted and @line[who].seat == seat and has_reached_seat(@aisle.places[who])
+    }
   }
+  claim every who, place in @aisle.places {
+    if has_reached_seat(place) { @sitters[@line[who].seat] == who }
+  }
+  claim nobody_stands_for_nothing(@aisle, @line)
 
   // Nobody overtakes. Of two people who are on their way to their seats, the one who came through
   // the gate first is further aft.
@@ -53,6 +61,10 @@ spec fn is_on_course(place: Place, ticket: Seat) -> Bool {
       :standing => cell_beside(ticket) < spot.cell <= cell_beside(ticket) + 2
     }
   }
+}
+
+spec fn has_reached_seat(place: Place) -> Bool {
+  place is :seated(_) or (place is :in_aisle(spot) and spot.task == :standing)
 }
 
 // Boarding can't jam, because this measure of what's left to do falls at every tick. Whoever is
@@ -85,6 +97,8 @@ spec fn Boarding.is_clear_from(self, first: Int) -> Bool {
 
 // Boards everyone, and shows `watch` each tick as it ends.
 pub fn board(line: [Passenger], watch: fn(Boarding)) -> Boarding {
+  proved require has_no_seat_twice(line)
+
   // Boarding always comes to an end, with every passenger in their assigned seat.
   claim terminates
   claim result.aisle.places.size == line.size
@@ -92,6 +106,7 @@ pub fn board(line: [Passenger], watch: fn(Boarding)) -> Boarding {
 
   var boarding = Boarding { line, aisle: Aisle(line.size) }
   while not boarding.is_over() {
+    invariant is_in_step(boarding.aisle, line, 0)
     decreases boarding.work_left()
 
     boarding.tick()
@@ -107,13 +122,18 @@ fn Boarding.is_over(self) -> Bool {
 
 // People move from the tail forward, so that each can step into a cell that has just been left.
 fn Boarding.tick(edit self) {
-  proved require not @is_over()
+  proved require not @is_over() and is_in_step(@aisle, @line, 0)
   claim never panics
   claim @work_left() < old @work_left() and @line == old @line
+  claim is_in_step(@aisle, @line, 0)
+
+  // Nobody goes in past a seated neighbor.
+  claim nobody_passes_a_sitter(@aisle, @line)
 
   for cell in reverse 0..cell_count {
     invariant @work_left() < old @work_left()
       or (identical(self, old self) and @is_clear_from(cell))
+    invariant is_in_step(@aisle, @line, cell)
 
     if @aisle.occupant(cell) is some((who, spot)) { @take_turn(who, spot) }
   }
@@ -131,6 +151,8 @@ fn Boarding.admit_next(edit self) {
 
 fn Boarding.take_turn(edit self, who: Size, spot: Spot) {
   proved require @aisle.places.get(who) == :in_aisle(spot)
+  proved require is_in_step(@aisle, @line, spot.cell + 1)
+  claim is_in_step(@aisle, @line, spot.cell)
   claim @work_left() <= old @work_left()
   claim if (old self).is_clear_from(spot.cell + 1) { @work_left() < old @work_left() }
 
@@ -198,11 +220,13 @@ fn Boarding.start_stowing(edit self, who: Size, spot: Spot) {
 fn Boarding.go_in(edit self, who: Size, spot: Spot) {
   proved require @aisle.places.get(who) == :in_aisle(spot) and not is_going_in(spot.task)
   proved require spot.cell == cell_beside(@line[who].seat)
+  proved require is_in_step(@aisle, @line, spot.cell + 1)
+  claim is_in_step(@aisle, @line, spot.cell)
   claim @work_left() <= old @work_left()
   claim if (old self).is_clear_from(spot.cell + 1) { @work_left() < old @work_left() }
 
   seat = @line[who].seat
-  in_the_way = seats_in_the_way(seat).filter_map(other => @sitters[other])
+  in_the_way = @neighbors_in_the_way(seat)
   if @aisle.cells[spot.cell + 1..spot.cell + 1 + in_the_way.size].any(it => it is not none) {
     @aisle.put(who, doing(spot.task, spot.cell, 0))
     return
@@ -219,6 +243,17 @@ fn Boarding.go_in(edit self, who: Size, spot: Spot) {
 
     @aisle.put(neighbor, doing(:standing, spot.cell + in_the_way.size - order, ticks))
   }
+}
+
+// Those who have already reached the seats between this one and the aisle.
+fn Boarding.neighbors_in_the_way(self, seat: Seat) -> List<Size> {
+  claim result.size <= 2 and if result.size == 2 { result[0] != result[1] }
+  claim every who in result { who < @line.size }
+  claim every who, place in @aisle.places {
+    result.has(who) == (has_reached_seat(place) and is_in_the_way(@line[who].seat, seat))
+  }
+
+  seats_in_the_way(seat).filter_map(other => @sitters[other])
 }
 
 fn is_going_in(task: Task) -> Bool { task is :sitting | :shuffling | :standing }

@@ -1,6 +1,6 @@
 // Lines a flight's passengers up in the order that a painting calls them.
 import ./cabin { depth, seat_count }
-import ./load { Party, Passenger }
+import ./load { Party, Passenger, has_no_seat_twice }
 import ./painting { Group, Painting, group_count }
 
 // A passenger in the line, with the group that they board in.
@@ -9,6 +9,7 @@ pub data Called { passenger: Passenger, group: Group }
 pub fn line_up(passengers: [Passenger], painting: Painting) -> List<Called> {
   // A painting changes the order of the line, but not who's in it, their bags or their speeds.
   claim is_permutation(result.map(it => it.passenger), passengers)
+  claim if has_no_seat_twice(passengers) { has_no_seat_twice(result.map(it => it.passenger)) }
 
   // Everyone boards with the earliest group that anyone in their party holds.
   claim every called in result {

@@ -30,12 +30,16 @@ pub data Passenger {
   bag: Ticks?,
 }
 
+pub spec fn has_no_seat_twice(passengers: [Passenger]) -> Bool {
+  every later in 0..passengers.size {
+    every earlier in 0..later { passengers[earlier].seat != passengers[later].seat }
+  }
+}
+
 // The same crowd and flight number always give the same passengers.
 pub fn passengers(crowd: Crowd, flight: Int) -> List<Passenger> {
   // No seat is sold twice.
-  claim every later in 0..result.size {
-    every earlier in 0..later { result[earlier].seat != result[later].seat }
-  }
+  claim has_no_seat_twice(result)
 
   // People walk a row in 1 to 2 seconds, and lift a bag in 5 to 18, as "How it works" says.
   claim every passenger in result { ticks_per_second <= passenger.pace <= 2 * ticks_per_second }

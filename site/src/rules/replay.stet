@@ -19,6 +19,8 @@ pub fn Replay.new(study: Study, flight: Int) -> Replay {
 }
 
 fn record(line: [Called]) -> Replay {
+  proved require load.has_no_seat_twice(line.map(it => it.passenger))
+
   var frames: List<Frame> = [Frame { admitted: 0, in_aisle: [], bags: Bins().bags }]
   passengers = line.map(it => it.passenger)
   _ = boarding.board(passengers, now => frames.push(frame_of(now)))

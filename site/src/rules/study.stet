@@ -4,7 +4,7 @@ import ./boarding
 import ./cabin { seat_count }
 import ./gate
 import ./holdups { Cause, Cost, Ledger }
-import ./load { Crowd, Passenger, ticks_per_minute }
+import ./load { Crowd, Passenger, has_no_seat_twice, ticks_per_minute }
 import ./painting { Painting }
 
 pub type FlightCount = Int where 1 <= it <= 500
@@ -46,6 +46,8 @@ pub fn Study.new(trial: Trial, painting: Painting) -> Study {
 data Outcome { ticks: Int, costs: List<Cost>, early_boarders: Int }
 
 fn fly(passengers: [Passenger], painting: Painting) -> Outcome {
+  proved require has_no_seat_twice(passengers)
+
   // Those who are boarded are just those who were lined up, in that order.
   claim before boarding.board(boarded, _) {
     boarded == gate.line_up(passengers, painting).map(it => it.passenger)
