@@ -4,7 +4,10 @@ import ./aisle { Aisle, Cell, Place, Spot, Task, Wait, bridge_cells, cell_beside
 import ./bins { Bin, Bins }
 import ./cabin { Seat, depth, seat_count, seats_in_the_way }
 import ./load { Passenger, has_no_seat_twice }
-import ./manners { is_in_step, is_in_the_way, nobody_passes_a_sitter, nobody_stands_for_nothing }
+import ./manners {
+  is_in_step, is_in_the_way, is_one_tick_on, is_yet_to_move, nobody_passes_a_sitter,
+  nobody_stands_for_nothing,
+}
 
 // How many ticks things take, apart from walking and lifting, which vary from person to person.
 const ticks_to_scan_a_pass = 6
@@ -95,6 +98,20 @@ spec fn Boarding.is_clear_from(self, first: Int) -> Bool {
   every cell in first..cell_count { @aisle.cells[cell] is none }
 }
 
+// A turn moves the one whose turn it is. It stands others up only to let them in at their row.
+spec fn Boarding.has_moved_only(self, who: Size, spot: Spot, places: [Place]) -> Bool {
+  is_one_tick_on(:in_aisle(spot), @aisle.places[who], @line[who])
+    and every other, before in places {
+      other == who
+        or @aisle.places[other] == before
+        or (before is :seated(_)
+          and @aisle.places[other] is :in_aisle(to)
+          and to.task == :standing
+          and spot.cell == cell_beside(@line[other].seat)
+          and spot.task != :shuffling)
+    }
+}
+
 // Boards everyone, and shows `watch` each tick as it ends.
 pub fn board(line: [Passenger], watch: fn(Boarding)) -> Boarding {
   proved require has_no_seat_twice(line)
@@ -130,10 +147,35 @@ fn Boarding.tick(edit self) {
   // Nobody goes in past a seated neighbor.
   claim nobody_passes_a_sitter(@aisle, @line)
 
+  // Nobody skips a cell, walks back or cuts a task short.
+  claim every who, before in old @aisle.places {
+    is_one_tick_on(before, @aisle.places[who], @line[who])
+  }
+
+  // So no two people in the aisle ever change places, even if one of them has just stood up.
+  claim every one, first in old @aisle.places {
+    every other, second in old @aisle.places {
+      if first is :in_aisle(a) and second is :in_aisle(b) and a.cell < b.cell {
+        if @aisle.places[one] is :in_aisle(c) and @aisle.places[other] is :in_aisle(d) {
+          c.cell < d.cell
+        }
+      }
+    }
+  }
+
   for cell in reverse 0..cell_count {
     invariant @work_left() < old @work_left()
       or (identical(self, old self) and @is_clear_from(cell))
     invariant is_in_step(@aisle, @line, cell)
+    invariant @line == old @line
+    invariant every who, before in old @aisle.places {
+      if is_yet_to_move(before, cell) {
+        @aisle.places[who] == before
+      } else {
+        is_one_tick_on(before, @aisle.places[who], @line[who])
+          and not is_yet_to_move(@aisle.places[who], cell)
+      }
+    }
 
     if @aisle.occupant(cell) is some((who, spot)) { @take_turn(who, spot) }
   }
@@ -153,6 +195,7 @@ fn Boarding.take_turn(edit self, who: Size, spot: Spot) {
   proved require @aisle.places.get(who) == :in_aisle(spot)
   proved require is_in_step(@aisle, @line, spot.cell + 1)
   claim is_in_step(@aisle, @line, spot.cell)
+  claim @has_moved_only(who, spot, old @aisle.places)
   claim @work_left() <= old @work_left()
   claim if (old self).is_clear_from(spot.cell + 1) { @work_left() < old @work_left() }
 
@@ -219,9 +262,10 @@ fn Boarding.start_stowing(edit self, who: Size, spot: Spot) {
 // Those who are in the way stand in the cells just aft of the row, once there's room there.
 fn Boarding.go_in(edit self, who: Size, spot: Spot) {
   proved require @aisle.places.get(who) == :in_aisle(spot) and not is_going_in(spot.task)
-  proved require spot.cell == cell_beside(@line[who].seat)
+  proved require spot.cell == cell_beside(@line[who].seat) and spot.ticks_left <= 1
   proved require is_in_step(@aisle, @line, spot.cell + 1)
   claim is_in_step(@aisle, @line, spot.cell)
+  claim @has_moved_only(who, spot, old @aisle.places)
   claim @work_left() <= old @work_left()
   claim if (old self).is_clear_from(spot.cell + 1) { @work_left() < old @work_left() }
 

@@ -1,6 +1,6 @@
 // What people may do to each other as they board. None of this runs. The claims in boarding.stet
 // are written in it, so it shares no helper with the code that does the boarding.
-import ./aisle { Aisle, Spot, cell_beside }
+import ./aisle { Aisle, Place, Spot, cell_beside }
 import ./cabin { Seat }
 import ./load { Passenger }
 
@@ -33,6 +33,29 @@ pub spec fn nobody_stands_for_nothing(aisle: Aisle, line: [Passenger]) -> Bool {
         and is_in_the_way(line[who].seat, line[guest].seat)
     }
   }
+}
+
+// What can become of a passenger in one tick. They come in at the first cell, finish whatever they
+// begin, and walk aft a cell at a time at their own pace. They reach a seat only by going in to it.
+pub spec fn is_one_tick_on(before: Place, after: Place, passenger: Passenger) -> Bool {
+  match before {
+    :at_gate => after is :at_gate or (after is :in_aisle(to) and to.cell == 0)
+    :seated(_) => after == before or (after is :in_aisle(to) and to.task == :standing)
+    :in_aisle(from) if from.ticks_left > 1 => after is :in_aisle(to)
+      and to.cell == from.cell
+      and to.task == from.task
+      and to.ticks_left == from.ticks_left - 1
+    :in_aisle(from) if is_entering(from) => after is :seated(_)
+    :in_aisle(from) => after is :in_aisle(to)
+      and to.task != :standing
+      and (to.cell == from.cell or (to.cell == from.cell + 1 and to.ticks_left == passenger.pace))
+  }
+}
+
+// Says whether someone has yet to move in this tick, once the cells from `done` on have had their
+// turns.
+pub spec fn is_yet_to_move(place: Place, done: Int) -> Bool {
+  place is :at_gate or (place is :in_aisle(spot) and spot.cell < done)
 }
 
 // People take turns within a tick, so someone who stood up sits down a moment before their guest
