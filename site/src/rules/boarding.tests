@@ -7,6 +7,10 @@ pub fn traveler(name: Str, pace: Ticks = 2, bag: Ticks? = none) -> Passenger {
   Passenger { seat: seat(name), party: seat(name), pace, bag }
 }
 
+pub fn line_for(crowd: Crowd, flight: Int, pattern: Pattern) -> List<Passenger> {
+  gate.line_up(load.passengers(crowd, flight), pattern.painting()).map(it => it.passenger)
+}
+
 fn ticks_to_board(line: [Passenger]) -> Int {
   var ticks = 0
   _ = board(line, _ => ticks += 1)
@@ -107,7 +111,7 @@ test "people move one cell at a time, and each bag is stowed while there's room"
   pattern: Pattern,
 ) {
   set_time_limit(2m)
-  line = gate.line_up(load.passengers(crowd, flight), pattern.painting()).map(it => it.passenger)
+  line = line_for(crowd, flight, pattern)
   var before = List.filled(line.size, Place.at_gate)
   boarded = board(line, boarding => {
     for occupant in boarding.aisle.cells {

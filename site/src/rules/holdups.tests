@@ -1,5 +1,8 @@
-import ./boarding { board, traveler }
+import ./aisle { Place, Spot }
+import ./boarding { board, line_for, traveler }
 import ./cabin { seat }
+import ./load { Crowd }
+import ./patterns { Pattern }
 
 fn cost_of(name: Str, line: [Passenger]) -> Cost {
   var ledger = Ledger()
@@ -24,6 +27,14 @@ test "a shuffle is charged to the person going in, for those who stand and those
   expect cost_of("30A", line) == Cost { people: 3, ticks: [0, 0, 0, 40 + 40 + 38] }
 }
 
+test "a wait for room to shuffle, and the queue behind it, are charged to whoever has that room" {
+  // 3C lifts from tick 49 and sits from 109 to 113. From tick 49, 1A needs the cells beside rows 2
+  // and 3, though the first of them is empty. 20C is stuck behind from tick 53.
+  line = [traveler("1B"), traveler("1C"), traveler("3C", bag: 60), traveler("1A"), traveler("20C")]
+  expect cost_of("3C", line) == Cost { people: 2, ticks: [60 + 56, 0, 4 + 4, 0] }
+  expect cost_of("1A", line) == Cost { people: 3, ticks: [0, 0, 0, 3 * 40] }
+}
+
 test "a hunt is told apart from the lifting that follows it" {
   ahead = "3A 3B 3C 2A 2B 2C".words().list().map(name => traveler(name, bag: 10))
   line = ahead + [traveler("1C", bag: 10), traveler("9C")]
@@ -34,4 +45,78 @@ test "a hunt is told apart from the lifting that follows it" {
 
 test "walking slowly holds nobody up" {
   expect cost_of("30C", [traveler("30C", pace: 4), traveler("10C", pace: 2)]) == Cost {}
+}
+
+// What follows is a plain model of the blame. It doesn't scan the aisle as the ledger does. It asks
+// each person which cells they need, and follows who is in them to the head of the queue.
+
+data Walker { seat: Seat, spot: Spot }
+
+fn walker_in(cell: Int, walkers: [Walker]) -> Walker? {
+  walkers.first_where(it => it.spot.cell == cell)
+}
+
+fn cells_needed(walker: Walker, places: [Place]) -> Int {
+  if walker.spot.cell < 12 + walker.seat / 6 { return 1 }
+  toward_aisle: List<List<Int>> = [[1, 2], [1], [], [], [-1], [-1, -2]]
+  toward_aisle[walker.seat % 6].count(step => places.has(:seated(walker.seat + step)))
+}
+
+// This panics if someone is waiting although there's room for them.
+fn head_of_queue(walker: Walker, walkers: [Walker], places: [Place]) -> Walker {
+  if walker.spot.task == :standing {
+    return walker_in(12 + walker.seat / 6, walkers) else panic("someone stands for nobody")
+  }
+
+  if walker.spot.ticks_left > 0 { return walker }
+  for ahead in 1..=cells_needed(walker, places) {
+    blocker = walker_in(walker.spot.cell + ahead, walkers) else continue
+    return head_of_queue(blocker, walkers, places)
+  }
+
+  panic("someone waits for nobody")
+}
+
+pub fn plain_costs(line: [Passenger]) -> List<Cost> {
+  var costs = List.filled(seat_count, Cost {}), pairs = Set<(Seat, Seat)>()
+  _ = board(line, now => {
+    var walkers = List<Walker>()
+    for who, place in now.aisle.places {
+      if place is :in_aisle(spot) { walkers.push(Walker { seat: line[who].seat, spot }) }
+    }
+
+    for walker in walkers {
+      head = head_of_queue(walker, walkers, now.aisle.places)
+      cause = Cause.from_name(head.spot.task.name) else continue
+      if head.seat == walker.seat { continue }
+      costs[head.seat].ticks[Int(cause)] += 1
+      pairs.add((head.seat, walker.seat))
+    }
+  })
+
+  for (culprit, _) in pairs { costs[culprit].people += 1 }
+  costs
+}
+
+fn ledger_costs(line: [Passenger]) -> List<Cost> {
+  var ledger = Ledger()
+  _ = board(line, now => ledger.note(now.aisle, line))
+  ledger.by_seat
+}
+
+test "on a full flight, each seat is charged what the plain model says" {
+  line = line_for(Crowd { seats_sold: 100, with_bags: 90 }, 1, each(Pattern.all))
+  costs = ledger_costs(line)
+  expect costs == plain_costs(line)
+  expect Cause.all.all(cause => costs.any(cost => cost.ticks_for(cause) > 0))
+}
+
+test "on any flight, each seat is charged what the plain model says" (
+  crowd: Crowd,
+  flight: u8,
+  pattern: Pattern,
+) {
+  set_time_limit(2m)
+  line = line_for(crowd, flight, pattern)
+  expect ledger_costs(line) == plain_costs(line)
 }

@@ -1,4 +1,5 @@
-import ./boarding { traveler }
+import ./boarding { line_for, traveler }
+import ./holdups { plain_costs }
 import ./patterns { Pattern }
 
 fn study_of(pattern: Pattern, crowd: Crowd = Crowd {}) -> Study {
@@ -57,5 +58,15 @@ test "a study's costs are the sum of its flights' costs" {
   for seat, cost in study.costs {
     expect cost.people == first.costs[seat].people + second.costs[seat].people
     expect cost.ticks.sum() == first.costs[seat].ticks.sum() + second.costs[seat].ticks.sum()
+  }
+}
+
+test "a study charges each seat, cause by cause, what the plain model does for its flights" {
+  crowd = Crowd { seats_sold: 95, with_bags: 85, in_families: 50 }
+  study = Study(Trial { crowd, flights: 3 }, Pattern.pyramid.painting())
+  flights = [1, 2, 3].map(flight => plain_costs(line_for(crowd, flight, :pyramid)))
+  for seat, cost in study.costs {
+    expect cost.people == flights.sum(costs => costs[seat].people)
+    expect cost.ticks == [0, 1, 2, 3].map(cause => flights.sum(costs => costs[seat].ticks[cause]))
   }
 }
