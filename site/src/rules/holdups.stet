@@ -1,5 +1,6 @@
 // Watches a boarding, and works out who held up whom.
-import ./aisle { Aisle, Task, cell_count }
+import ./aisle { Aisle, Task, cell_beside, cell_count }
+import ./blame { blame_for, head_of_queue, is_holding_up, ticks_owed }
 import ./cabin { Seat, seat_count }
 import ./load { Passenger }
 
@@ -40,31 +41,93 @@ pub type Ledger {
   // Says for each pair of seats whether the first one's occupant has held up the second's.
   has_held_up: List<Bool> = List.filled(seat_count * seat_count, false),
 }
+  claim @by_seat.size == seat_count and @has_held_up.size == seat_count * seat_count
+  claim every cost in @by_seat { cost.ticks.size == Cause.all.size }
+
+  // Each person counts once for each seat that has held them up.
+  claim every seat, cost in @by_seat {
+    cost.people == @has_held_up[seat * seat_count..(seat + 1) * seat_count].count(it => it)
+  }
 
 pub fn Ledger.new() -> Ledger { Ledger {} }
+
+spec fn Ledger.has_charged(self, culprit: Seat, victim: Seat) -> Bool {
+  @has_held_up[culprit * seat_count + victim]
+}
 
 // Charges one tick for each person who is kept waiting or standing. A whole queue is charged to
 // the person who has stopped at its head.
 pub fn Ledger.note(edit self, aisle: Aisle, line: [Passenger]) {
+  require aisle.places.size == line.size
+
+  // Each tick that someone loses is charged once, to the seat and the cause that are to blame.
+  claim every seat: Seat {
+    every cause: Cause {
+      @by_seat[seat].ticks_for(cause)
+        == (old @by_seat)[seat].ticks_for(cause) + ticks_owed(aisle, line, 0, seat, cause)
+    }
+  }
+
+  // Those are the only people who count as held up.
+  claim every culprit: Seat {
+    every victim: Seat {
+      @has_charged(culprit, victim)
+        == ((old self).has_charged(culprit, victim)
+          or is_holding_up(aisle, line, 0, culprit, victim))
+    }
+  }
+
   var head: Seat = 0, cause: Cause? = none
   for cell in reverse 0..cell_count {
-    (who, spot) = aisle.occupant(cell) else continue
-    if spot.ticks_left == 0 {
-      if cause is some(known) { @charge(head, line[who].seat, known) }
-      continue
+    invariant head_of_queue(aisle, line, cell) == cause.map(known => (head, known))
+    invariant every seat: Seat {
+      every kind: Cause {
+        @by_seat[seat].ticks_for(kind)
+          == (old @by_seat)[seat].ticks_for(kind) + ticks_owed(aisle, line, cell, seat, kind)
+      }
     }
 
-    head = line[who].seat
-    cause = cause_of(spot.task)
-    if spot.task != :shuffling { continue }
-    for beyond in cell + 1..=cell + 2 {
-      (neighbor, there) = aisle.occupant(beyond) else continue
-      if there.task == :standing { @charge(head, line[neighbor].seat, :shuffling) }
+    invariant every culprit: Seat {
+      every victim: Seat {
+        @has_charged(culprit, victim)
+          == ((old self).has_charged(culprit, victim)
+            or is_holding_up(aisle, line, cell, culprit, victim))
+      }
     }
+
+    (who, spot) = aisle.occupant(cell) else continue
+    seat = line[who].seat
+    if spot.task == :standing {
+      guest = aisle.cells[cell_beside(seat)] else panic("someone is standing for nobody")
+      prove blame_for(aisle, line, cell) == (line[guest].seat, :shuffling)
+      @charge(line[guest].seat, seat, :shuffling)
+    } else if spot.ticks_left == 0 and cause is some(known) {
+      prove blame_for(aisle, line, cell) == (head, known)
+      @charge(head, seat, known)
+    } else {
+      prove blame_for(aisle, line, cell) is none
+    }
+
+    if spot.ticks_left > 0 { (head, cause) = (seat, cause_of(spot.task)) }
   }
 }
 
 fn Ledger.charge(edit self, culprit: Seat, victim: Seat, cause: Cause) {
+  claim every seat: Seat {
+    every kind: Cause {
+      @by_seat[seat].ticks_for(kind)
+        == (old @by_seat)[seat].ticks_for(kind)
+          + (if seat == culprit and kind == cause { 1 } else { 0 })
+    }
+  }
+
+  claim every one: Seat {
+    every other: Seat {
+      @has_charged(one, other)
+        == ((old self).has_charged(one, other) or (one == culprit and other == victim))
+    }
+  }
+
   @by_seat[culprit].ticks[Int(cause)] += 1
 
   pair = culprit * seat_count + victim

@@ -63,7 +63,7 @@ fn cells_needed(walker: Walker, places: [Place]) -> Int {
 }
 
 // This panics if someone is waiting although there's room for them.
-fn head_of_queue(walker: Walker, walkers: [Walker], places: [Place]) -> Walker {
+fn front_of_queue(walker: Walker, walkers: [Walker], places: [Place]) -> Walker {
   if walker.spot.task == :standing {
     return walker_in(12 + walker.seat / 6, walkers) else panic("someone stands for nobody")
   }
@@ -71,7 +71,7 @@ fn head_of_queue(walker: Walker, walkers: [Walker], places: [Place]) -> Walker {
   if walker.spot.ticks_left > 0 { return walker }
   for ahead in 1..=cells_needed(walker, places) {
     blocker = walker_in(walker.spot.cell + ahead, walkers) else continue
-    return head_of_queue(blocker, walkers, places)
+    return front_of_queue(blocker, walkers, places)
   }
 
   panic("someone waits for nobody")
@@ -86,7 +86,7 @@ pub fn plain_costs(line: [Passenger]) -> List<Cost> {
     }
 
     for walker in walkers {
-      head = head_of_queue(walker, walkers, now.aisle.places)
+      head = front_of_queue(walker, walkers, now.aisle.places)
       cause = Cause.from_name(head.spot.task.name) else continue
       if head.seat == walker.seat { continue }
       costs[head.seat].ticks[Int(cause)] += 1
