@@ -3,7 +3,8 @@
 import ./aisle { Aisle, cell_beside, cell_count }
 import ./cabin { Seat }
 import ./holdups { Cause }
-import ./load { Passenger }
+import ./load { Passenger, has_no_seat_twice }
+import ./manners { nobody_stands_for_nothing }
 
 // Who is to blame, and for what, if the person in this cell is losing time. Someone who is standing
 // blames whoever is going in at their row. Someone who is waiting blames the head of their queue.
@@ -22,6 +23,15 @@ pub spec fn blame_for(aisle: Aisle, line: [Passenger], cell: Int) -> (Seat, Caus
 
 // The first person from this cell aft who isn't waiting, unless they're only walking.
 pub spec fn head_of_queue(aisle: Aisle, line: [Passenger], cell: Int) -> (Seat, Cause)? {
+  claim if result is some((seat, _)) {
+    any who, place in aisle.places {
+      line.get(who)?.seat == seat
+        and place is :in_aisle(spot)
+        and spot.cell >= cell
+        and spot.task is :hunting | :stowing | :sitting | :shuffling
+    }
+  }
+
   decreases cell_count - cell
 
   if cell < 0 or cell >= cell_count { return none }
@@ -35,7 +45,13 @@ pub spec fn head_of_queue(aisle: Aisle, line: [Passenger], cell: Int) -> (Seat, 
 }
 
 // How many people, from the cell `first` aft, blame this seat for this cause.
-pub spec fn ticks_owed(aisle: Aisle, line: [Passenger], first: Int, seat: Seat, cause: Cause) -> Int {
+pub spec fn ticks_owed(
+  aisle: Aisle,
+  line: [Passenger],
+  first: Int,
+  seat: Seat,
+  cause: Cause,
+) -> Int {
   range_list(first, cell_count).count(cell => blame_for(aisle, line, cell) == (seat, cause))
 }
 
@@ -52,5 +68,27 @@ pub spec fn is_holding_up(
       and seat == culprit
       and aisle.cells[cell] is some(who)
       and line.get(who)?.seat == victim
+  }
+}
+
+// A seat is never blamed for its own occupant's wait, or while that person is at the gate, seated
+// or walking.
+pub proof fn only_those_who_stop_are_blamed(
+  aisle: Aisle,
+  line: [Passenger],
+  victim: Size,
+  seat: Seat,
+  cause: Cause,
+) {
+  require aisle.places.size == line.size and victim < line.size
+  require has_no_seat_twice(line) and nobody_stands_for_nothing(aisle, line)
+  require aisle.places[victim] is :in_aisle(spot)
+    and blame_for(aisle, line, spot.cell) == (seat, cause)
+
+  claim seat != line[victim].seat
+  claim any who, place in aisle.places {
+    line[who].seat == seat
+      and place is :in_aisle(spot)
+      and spot.task is :hunting | :stowing | :sitting | :shuffling
   }
 }

@@ -6,7 +6,7 @@ import ./cabin { Seat, depth, seat_count, seats_in_the_way }
 import ./load { Passenger, has_no_seat_twice }
 import ./manners {
   is_in_step, is_in_the_way, is_one_tick_on, is_yet_to_move, nobody_passes_a_sitter,
-  nobody_stands_for_nothing,
+  nobody_stands_for_nothing, nobody_waits_for_nothing,
 }
 
 // How many ticks things take, apart from walking and lifting, which vary from person to person.
@@ -31,6 +31,9 @@ pub type Boarding {
   claim @aisle.places.size == @line.size and @admitted <= @line.size
   claim every who, place in @aisle.places { (place is :at_gate) == (who >= @admitted) }
   claim every who, place in @aisle.places { is_on_course(place, @line[who].seat) }
+  claim every who, place in @aisle.places {
+    if place is :in_aisle(spot) and spot.task is :carrying | :hunting { @line[who].bag is not none }
+  }
   claim has_no_seat_twice(@line)
   claim @sitters.size == seat_count
   claim every seat, sitter in @sitters {
@@ -147,6 +150,9 @@ fn Boarding.tick(edit self) {
   // Nobody goes in past a seated neighbor.
   claim nobody_passes_a_sitter(@aisle, @line)
 
+  // Nobody waits unless someone is in their way.
+  claim nobody_waits_for_nothing(@aisle, @line, 0)
+
   // Nobody skips a cell, walks back or cuts a task short.
   claim every who, before in old @aisle.places {
     is_one_tick_on(before, @aisle.places[who], @line[who])
@@ -166,7 +172,7 @@ fn Boarding.tick(edit self) {
   for cell in reverse 0..cell_count {
     invariant @work_left() < old @work_left()
       or (identical(self, old self) and @is_clear_from(cell))
-    invariant is_in_step(@aisle, @line, cell)
+    invariant is_in_step(@aisle, @line, cell) and nobody_waits_for_nothing(@aisle, @line, cell)
     invariant @line == old @line
     invariant every who, before in old @aisle.places {
       if is_yet_to_move(before, cell) {
@@ -194,7 +200,8 @@ fn Boarding.admit_next(edit self) {
 fn Boarding.take_turn(edit self, who: Size, spot: Spot) {
   proved require @aisle.places.get(who) == :in_aisle(spot)
   proved require is_in_step(@aisle, @line, spot.cell + 1)
-  claim is_in_step(@aisle, @line, spot.cell)
+  proved require nobody_waits_for_nothing(@aisle, @line, spot.cell + 1)
+  claim is_in_step(@aisle, @line, spot.cell) and nobody_waits_for_nothing(@aisle, @line, spot.cell)
   claim @has_moved_only(who, spot, old @aisle.places)
   claim @work_left() <= old @work_left()
   claim if (old self).is_clear_from(spot.cell + 1) { @work_left() < old @work_left() }
@@ -264,7 +271,8 @@ fn Boarding.go_in(edit self, who: Size, spot: Spot) {
   proved require @aisle.places.get(who) == :in_aisle(spot) and not is_going_in(spot.task)
   proved require spot.cell == cell_beside(@line[who].seat) and spot.ticks_left <= 1
   proved require is_in_step(@aisle, @line, spot.cell + 1)
-  claim is_in_step(@aisle, @line, spot.cell)
+  proved require nobody_waits_for_nothing(@aisle, @line, spot.cell + 1)
+  claim is_in_step(@aisle, @line, spot.cell) and nobody_waits_for_nothing(@aisle, @line, spot.cell)
   claim @has_moved_only(who, spot, old @aisle.places)
   claim @work_left() <= old @work_left()
   claim if (old self).is_clear_from(spot.cell + 1) { @work_left() < old @work_left() }
@@ -291,7 +299,7 @@ fn Boarding.go_in(edit self, who: Size, spot: Spot) {
 
 // Those who have already reached the seats between this one and the aisle.
 fn Boarding.neighbors_in_the_way(self, seat: Seat) -> List<Size> {
-  claim result.size <= 2 and if result.size == 2 { result[0] != result[1] }
+  claim result.size <= depth(seat) and if result.size == 2 { result[0] != result[1] }
   claim every who in result { who < @line.size }
   claim every who, place in @aisle.places {
     result.has(who) == (has_reached_seat(place) and is_in_the_way(@line[who].seat, seat))

@@ -35,6 +35,24 @@ pub spec fn nobody_stands_for_nothing(aisle: Aisle, line: [Passenger]) -> Bool {
   }
 }
 
+// Whoever is waiting, from the cell `first` aft, has someone in the next cell. A window passenger
+// at their own row may instead have someone in the cell after that, and an aisle passenger there
+// never waits. So a queue has no gap in it, apart from the room for a shuffle.
+pub spec fn nobody_waits_for_nothing(aisle: Aisle, line: [Passenger], first: Int) -> Bool {
+  every who, place in aisle.places {
+    if place is :in_aisle(spot) and spot.cell >= first and spot.ticks_left == 0 {
+      seat = line[who].seat
+      if spot.cell < cell_beside(seat) {
+        aisle.cells[spot.cell + 1] is not none
+      } else if seat % 6 is 0 | 5 {
+        aisle.cells[spot.cell + 1] is not none or aisle.cells[spot.cell + 2] is not none
+      } else {
+        seat % 6 is 1 | 4 and aisle.cells[spot.cell + 1] is not none
+      }
+    }
+  }
+}
+
 // What can become of a passenger in one tick. They come in at the first cell, finish whatever they
 // begin, and walk aft a cell at a time at their own pace. They reach a seat only by going in to it.
 pub spec fn is_one_tick_on(before: Place, after: Place, passenger: Passenger) -> Bool {
