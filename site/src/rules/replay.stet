@@ -9,12 +9,35 @@ import ./painting { Group }
 import ./study { Study }
 
 // Whoever has been admitted and isn't in the aisle is in their seat.
-data Frame { admitted: Size, in_aisle: List<(Size, Spot)>, bags: List<Bags> }
+type Frame { admitted: Size, in_aisle: List<(Size, Spot)>, bags: List<Bags> }
+  claim every (who, _) in @in_aisle { who < @admitted }
+  claim every later in 0..@in_aisle.size {
+    every earlier in 0..later { @in_aisle[earlier].1.cell < @in_aisle[later].1.cell }
+  }
 
 pub type Replay { line: List<Called>, is_in_family: List<Bool>, frames: List<Frame> }
+  claim every frame in @frames { frame.admitted <= @line.size }
+
+  // It ends with everyone seated.
+  claim @frames.last() is some(last) and last.admitted == @line.size and last.in_aisle.is_empty()
+
+  // It marks as a family just those who share a party.
+  claim @is_in_family.size == @line.size
+  claim every who, called in @line {
+    @is_in_family[who]
+      == (@line.count(other => other.passenger.party == called.passenger.party) > 1)
+  }
 
 // Boards one of a study's flights again, just as the study did.
 pub fn Replay.new(study: Study, flight: Int) -> Replay {
+  // It shows the line that the study boarded for that flight, and it boards that line and no other.
+  claim result.line == gate.line_up(load.passengers(study.trial.crowd, flight), study.painting)
+  claim boarding.board.calls.size == 1
+  claim before boarding.board(boarded, _) {
+    boarded == gate.line_up(load.passengers(study.trial.crowd, flight), study.painting)
+      .map(it => it.passenger)
+  }
+
   record(gate.line_up(load.passengers(study.trial.crowd, flight), study.painting))
 }
 
@@ -23,15 +46,30 @@ fn record(line: [Called]) -> Replay {
 
   var frames: List<Frame> = [Frame { admitted: 0, in_aisle: [], bags: Bins().bags }]
   passengers = line.map(it => it.passenger)
-  _ = boarding.board(passengers, now => frames.push(frame_of(now)))
+  _ = boarding.board(passengers, now => {
+    invariant not frames.is_empty() and every frame in frames { frame.admitted <= line.size }
+
+    frames.push(frame_of(now))
+  })
 
   is_in_family = passengers.map(one => passengers.count(other => other.party == one.party) > 1)
   Replay { line, is_in_family, frames }
 }
 
 fn frame_of(now: Boarding) -> Frame {
+  // A frame has everyone who is in the aisle, just as they are, and nobody else.
+  claim result.admitted == now.admitted and result.bags == now.bins.bags
+  claim every (who, spot) in result.in_aisle { now.aisle.places.get(who) == :in_aisle(spot) }
+  claim every who, place in now.aisle.places {
+    if place is :in_aisle(spot) { result.in_aisle.has((who, spot)) }
+  }
+
   var in_aisle = List<(Size, Spot)>()
   for cell in 0..cell_count {
+    invariant every who, place in now.aisle.places {
+      if place is :in_aisle(spot) and spot.cell < cell { in_aisle.has((who, spot)) }
+    }
+
     if now.aisle.occupant(cell) is some(occupant) { in_aisle.push(occupant) }
   }
 
@@ -55,6 +93,29 @@ pub data Scene {
 
 // After its last tick, a replay stays as it ended.
 pub fn Replay.scene_at(self, tick: Size) -> Scene {
+  // People appear in the order of the line, each with their own seat and the group they're called
+  // in.
+  claim result.people.size <= @line.size and result.expected == @line.size
+  claim every who, person in result.people {
+    person.seat == @line[who].passenger.seat
+      and person.group == @line[who].group
+      and person.is_in_family == @is_in_family[who]
+  }
+
+  // No two of them are in one cell.
+  claim every one, here in result.people {
+    every other, there in result.people {
+      if here.spot is some(a) and there.spot is some(b) { one == other or a.cell != b.cell }
+    }
+  }
+
+  // In the end, they're all there and all seated.
+  claim if tick >= @last_tick() {
+    result.seated == @line.size
+      and result.people.size == @line.size
+      and result.people.all(it => it.spot is none)
+  }
+
   frame = @frames[min(tick, @last_tick())]
   var people = List.filled_by(frame.admitted, who => Person {
     seat: @line[who].passenger.seat,
@@ -63,7 +124,13 @@ pub fn Replay.scene_at(self, tick: Size) -> Scene {
     spot: none,
   })
 
-  for (who, spot) in frame.in_aisle { people[who].spot = spot }
+  for done, (who, spot) in frame.in_aisle {
+    invariant every one, person in people {
+      if person.spot is some(here) { frame.in_aisle[..done].has((one, here)) }
+    }
+
+    people[who].spot = spot
+  }
 
   Scene {
     people,

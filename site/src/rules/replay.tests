@@ -1,12 +1,39 @@
-import ./boarding { traveler }
+import ./aisle { Place }
+import ./boarding { line_for, traveler }
 import ./cabin { seat }
-import ./load { Passenger }
+import ./load { Crowd, Passenger }
 import ./patterns { Pattern }
 import ./study { Trial }
 
 test "a replay takes just as long as the study's flight did" (pattern: Pattern) {
   study = Study(Trial { flights: 3 }, pattern.painting())
   expect [1, 2, 3].map(flight => Replay(study, flight).last_tick()) == study.ticks
+}
+
+fn places_in(scene: Scene) -> List<Place> {
+  aboard = scene.people.map(person => {
+    if person.spot is some(spot) { Place.in_aisle(spot) } else { Place.seated(person.seat) }
+  })
+
+  aboard + List.filled(scene.expected - aboard.size, Place.at_gate)
+}
+
+test "at every tick, a replay shows the boarding that its study timed" (
+  crowd: Crowd,
+  pattern: Pattern,
+) {
+  set_time_limit(2m)
+  study = Study(Trial { crowd, flights: 2 }, pattern.painting())
+  replay = Replay(study, 2)
+  var tick = 0
+  _ = boarding.board(line_for(crowd, 2, pattern), now => {
+    tick += 1
+    scene = replay.scene_at(tick)
+    expect places_in(scene) == now.aisle.places and scene.bags == now.bins.bags
+    expect scene.seated == now.aisle.places.count(place => place is :seated(_))
+  })
+
+  expect tick == replay.last_tick() and tick == study.ticks[1]
 }
 
 fn two_groups() -> Replay {

@@ -49,6 +49,7 @@ fn fly(passengers: [Passenger], painting: Painting) -> Outcome {
   proved require has_no_seat_twice(passengers)
 
   // Those who are boarded are just those who were lined up, in that order.
+  claim boarding.board.calls.size == 1
   claim before boarding.board(boarded, _) {
     boarded == gate.line_up(passengers, painting).map(it => it.passenger)
   }

@@ -1,7 +1,7 @@
 import test_tabs { BrowserTab, css, wait }
 import ../rules/aisle { Spot }
 import ../rules/cabin { seat_name }
-import ../rules/load { Crowd }
+import ../rules/load { Crowd, Passenger }
 import ../rules/patterns { Pattern }
 import ../rules/replay { Replay }
 import ./figures { open_with_results, seconds_at, study_of, written }
@@ -149,4 +149,51 @@ test "in the middle of a shuffle, everyone is drawn in their place, group and ta
       expect (position(tab, name) else "").contains("translate: {130 + 32 * (spot.cell - 12)}px")
     }
   }
+}
+
+// Reads a finished lane back, and compares it with the passengers and the painting alone.
+fn expect_lane_to_have_boarded(tab: BrowserTab, lane: Int, people: [Passenger], pattern: Pattern) {
+  painting = pattern.painting()
+  within = ".lane:nth-child({lane})"
+  expect tab.count(css("{within} .person")) == people.size
+
+  var called = List<(Int, Int, Text)>()
+  for person in people {
+    party = people.filter(other => other.party == person.party)
+    group = party.map(member => painting.group_of(member.seat)).sorted()[0]
+    drawn = ".group-{group}[data-seat='{seat_name(person.seat)}']"
+    expect tab.count(css("{within} {drawn} .family")) == if party.size > 1 { 1 } else { 0 }
+    called.push((group, person.party, drawn))
+  }
+
+  // People are drawn in the order that they came through the gate.
+  called.sort()
+  for i in 1..called.size {
+    ((_, party_ahead, ahead), (_, party, behind)) = (called[i - 1], called[i])
+    if party != party_ahead { expect tab.count(css("{within} {ahead} ~ {behind}")) == 1 }
+  }
+
+  // Some family did go early, or this would show little.
+  expect people.any(person => {
+    called.any(
+      ((group, party, _)) => party == person.party and group < painting.group_of(person.seat)
+    )
+  })
+}
+
+test "both lanes board the chosen flight's passengers, with each family in its earliest group" {
+  tab = watching()
+  tab.type("Seats sold", "50")
+  tab.type("Travel as a family", "80")
+  wait(1s)
+  crowd = Crowd { seats_sold: 50, in_families: 80 }
+  study = study_of(:back_to_front, crowd)
+  flight = study.flight_taking(study.typical_ticks()) - 1
+  tab.click("Previous flight")
+  tab.type(css(".rival select"), "Reverse pyramid")
+  expect tab.is_visible("Flight {flight} of 20")
+
+  skip_to_end(tab)
+  expect_lane_to_have_boarded(tab, 1, load.passengers(crowd, flight), :back_to_front)
+  expect_lane_to_have_boarded(tab, 2, load.passengers(crowd, flight), :pyramid)
 }
