@@ -27,6 +27,14 @@ pub fn Comparison.find(self, trial: Trial, painting: Painting) -> Study? {
 }
 
 pub fn Comparison.is_up_to_date(self, trial: Trial, plans: [Plan]) -> Bool {
+  // Figures pass as current just when every plan's are for its painting and the chosen settings.
+  claim result
+    == (@trial == trial and every plan in plans {
+      @studies.get(plan.id) is some(study)
+        and study.trial == trial
+        and study.painting == plan.painting
+    })
+
   @trial == trial and plans.all(plan => @studies.get(plan.id)?.painting == plan.painting)
 }
 

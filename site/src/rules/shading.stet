@@ -50,8 +50,29 @@ pub proof fn shades_keep_order(less: Int, more: Int, worst: Int) {
 
 // Up to three of the seats that cost something, worst first.
 pub fn Measure.worst_seats(self, costs: [Cost]) -> List<Seat> {
+  require costs.size == seat_count
+  claim result.size <= 3 and every seat in result { @total(costs[seat]) > 0 }
+  claim every later in 0..result.size {
+    every earlier in 0..later {
+      result[earlier] != result[later]
+        and @total(costs[result[earlier]]) >= @total(costs[result[later]])
+    }
+  }
+
+  // A seat is left out only if it cost nothing, or three others cost at least as much.
+  claim every seat: Seat {
+    result.has(seat)
+      or @total(costs[seat]) <= if result.size == 3 { @total(costs[result[2]]) } else { 0 }
+  }
+
   var seats = List<Seat>()
   for seat in 0..seat_count {
+    invariant every later in 0..seats.size {
+      seats[later] < seat and every earlier in 0..later { seats[earlier] < seats[later] }
+    }
+
+    invariant every other in 0..seat { seats.has(other) == (@total(costs[other]) > 0) }
+
     if @total(costs[seat]) > 0 { seats.push(seat) }
   }
 

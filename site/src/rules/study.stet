@@ -66,8 +66,21 @@ fn fly(passengers: [Passenger], painting: Painting) -> Outcome {
   Outcome { ticks, costs: ledger.by_seat, early_boarders }
 }
 
-pub fn Study.typical_ticks(self) -> Int { percentile(@ticks, 50) }
-pub fn Study.slow_ticks(self) -> Int { percentile(@ticks, 90) }
+pub fn Study.typical_ticks(self) -> Int {
+  // It's the first time by which half of the flights were seated.
+  claim 2 * @ticks.count(it => it < result) < @trial.flights <= 2 * @ticks.count(it => it <= result)
+
+  percentile(@ticks, 50)
+}
+
+pub fn Study.slow_ticks(self) -> Int {
+  // It's the first time by which nine in ten were.
+  claim 10 * @ticks.count(it => it < result)
+    < 9 * @trial.flights
+    <= 10 * @ticks.count(it => it <= result)
+
+  percentile(@ticks, 90)
+}
 
 pub fn Study.ticks_lost_to(self, cause: Cause) -> Int { @costs.sum(cost => cost.ticks_for(cause)) }
 
@@ -77,12 +90,15 @@ pub fn Study.minutes_lost_per_flight(self, cause: Cause) -> F64 {
 
 // The number of the first flight that took this long.
 pub fn Study.flight_taking(self, ticks: Int) -> Int {
+  claim @ticks.get(result - 1) == ticks
+
   1 + (@ticks.find(ticks) else panic("no flight took that long"))
 }
 
 // How many of the flights this boarded sooner than the other did.
 pub fn Study.wins_over(self, other: Study) -> Int {
   require @trial == other.trial
+  claim result == range_list(0, @trial.flights).count(i => @ticks[i] < other.ticks[i])
 
   var wins = 0
   for i, ticks in @ticks {

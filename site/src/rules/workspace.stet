@@ -42,6 +42,17 @@ pub fn Workspace.open(edit self, id: Int) {
 }
 
 pub fn Workspace.paint(edit self, id: Int, seats: [Seat], group: Group) {
+  // It paints just that plan, and changes nothing else.
+  claim @open_at == old @open_at and @plans.size == old @plans.size
+  claim every i, before in old @plans {
+    @plans[i]
+      == if before.id == id {
+        Plan { ..before, painting: before.painting.painted(seats, group) }
+      } else {
+        before
+      }
+  }
+
   at = @plans.find_where(plan => plan.id == id) else return
   @plans[at].painting = @plans[at].painting.painted(seats, group)
 }
