@@ -1,6 +1,7 @@
 // Lines a flight's passengers up in the order that a painting calls them.
 import ./cabin { depth, seat_count }
 import ./load { Party, Passenger, has_no_seat_twice }
+import ./manners { is_in_the_way }
 import ./painting { Group, Painting, group_count }
 
 // A passenger in the line, with the group that they board in.
@@ -46,9 +47,15 @@ pub fn line_up(passengers: [Passenger], painting: Painting) -> List<Called> {
     }
   }
 
-  groups = earliest_groups(passengers, painting)
-
   // A family sends its window seat in first, so that its members seldom stand up for each other.
+  claim every later in 0..result.size {
+    every earlier in 0..later {
+      (ahead, behind) = (result[earlier].passenger, result[later].passenger)
+      if ahead.party == behind.party { not is_in_the_way(ahead.seat, behind.seat) }
+    }
+  }
+
+  groups = earliest_groups(passengers, painting)
   line = passengers.sorted_by(it => (groups[it.party], it.party, -depth(it.seat)))
   line.map(passenger => Called { passenger, group: groups[passenger.party] })
 }

@@ -1,5 +1,5 @@
 import ./cabin { column_of, row_of, seat, seat_name }
-import ./load { Crowd }
+import ./load { Crowd, is_by_chance }
 import ./patterns { Pattern }
 
 fn traveler(name: Str, party: Party) -> Passenger {
@@ -52,12 +52,6 @@ fn arrivals() -> List<Arrival> {
   }
 
   all
-}
-
-// Says whether a count is within four standard deviations of what chance would give.
-fn is_by_chance(count: Int, tries: Int, odds: F64) -> Bool {
-  tries >= 1000
-    and (F64(count) - F64(tries) * odds).abs() <= 4.0 * (F64(tries) * odds * (1.0 - odds)).sqrt()
 }
 
 // Says whether parties of this kind are as likely as any others to be in each quarter of the line.

@@ -4,8 +4,20 @@ fn party_of(load: [Passenger], passenger: Passenger) -> List<Passenger> {
   load.filter(other => other.party == passenger.party)
 }
 
+fn people_on_flights(flights: Size) -> List<Passenger> {
+  List.filled_by(flights, i => passengers(Crowd {}, i + 1)).flat_map(flight => flight)
+}
+
+fn lifts_slowly(passenger: Passenger) -> Bool { passenger.bag is some(lift) and lift > 23 }
+
 fn is_next_to(a: Seat, b: Seat) -> Bool {
   (row_of(a) - row_of(b)).abs() + (column_of(a) - column_of(b)).abs() == 1
+}
+
+// Says whether a count is within four standard deviations of what chance would give.
+pub fn is_by_chance(count: Int, tries: Int, odds: F64) -> Bool {
+  tries >= 1000
+    and (F64(count) - F64(tries) * odds).abs() <= 4.0 * (F64(tries) * odds * (1.0 - odds)).sqrt()
 }
 
 test "a flight has the share of seats that was asked for" {
@@ -37,11 +49,44 @@ test "about the share that was asked for bring bags" {
 }
 
 test "on average, walking a row takes a second and a half, and lifting a bag eleven and a half" {
-  var everyone = List<Passenger>()
-  for flight in 1..=100 { everyone.append(passengers(Crowd {}, flight)) }
+  everyone = people_on_flights(100)
   lifts = everyone.filter_map(it => it.bag)
   expect (F64(everyone.sum(it => it.pace)) / F64(2 * everyone.size)).to_fixed(1) == "1.5"
   expect (F64(lifts.sum()) / F64(2 * lifts.size)).to_fixed(1) == "11.5"
+}
+
+// Says whether a trait is as common among those of a kind as it is among everyone.
+fn is_unrelated(
+  everyone: [Passenger],
+  is_of_kind: fn(Passenger) -> Bool,
+  has_trait: fn(Passenger) -> Bool,
+) -> Bool {
+  kind = everyone.filter(is_of_kind)
+  is_by_chance(
+    kind.count(has_trait),
+    kind.size,
+    F64(everyone.count(has_trait)) / F64(everyone.size),
+  )
+}
+
+// Otherwise the map would blame a seat for the kind of person who is always put in it.
+test "no part of the cabin is emptier, slower or heavier than another" {
+  everyone = people_on_flights(300)
+  for row in 0..30 {
+    expect is_by_chance(everyone.count(it => row_of(it.seat) == row), 300 * 6, 0.9)
+    expect is_unrelated(everyone, it => row_of(it.seat) == row, it => it.pace == 4)
+    expect is_unrelated(everyone, it => row_of(it.seat) == row, it => it.bag is none)
+    expect is_unrelated(everyone, it => row_of(it.seat) == row, lifts_slowly)
+  }
+
+  for column in 0..6 {
+    expect is_by_chance(everyone.count(it => column_of(it.seat) == column), 300 * 30, 0.9)
+    expect is_unrelated(everyone, it => column_of(it.seat) == column, it => it.pace == 4)
+    expect is_unrelated(everyone, it => column_of(it.seat) == column, it => it.bag is none)
+    expect is_unrelated(everyone, it => column_of(it.seat) == column, lifts_slowly)
+  }
+
+  expect is_unrelated(everyone, it => it.pace == 4, lifts_slowly)
 }
 
 test "families of two to four sit side by side" (crowd: Crowd, flight: u16) {

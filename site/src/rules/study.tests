@@ -46,6 +46,9 @@ test "with no bags, no time goes on bins" {
 test "only those whom a family pulls ahead count as boarding early" {
   family = ["5A", "5B", "5C"].map(name => Passenger { ..traveler(name), party: 0 })
   expect fly(family + [traveler("9C")], Pattern.outside_in.painting()).early_boarders == 2
+
+  // Without 5A, the aisle seat is pulled ahead only as far as group 2.
+  expect fly(family[1..], Pattern.outside_in.painting()).early_boarders == 1
 }
 
 test "a study's costs are the sum of its flights' costs" {

@@ -75,6 +75,9 @@ pub fn Workspace.rename(edit self, id: Int, name: Str) {
 
 // The last plan is never removed.
 pub fn Workspace.remove(edit self, id: Int) {
+  // Removing another plan leaves the open one open.
+  claim if (old self).open_plan().id != id { @open_plan() == (old self).open_plan() }
+
   at = @plans.find_where(plan => plan.id == id) else return
   if @plans.size == 1 { return }
 
