@@ -1,6 +1,8 @@
-import test_tabs { BrowserTab, css, wait }
+import test_tabs { BrowserTab, css, open_tab, wait }
 import ../rules/cabin { seat }
 import ../rules/load { Crowd }
+import ../rules/patterns { Pattern }
+import ../rules/study { Study, Trial }
 import ./figures { open_with_results, study_of }
 
 with test_tabs
@@ -22,6 +24,18 @@ test "every seat shows its average for the chosen measure" {
 
   // Nobody has to be let in to an aisle seat, so all sixty are unshaded.
   expect labels(tab)[seat("14C")] == "0" and tab.count(css("#holdups .shade-0")) == 60
+}
+
+test "with a hundred flights, the averages are over all hundred" {
+  set_time_limit(2m)
+  tab = open_tab("/")
+  wait(1s)
+  study = Study(Trial { flights: 100 }, Pattern.back_to_front.painting())
+  expect labels(tab) == averaged(study.costs.map(it => it.people), 100.0)
+
+  minutes = (F64(study.costs.sum(it => it.ticks[0])) / 12000.0).to_fixed(1)
+  expect tab.texts(css(".causes li"))[0] == "Lifting bags {minutes}"
+  expect tab.texts(css(".figures dd"))[3] == "{(study.early_boarders + 50) / 100}"
 }
 
 test "the seat that held up the most people is darkest, and is named first" {

@@ -47,6 +47,8 @@ test "each row's drawing is of its own flights, on the scale that all of them sh
   range = "From {written(seconds_at(slowest, 1))} to {written(seconds_at(slowest, 20))}"
   expect tab.attribute(css("{row} .spread"), "aria-label") == range
   expect tab.attribute(css("{row} .spread path"), "d") == outline(shared.bars(slowest.ticks))
+  expect tab.attribute(css("{row} .typical"), "x1")
+    == "{shared.percent(slowest.ticks.sorted()[9]).to_fixed(1)}%"
   expect tab.attribute(css("{row} .slow"), "x1")
     == "{shared.percent(slowest.ticks.sorted()[17]).to_fixed(1)}%"
   expect outline([0, 4, 1]) == "M1 1v-1.000h0.9V1zM2 1v-0.250h0.9V1z"

@@ -59,6 +59,22 @@ test "another flight and another rival can be chosen, and each starts from the b
   expect tab.texts(css(".lane h3")) == ["Back to front"]
 }
 
+test "a flight that's no longer among those tried gives way to the last one that is" {
+  set_time_limit(2m)
+  tab = watching()
+  tab.click("100 flights")
+  wait(1s)
+  tab.click("Next flight")
+  while tab.texts(css(".stepper span"))[0].words().list()[1].to_int() is some(0..=20) {
+    tab.click("Next flight")
+  }
+
+  tab.click("20 flights")
+  wait(1s)
+  skip_to_end(tab)
+  expect tab.is_visible("Flight 20 of 20") and badges(tab)[0] == done_in(:back_to_front, 20)
+}
+
 test "a plan never races itself, or one that has been deleted" {
   tab = watching()
   tab.type(css(".rival select"), "One group")
@@ -151,11 +167,34 @@ test "in the middle of a shuffle, everyone is drawn in their place, group and ta
   }
 }
 
+test "bags are drawn in the hands of those who have them, and in the bins that they went into" {
+  tab = watching()
+  tab.type("Time", "900")
+  scene = Replay(study_of(:back_to_front), flight_ranked(10)).scene_at(900)
+  for person in scene.people {
+    is_laden = person.spot?.task is some(:carrying | :hunting | :stowing)
+    drawn = css(".lane:first-child [data-seat='{seat_name(person.seat)}'] .bag")
+    expect tab.count(drawn) == if is_laden { 1 } else { 0 }
+  }
+
+  // Each pair of bins is centered on the middle of its three rows, and the first is on A's side.
+  expect scene.bags.has(5) and scene.bags.has(6)
+  for bin, bags in scene.bags {
+    place = "translate({162 + 96 * (bin / 2)}.0 {if bin % 2 == 0 { 110 } else { -110 }}.0)"
+    drawn = ".lane:first-child .bin[transform='{place}']"
+    expect tab.count(css("{drawn} .bag")) == bags
+    expect tab.count(css("{drawn}.full")) == if bags == 6 { 1 } else { 0 }
+  }
+}
+
 // Reads a finished lane back, and compares it with the passengers and the painting alone.
 fn expect_lane_to_have_boarded(tab: BrowserTab, lane: Int, people: [Passenger], pattern: Pattern) {
   painting = pattern.painting()
   within = ".lane:nth-child({lane})"
   expect tab.count(css("{within} .person")) == people.size
+  for group in 1..=6 {
+    expect tab.count(css("{within} .empty-seats .group-{group}")) == painting.seats_in(group)
+  }
 
   var called = List<(Int, Int, Text)>()
   for person in people {
