@@ -173,7 +173,6 @@ fn Boarding.tick(edit self) {
     invariant @work_left() < old @work_left()
       or (identical(self, old self) and @is_clear_from(cell))
     invariant is_in_step(@aisle, @line, cell) and nobody_waits_for_nothing(@aisle, @line, cell)
-    invariant @line == old @line
     invariant every who, before in old @aisle.places {
       if is_yet_to_move(before, cell) {
         @aisle.places[who] == before

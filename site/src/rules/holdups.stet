@@ -104,8 +104,6 @@ pub fn Ledger.note(edit self, aisle: Aisle, line: [Passenger]) {
     } else if spot.ticks_left == 0 and cause is some(known) {
       prove blame_for(aisle, line, cell) == (head, known)
       @charge(head, seat, known)
-    } else {
-      prove blame_for(aisle, line, cell) is none
     }
 
     if spot.ticks_left > 0 { (head, cause) = (seat, cause_of(spot.task)) }

@@ -51,6 +51,9 @@ pub fn passengers(crowd: Crowd, flight: Int) -> List<Passenger> {
   parties = book_seats(edit rng, crowd)
   var booked = List<Passenger>()
   for seat in 0..seat_count {
+    // The seats only go up, so none comes twice.
+    invariant has_no_seat_twice(booked) and every earlier in booked { earlier.seat < seat }
+
     party = parties[seat] else continue
     pace = rng.between(2, 4)
     lift = rng.between(10, 24) + rng.between(0, 12)
