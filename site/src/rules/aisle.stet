@@ -9,7 +9,12 @@ pub const cell_count: Int = bridge_cells + row_count + 2
 
 pub type Cell = Int where 0 <= it < cell_count
 
-pub fn cell_beside(seat: Seat) -> Cell { bridge_cells + row_of(seat) }
+pub fn cell_beside(seat: Seat) -> Cell {
+  // The boarding and the claims about it both rely on this, so it has a claim of its own.
+  claim 6 * (result - bridge_cells) <= seat < 6 * (result - bridge_cells + 1)
+
+  bridge_cells + row_of(seat)
+}
 
 pub type Task =
   | carrying  // Walking with a bag.

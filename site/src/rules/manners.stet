@@ -1,5 +1,5 @@
 // What people may do to each other as they board. None of this runs. The claims in boarding.stet
-// are written in it, so it shares no helper with the code that does the boarding.
+// are written in it, so it shares no helper with the code that boards them, apart from cell_beside.
 import ./aisle { Aisle, Place, Spot, cell_beside }
 import ./cabin { Seat }
 import ./load { Passenger }
