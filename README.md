@@ -22,26 +22,38 @@ It's written in Stet, whose pages are experimental. It has been tried only in Ch
 
 ## The rules, and what's proved
 
-These are proved for every painting and every load of passengers. The files are in site/src/rules.
+These are proved for every painting, and every load of passengers in which no seat is sold twice.
+It's proved too that the page boards no other kind. The files are in site/src/rules.
 
-| Rule | What's proved | Where |
-|-|-|-|
-| No two people occupy one aisle cell | It holds after every move, on the jet bridge too, and for those who stand up to let someone in. | aisle.stet |
-| Every passenger ends in their assigned seat | Boarding never jams, and ends with everyone in the seat on their ticket. Nobody walks past their row to reach it, and no seat is sold twice. | boarding.stet, load.stet |
-| A family boards with the earliest group held by any member | Each person is called with that group, groups line up in order, and no stranger comes between members of a family in the line. | gate.stet |
-| Compared plans use the same passengers, bags and walking speeds | A painting only reorders a flight's passengers. Each time in a study comes from the passengers that the settings and the flight's number give. | gate.stet, study.stet |
+| Rule | What's proved | Where the proof stops | Files |
+|-|-|-|-|
+| No two people occupy one aisle cell | It holds after every move, on the jet bridge too, for those who stand up to let someone in, and in every scene of a replay. | Where a cell is drawn is only tested. | aisle, replay |
+| Every passenger ends in their assigned seat | Boarding never jams, and ends with everyone in the seat on their ticket. Nobody walks past their row. A replay ends with everyone seated. | Where a seat is drawn is only tested. | boarding, load, replay |
+| A family boards with the earliest group held by any member | Each person is called with that group, and groups line up in order. No stranger comes between members of a family in the line, and of those on one side of a row, whoever sits furthest in goes first. | Making up families, and seating them together, is only tested. | gate |
+| Compared plans use the same passengers, bags and walking speeds | A painting only reorders a flight's passengers. Each time in a study comes from the passengers that the settings and the flight's number give. A replay boards that same line, and shows its people in that order with their groups. | That a comparison's studies have the same settings is checked each time one is added. That a race gives both lanes one flight, and that a replay has each tick of its boarding, are only tested. | gate, study, replay |
+| People stand up to let others in | Nobody goes in past a seated neighbor, or reaches a seat without going in. Only those who are in the way stand up. | How long it takes is only tested. | boarding, manners |
+| Nobody overtakes | People come through the gate in the line's order, and no two in the aisle ever change places. They walk aft, a cell at a time, at their own pace, and finish each task that they begin. | That the next person is let through as soon as there's room is only tested. | boarding, manners |
+| A queue is charged to whoever has stopped at its head, and a shuffle to whoever is let in | Each tick that someone waits or stands is charged once, to that seat and cause, unless the head of their queue is only walking. A seat counts each person once a flight. Nobody is blamed for their own wait, or while seated or walking. Whoever waits has someone in the next cell, or in the next two if they're beside their window seat. | That every tick of a flight is noted, and adding the flights up, are only tested. | holdups, blame, manners |
+| Within a group, the order is left to chance | Parties keep the order that they reached the gate in. | That this order owes nothing to a party's size, seats, bags or pace is only tested, by counts over 300 flights. | gate |
+| The timings are those in "How it works" | Everyone's pace is 1 to 2 seconds a row, and their lift 5 to 18 seconds. | The other timings are only tested, as is that a lift takes its time. A test measures the help's figures on the simulation, and finds them in its text. | load |
 
-That all the studies in one comparison have the same settings is checked each time one is added.
+It's also proved that:
 
-It's also proved that no bin is overfilled, that a percentile of the times is one that a flight
-really took and has the right share of flights under it, and that painting changes just the seats
-that it's given.
+- No bin is overfilled, and a hunt comes up empty only when every bin is full.
+- The typical and slow times are the first by which half, and nine in ten, of the flights had
+  boarded. A win is a flight that boarded sooner.
+- The three worst seats are the costliest, in order. On one scale, a costlier seat is never paler.
+- Painting changes just the seats that it's given, in just that plan.
+- A comparison counts as up to date just when it has every plan's painting, on the chosen settings.
 
-**Only tested:** how long things take, which bin is chosen, who is blamed for a hold-up, the totals
-and shading, how passengers and families are made up, that a replay matches its study, and all that
-the page draws or saves. The timings and the blame are compared with small boardings that were
-worked out by hand. Page tests read the figures and drawings back, and compare them with the
-simulation's raw results.
+A proof says nothing of a call that panics, such as on a number too large for its type. A tick of
+the boarding is proved never to panic.
+
+**Also only tested:** which bin a bag goes in, how many people and bags a flight has, who counts as
+going early, which causes each measure adds up, the averages, the scale of the shading, and all that
+the page draws or saves. Whole flights are compared with two slow models, one of the boarding, tick
+for tick, and one of the blame. Small boardings were also worked out by hand. Page tests read the
+figures and drawings back, and compare them with the simulation's raw results.
 
 ## Where the brief was silent
 
@@ -51,10 +63,11 @@ page, lists them.
 - There's one aircraft, with 30 rows of six seats and one door, and up to six groups.
 - Nobody overtakes or walks back up the aisle. Someone who sees that their bins are full stows a
   bag a row short of them if they can. Otherwise they hunt from beside their own row, which takes
-  longer for each full bin.
+  longer for each full bin. A bag that the crew has to take still costs its owner the lift.
 - A queue is charged to whoever has stopped at its head, and a shuffle to whoever is let in.
-  Waiting at the gate, or behind a slow walker, isn't counted. So a front seat, which has less
-  aisle behind it, can hold up fewer people than a rear one.
+  Someone who waits for room to shuffle is queuing behind whoever has that room. Waiting at the
+  gate, or behind a slow walker, isn't counted. So a front seat, which has less aisle behind it, can
+  hold up fewer people than a rear one.
 - A seat's figure is its average over all the flights, including those on which it was empty. Its
   shade is relative to the worst seat of the same plan.
 - Flights are numbered, and a number always gives the same people for the same settings. A link
@@ -63,7 +76,8 @@ page, lists them.
 ## The code
 
 In site/src, rules/ is the simulation and the other plain logic, with no vars or views. state/ has
-what the page remembers, and runs the studies in workers. views/ draws it.
+what the page remembers, and runs the studies in workers. views/ draws it. In rules/, manners.stet and
+blame.stet never run, and only say what the boarding and the blame are proved to do.
 
 It uses Stet's look, data table, tabs, menus, dialog, toasts, tooltips, shortcuts, icons and undo.
 It leaves out extra/zoomable, because a drag on the cabin paints and can't also pan, and
