@@ -1,5 +1,6 @@
 import json
-import test_tabs { BrowserTab, open_tab }
+import random
+import test_tabs { BrowserTab, css, open_tab }
 import ../views/painter { at_seat }
 import ../views/plan_header { plan_names }
 
@@ -11,16 +12,43 @@ fn stored(tab: BrowserTab) -> Workspace {
 }
 
 // A tab that's frozen, or that was left and is then gone back to, doesn't hear of a save.
-fn rename_in_another_tab(tab: BrowserTab, is_heard: Bool) {
+fn rename_in_another_tab(tab: BrowserTab, name: Str, is_heard: Bool) {
   var theirs = stored(tab)
-  theirs.rename(4, "Theirs")
+  theirs.rename(4, name)
   tab.store(:local, "workspace", json.encode(theirs), is_heard: is_heard)
 }
 
 test "Undo keeps what another tab saved while this one was asleep" {
   tab = open_tab("/")
   tab.press_in(at_seat("1A"), "enter")
-  rename_in_another_tab(tab, false)
+  rename_in_another_tab(tab, "Theirs", false)
   tab.click("Undo")
   expect plan_names(tab)[3] == "Theirs" and tab.is_disabled("Undo") and tab.is_disabled("Redo")
+}
+
+type Step = paint | duplicate | open | undo | redo
+
+fn take_step(tab: BrowserTab, step: Step, seat: Int) {
+  match step {
+    :paint => tab.press_in(css("#seat-{seat}"), "enter")
+    :duplicate => if tab.is_enabled("Duplicate plan") { tab.click("Duplicate plan") }
+    :open => tab.click("Open Outside in")
+    :undo => tab.press("ctrl+z")
+    :redo => tab.press("ctrl+shift+z")
+  }
+}
+
+test "whatever is done before or after another tab's change, that change is kept" {
+  set_time_limit(2m)
+  tab = open_tab("/")
+  var rng = random.new(each(1, 2)), theirs = "One group"
+  for turn in 0..100 {
+    if rng.below(5) == 0 {
+      theirs = "Theirs {turn}"
+      rename_in_another_tab(tab, theirs, rng.below(4) == 0)
+    }
+
+    take_step(tab, Step.all[rng.below(Step.all.size)], turn)
+    expect stored(tab).plans[3].name == theirs
+  }
 }
