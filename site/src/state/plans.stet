@@ -3,9 +3,13 @@ import storage
 import extra/undo
 import ../rules/cabin { Seat }
 import ../rules/painting { Group, Painting }
-import ../rules/workspace { Workspace }
+import ../rules/workspace { Plan, Workspace }
 
 var history = undo.History<Workspace>.new(max_steps: 200)
+
+// The plans as this tab last saved them. A tab that's asleep doesn't hear of another's change, so
+// the history is used only on plans that are still these.
+var last_saved: List<Plan> = []
 
 // Undoing past another tab's change would erase it.
 live saved = storage.slot("workspace", Workspace(), on.outside_change: @history.clear())
@@ -25,17 +29,35 @@ pub fn paint(id: Int, seats: [Seat], group: Group) { change(it => it.paint(id, s
 
 // Makes a change that can be undone. One that changes nothing isn't a step.
 fn change(make_change: pure fn(edit Workspace)) {
-  before = copy @saved.value
-  @saved.change(make_change)
+  before = @saved.change(it => {
+    found = copy it
+    make_change(edit it)
+    found
+  })
+
+  if before.plans != @last_saved { @history.clear() }
   if @saved.value != before { @history.record(before) }
+  @last_saved = @all
 }
 
 pub fn undo_change() {
   var workspace = copy @saved.value
-  if @history.undo(edit workspace) { @saved.set(workspace) }
+  if @history.undo(edit workspace) { restore(workspace) }
 }
 
 pub fn redo_change() {
   var workspace = copy @saved.value
-  if @history.redo(edit workspace) { @saved.set(workspace) }
+  if @history.redo(edit workspace) { restore(workspace) }
+}
+
+fn restore(version: Workspace) {
+  expected = copy @last_saved
+  is_restored = @saved.change(it => {
+    if it.plans != expected { return false }
+    it = copy version
+    true
+  })
+
+  if not is_restored { @history.clear() }
+  @last_saved = @all
 }

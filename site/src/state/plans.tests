@@ -1,6 +1,7 @@
 import json
 import random
 import test_tabs { BrowserTab, css, open_tab }
+import ../app { groups_shown }
 import ../views/painter { at_seat }
 import ../views/plan_header { plan_names }
 
@@ -24,6 +25,24 @@ test "Undo keeps what another tab saved while this one was asleep" {
   rename_in_another_tab(tab, "Theirs", false)
   tab.click("Undo")
   expect plan_names(tab)[3] == "Theirs" and tab.is_disabled("Undo") and tab.is_disabled("Redo")
+}
+
+test "a stroke that follows a missed save can be undone, but nothing before it can" {
+  tab = open_tab("/")
+  tab.press_in(at_seat("1A"), "enter")
+  rename_in_another_tab(tab, "Theirs", false)
+  tab.press_in(at_seat("2A"), "enter")
+  tab.click("Undo")
+  expect groups_shown(tab, "1A 2A") == "16" and plan_names(tab)[3] == "Theirs"
+  expect tab.is_disabled("Undo")
+}
+
+test "Undo and Redo work while the browser has no room to save" {
+  tab = open_tab("/")
+  tab.set_storage_full(true)
+  for name in ["1A", "2A"] { tab.press_in(at_seat(name), "enter") }
+  for button in ["Undo", "Undo", "Redo"] { tab.click(button) }
+  expect groups_shown(tab, "1A 2A") == "16"
 }
 
 type Step = paint | duplicate | open | undo | redo
