@@ -71,3 +71,13 @@ test "whatever is done before or after another tab's change, that change is kept
     expect stored(tab).plans[3].name == theirs
   }
 }
+
+test "a deleted plan can be brought back after another tab has looked at a plan" {
+  tab = open_tab("/")
+  other = open_tab("/")
+  tab.click("Delete plan")
+  other.click("Open One group")
+  expect tab.is_enabled("Undo")
+  tab.click("Undo")
+  expect plan_names(other) == ["Back to front", "Outside in", "Reverse pyramid", "One group"]
+}
