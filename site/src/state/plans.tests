@@ -81,3 +81,30 @@ test "a deleted plan can be brought back after another tab has looked at a plan"
   tab.click("Undo")
   expect plan_names(other) == ["Back to front", "Outside in", "Reverse pyramid", "One group"]
 }
+
+type Look = open | reload | follow_link | set_flights | paint_and_undo
+
+test "while another tab leaves the plans as they were, every step here can be undone and redone" {
+  tab = open_tab("/")
+  other = open_tab("/")
+  tab.press_in(at_seat("1A"), "enter")
+  tab.click("Delete plan")
+  changed = stored(tab).plans
+  tab.click("Duplicate plan")
+  copied = stored(tab).plans
+  tab.click("Undo")
+
+  match each(Look.all) {
+    :open => other.click("Open One group")
+    :reload => other.reload()
+    :follow_link => other.visit("/?groups={"1".repeat(180)}")
+    :set_flights => other.click("20 flights")
+    :paint_and_undo => for key in ["6", "enter", "ctrl+z"] { other.press_in(at_seat("9A"), key) }
+  }
+
+  expect stored(tab).plans == changed
+  tab.press("ctrl+shift+z")
+  expect stored(tab).plans == copied
+  for _ in 0..3 { tab.press("ctrl+z") }
+  expect stored(tab).plans == Workspace().plans
+}
