@@ -7,18 +7,17 @@ import ../rules/workspace { Plan, Workspace }
 
 var history = undo.History<Workspace>.new(max_steps: 200)
 
-// The plans as this tab last saved them. A tab that's asleep doesn't hear of another's change, so
-// the history is used only on plans that are still these.
+// The plans as this tab last saved them. Undoing past another tab's change would erase it, so the
+// history is used only on plans that are still these.
 var last_saved: List<Plan> = []
 
-// Undoing past another tab's change would erase it.
-live saved = storage.slot("workspace", Workspace(), on.outside_change: @history.clear())
+live saved = storage.slot("workspace", Workspace())
 
 pub live all = @saved.value.plans
 pub live open_plan = @saved.value.open_plan()
 pub live is_full = @saved.value.is_full()
-pub live can_undo = @history.can_undo()
-pub live can_redo = @history.can_redo()
+pub live can_undo = @history.can_undo() and @all == @last_saved
+pub live can_redo = @history.can_redo() and @all == @last_saved
 
 pub fn open(id: Int) { @saved.change(it => it.open(id)) }
 
@@ -50,6 +49,7 @@ pub fn redo_change() {
   if @history.redo(edit workspace) { restore(workspace) }
 }
 
+// This looks at what's saved now, since a tab that was asleep hasn't heard of others' changes.
 fn restore(version: Workspace) {
   expected = copy @last_saved
   is_restored = @saved.change(it => {
