@@ -108,3 +108,10 @@ test "while another tab leaves the plans as they were, every step here can be un
   for _ in 0..3 { tab.press("ctrl+z") }
   expect stored(tab).plans == Workspace().plans
 }
+
+test "Redo shows the plan that it paints" {
+  tab = open_tab("/")
+  tab.press_in(at_seat("1A"), "enter")
+  for button in ["Open Outside in", "Undo", "Redo"] { tab.click(button) }
+  expect tab.value("Plan name") == "Back to front" and groups_shown(tab, "1A 1B") == "16"
+}
