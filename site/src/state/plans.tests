@@ -115,3 +115,15 @@ test "Redo shows the plan that it paints" {
   for button in ["Open Outside in", "Undo", "Redo"] { tab.click(button) }
   expect tab.value("Plan name") == "Back to front" and groups_shown(tab, "1A 1B") == "16"
 }
+
+test "whichever plan a step repaints or brings back is then the open one" {
+  set_time_limit(2m)
+  tab = open_tab("/")
+  var rng = random.new(3)
+  for turn in 0..100 {
+    before = stored(tab).plans
+    take_step(tab, Step.all[rng.below(Step.all.size)], turn)
+    after = stored(tab)
+    expect after.plans.all(plan => before.has(plan) or plan == after.open_plan())
+  }
+}
