@@ -55,6 +55,10 @@ fn restore(version: Workspace) {
   is_restored = @saved.change(it => {
     if it.plans != expected { return false }
     it = copy version
+    if version.plans.first_where(plan => not expected.has(plan)) is some(changed) {
+      it.open(changed.id)
+    }
+
     true
   })
 
