@@ -50,6 +50,13 @@ test "a half-typed name stays with its own plan when another is opened" {
   expect tab.value("Plan name") == "One group"
 }
 
+test "a name that was typed, with no Enter, is still there after a reload" {
+  tab = open_tab("/")
+  tab.type("Plan name", "Tail first")
+  tab.reload()
+  expect plan_names(tab)[0] == "Tail first"
+}
+
 test "a deleted plan can be brought back, and the last one can't be deleted" {
   tab = open_tab("/")
   tab.click("Open One group")
