@@ -57,6 +57,24 @@ test "a name that was typed, with no Enter, is still there after a reload" {
   expect plan_names(tab)[0] == "Tail first"
 }
 
+type WayOut = enter | tab_key | duplicate | hide | close | follow_link
+
+// A phone may discard a hidden tab without another word.
+test "a typed name is saved, however the field or the page is left" {
+  tab = open_tab("/")
+  tab.type("Plan name", "Tail first")
+  match each(WayOut.all) {
+    :enter => tab.press("enter")
+    :tab_key => tab.press("tab")
+    :duplicate => tab.click("Duplicate plan")
+    :hide => tab.hide()
+    :close => tab.close()
+    :follow_link => tab.visit("/?groups={"2".repeat(180)}")
+  }
+
+  expect plan_names(open_tab("/"))[0] == "Tail first"
+}
+
 test "a deleted plan can be brought back, and the last one can't be deleted" {
   tab = open_tab("/")
   tab.click("Open One group")
