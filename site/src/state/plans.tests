@@ -27,6 +27,16 @@ test "Undo keeps what another tab saved while this one was asleep" {
   expect plan_names(tab)[3] == "Theirs" and tab.is_disabled("Undo") and tab.is_disabled("Redo")
 }
 
+test "a tab that was asleep doesn't save its plan's old name as it wakes or closes" {
+  tab = open_tab("/")
+  tab.click("Open One group")
+  tab.hide()
+  rename_in_another_tab(tab, "Theirs", false)
+  tab.show()
+  tab.reload()
+  expect plan_names(tab)[3] == "Theirs"
+}
+
 test "a stroke that follows a missed save can be undone, but nothing before it can" {
   tab = open_tab("/")
   tab.press_in(at_seat("1A"), "enter")

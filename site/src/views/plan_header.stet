@@ -46,6 +46,14 @@ view NameField(plan: Plan) {
     @typed = plans.open_plan.name
   }
 
+  // A field hears of no change when its page is hidden or closed.
+  task save_on_leaving {
+    loop {
+      await Window.wait_for(["visibilitychange", "pagehide"])
+      if @typed != plan.name { save() }
+    }
+  }
+
   <input
     class="name"
     aria-label="Plan name"
