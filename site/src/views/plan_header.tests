@@ -42,6 +42,12 @@ test "a plan can be renamed, but not to nothing or to another's name" {
   expect tab.value("Plan name") == "Gate 12"
 }
 
+test "the name's field keeps the focus after Enter" {
+  tab = open_tab("/")
+  rename(tab, "Gate 12")
+  expect tab.is_focused("Plan name")
+}
+
 test "a half-typed name stays with its own plan when another is opened" {
   tab = open_tab("/")
   tab.type("Plan name", "Tail first")
