@@ -80,3 +80,34 @@ test "clicking and typing at random breaks nothing" {
   tab.click("Watch it board")
   tab.run_random_steps(60)
 }
+
+test "a control that's used by the keyboard, and is still there, keeps the focus" {
+  tab = open_with_results()
+  tab.set_frame_rate(2)
+  for (field, text) in [
+    ("Plan name", "Gate 12"), ("Plan name", "One group"), ("Seats sold", "20"),
+  ] {
+    tab.type(field, text)
+    tab.press("enter")
+    wait(1s)
+    expect tab.is_focused(field)
+  }
+
+  for control in [
+    css("#seat-7"),
+    "Group 2",
+    "Brush",
+    "Seat shuffles",
+    "Open Outside in",
+    "Duplicate plan",
+    "Delete plan",
+    css("[aria-label=Undo]"),
+    "Watch it board",
+    "Slow flight",
+    "Previous flight",
+  ] {
+    tab.press_in(control, "enter")
+    wait(1s)
+    expect tab.is_focused(control)
+  }
+}
