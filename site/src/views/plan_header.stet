@@ -7,7 +7,7 @@ import ../state/plans
 
 pub view PlanHeader() {
   <header class="plan-header">
-    <NameField key={(plans.open_plan.id, plans.open_plan.name)} plan={plans.open_plan}/>
+    <NameField key={plans.open_plan.id} plan={plans.open_plan}/>
     <div class="actions">
       <IconButton label="Undo" disabled={not plans.can_undo} on.click={plans.undo_change()}>
         <Icon name={icons.undo_2}/>
@@ -44,6 +44,13 @@ view NameField(plan: Plan) {
   fn save() {
     plans.rename(plan.id, @typed)
     @typed = plans.open_plan.name
+  }
+
+  // Undo and other tabs rename it too.
+  task follow_name {
+    restart on plan.name
+
+    @typed = plan.name
   }
 
   // A field hears of no change when its page is hidden or closed.

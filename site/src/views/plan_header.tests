@@ -61,6 +61,11 @@ test "a name that was typed, with no Enter, is still there after a reload" {
   tab.type("Plan name", "Tail first")
   tab.reload()
   expect plan_names(tab)[0] == "Tail first"
+
+  rename(tab, "Gate 12")
+  tab.type("Plan name", "Tail first")
+  tab.reload()
+  expect plan_names(tab)[0] == "Tail first"
 }
 
 type WayOut = enter | tab_key | duplicate | hide | close | follow_link
