@@ -75,6 +75,15 @@ test "a flight that's no longer among those tried gives way to the last one that
   expect tab.is_visible("Flight 20 of 20") and badges(tab)[0] == done_in(:back_to_front, 20)
 }
 
+test "a replay of the old passengers is marked as out of date until the new ones are in" {
+  tab = watching()
+  tab.type("Seats sold", "50")
+  expect tab.texts(css(".stale .seated")) == ["0 of 162 seated", "0 of 162 seated"]
+  wait(1s)
+  skip_to_end(tab)
+  expect tab.count(css(".stale")) == 0 and tab.texts(css(".seated"))[0] == "90 of 90 seated"
+}
+
 test "a plan never races itself, or one that has been deleted" {
   tab = watching()
   tab.type(css(".rival select"), "One group")
