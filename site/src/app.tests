@@ -1,4 +1,4 @@
-import test_tabs { BrowserTab, css, open_tab, wait }
+import test_tabs { BrowserTab, becomes_true, css, open_tab, wait }
 import ./rules/cabin { seat }
 import ./views/figures { open_with_results }
 
@@ -110,4 +110,31 @@ test "a control that's used by the keyboard, and is still there, keeps the focus
     wait(1s)
     expect tab.is_focused(control)
   }
+}
+
+// Each piece of text that the page shows as current.
+fn unfaded(tab: BrowserTab) -> List<Text> {
+  tab.texts(css(".page :not(:has(*), .stale, .stale *)"))
+}
+
+test "whatever isn't marked as out of date still shows once the new results are in" {
+  set_time_limit(2m)
+  tab = open_with_results()
+  tab.set_frame_rate(1)
+  tab.press_in(css("#seat-0"), "enter")
+  tab.type("Seats sold", "20")
+  wait(1s)
+
+  tab.click(each("Paint the groups", "Watch it board"))
+  match each("stroke", "crowd", "flights") {
+    "stroke" => tab.press("ctrl+z")
+    "crowd" => tab.type("Seats sold", "10")
+    else => tab.click("100 flights")
+  }
+
+  early = unfaded(tab)
+  expect early.has("Passengers") and tab.count(css(".stale")) > 0
+  expect becomes_true(1s, () => tab.count(css(".stale")) == 0)
+  settled = unfaded(tab)
+  expect early.filter(text => not settled.has(text)) == []
 }
