@@ -51,7 +51,7 @@ pub view Standings() {
   <section class="panel standings" aria-label="Comparison">
     <header>
       <h2>"Plans compared"</h2>
-      <p class="muted">
+      <p class="muted" class.stale={results.is_stale}>
         "On the same {results.comparison.trial.flights} flights. Half are seated by the typical time, and nine in ten by the slow one."
       </p>
       <button class="ghost small download" disabled={results.is_stale} on.click={download()}>

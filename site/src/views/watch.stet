@@ -47,7 +47,7 @@ fn flight_in(study: Study) -> Int {
 }
 
 pub view Watch() {
-  <section class="panel" aria-label="A boarding">
+  <section class="panel" class.stale={results.is_stale} aria-label="A boarding">
     if results.open_study is some(study) {
       <header>
         <FlightPicker flight={flight_in(study)} flights={study.trial.flights}/><RivalPicker/>
