@@ -75,3 +75,12 @@ test "the download has each flight's seconds under each plan's name" {
   tab.type("Seats sold", "50")
   expect tab.is_disabled("Download CSV")
 }
+
+// Without this mark, Excel reads the file in the computer's own encoding.
+test "the download says that it's UTF-8, so a name keeps its accents" {
+  tab = open_with_results()
+  tab.type("Plan name", "Zürich")
+  tab.press("enter")
+  tab.click("Download CSV")
+  expect tab.downloads()[0].body.starts_with("\u{feff}Flight,Zürich (seconds),")
+}
