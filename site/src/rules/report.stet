@@ -17,5 +17,7 @@ pub fn times_as_csv(comparison: Comparison, plans: [Plan]) -> Text {
   var out = csv.Writer.for_people(',')
   out.write_row(heading)
   for row in rows { out.write_row(row) }
-  out.take_text()
+
+  // Excel needs the byte-order mark to read a name that isn't ASCII.
+  "\u{feff}{out.take_text()}"
 }
