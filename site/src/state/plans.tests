@@ -137,3 +137,14 @@ test "whichever plan a step repaints or brings back is then the open one" {
     expect after.plans.all(plan => before.has(plan) or plan == after.open_plan())
   }
 }
+
+const warning = "Your saved plans couldn't be read"
+
+test "when the saved plans can't be read, the page says so" {
+  tab = open_tab("/")
+  tab.click("Duplicate plan")
+  text = tab.stored(:local, "workspace") else panic("nothing was saved")
+  tab.store(:local, "workspace", text[..text.size - 1])
+  tab.reload()
+  expect tab.has_text(css(".toasts"), warning)
+}
