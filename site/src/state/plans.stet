@@ -1,6 +1,7 @@
 // The plans, which are kept in the browser, and the history of changes to them.
 import storage
 import extra/undo
+import widgets/toasts
 import ../rules/cabin { Seat }
 import ../rules/painting { Group, Painting }
 import ../rules/workspace { Plan, Workspace }
@@ -18,6 +19,13 @@ pub live open_plan = @saved.value.open_plan()
 pub live is_full = @saved.value.is_full()
 pub live can_undo = @history.can_undo() and @all == @last_saved
 pub live can_redo = @history.can_redo() and @all == @last_saved
+
+task report_unreadable {
+  run while @saved.is_unreadable
+
+  advice = "These are the ones that the page starts with."
+  toasts.show("Your saved plans couldn't be read. {advice}", kind: :error, duration: 0s)
+}
 
 pub fn open(id: Int) { @saved.change(it => it.open(id)) }
 
