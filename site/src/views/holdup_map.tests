@@ -1,4 +1,4 @@
-import test_tabs { BrowserTab, css, open_tab, wait }
+import test_tabs { BrowserTab, css, open_tab, role, wait }
 import ../rules/cabin { seat }
 import ../rules/load { Crowd }
 import ../rules/patterns { Pattern }
@@ -100,4 +100,16 @@ test "a seat's tooltip gives all three of its figures" {
   shuffles = (F64(cost.ticks[3]) / 40.0).to_fixed(1)
   expect tab.attribute(css("#holdups [aria-label^='21A ']"), "data-tip")
     == "21A holds up {people} people. They lose {blocking} s to aisle blocking and {shuffles} s to seat shuffles."
+}
+
+test "the keyboard can read any seat's tooltip" {
+  tab = open_with_results()
+  tab.focus("Seat shuffles")
+  for key in ["tab", "right", "right", "up"] { tab.press(key) }
+  wait(1s)
+  expect tab.texts(role(:tooltip)) == [describe(study_of(:back_to_front), seat("3B"))]
+
+  // The whole cabin is one stop for Tab.
+  tab.press("tab")
+  expect tab.is_focused("Download CSV")
 }
