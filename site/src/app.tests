@@ -138,3 +138,11 @@ test "whatever isn't marked as out of date still shows once the new results are 
   settled = unfaded(tab)
   expect early.filter(text => not settled.has(text)) == []
 }
+
+test "everything that has a tooltip can take the keyboard's focus" {
+  tab = open_with_results()
+  tab.set_frame_rate(1)
+  tab.click(each("Paint the groups", "Watch it board"))
+  expect tab.count(css("[data-tip]")) > 0
+  expect tab.texts(css("[data-tip]:not(button, input, [tabindex='0'], .seat[tabindex])")) == []
+}
