@@ -10,6 +10,8 @@
 .windshield { fill: var(--hull); }
 .marking { fill: var(--muted-foreground); font-size: 12px; }
 
+.seat { outline: none; }
+.seat:focus-visible .cushion { stroke: var(--foreground); stroke-width: 2.5; }
 .seat-space { fill: transparent; }
 .cushion { fill: var(--seat); transition: fill 150ms; }
 .backrest { fill: black; opacity: 0.16; }

@@ -44,5 +44,5 @@ view Margin(study: Study) {
 }
 
 view Figure(label: Str, tip: Str, children: view()) {
-  <div data-tip={tip}><dt>{label}</dt><dd>children()</dd></div>
+  <div data-tip={tip} tabindex="0"><dt>{label}</dt><dd>children()</dd></div>
 }

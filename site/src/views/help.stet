@@ -24,7 +24,7 @@ pub view Help() {
       <Assumptions/>
       <h3>"Keys"</h3>
       <p>
-        "In the cabin, the arrows move from seat to seat. Enter paints one, and Shift paints as you go. Escape abandons a drag."
+        "In either cabin, the arrows move from seat to seat. In the upper one, Enter paints a seat, and Shift paints as you go. Escape abandons a drag."
       </p>
       <shortcuts.Sheet commands={commands.all}/>
     </dialog.Dialog>

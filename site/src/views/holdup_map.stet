@@ -4,7 +4,9 @@ import ../rules/holdups { Cause }
 import ../rules/shading { Measure }
 import ../rules/study { Study }
 import ../state/results
+import ../state/screen
 import ./aircraft { Aircraft, SeatShape }
+import ./layout
 
 var measure = Measure.people
 
@@ -40,16 +42,29 @@ view ShadedSeats(study: Study) {
   // On a quiet flight, whole numbers would nearly all be 0.
   live is_quiet = study.costs.all(cost => @measure.per_flight(cost, study.trial.flights) < 5.0)
 
+  // The Tab key stops at just this seat, and the arrows move it.
+  var cursor: Seat = 0
+
+  fn press_key(key: KeyEvent) {
+    @cursor = layout.seat_toward(key.key, @cursor, screen.is_upright) else return
+    Window.focus("holdup-{@cursor}")
+    key.prevent_default()
+  }
+
   <Aircraft id="holdups" role="group" aria-label="Seats shaded by {@measure.title}">
     for seat in 0..seat_count {
       details = describe(study, seat)
       <SeatShape
         seat={seat}
         label={average(study, seat, @measure).to_fixed(if @is_quiet { 1 } else { 0 })}
+        id="holdup-{seat}"
         class="shade-{@shades[seat]}"
         role="img"
         aria-label={details}
         data-tip={details}
+        tabindex={if seat == @cursor { 0 } else { -1 }}
+        on.keydown={press_key(event)}
+        on.focus={@cursor = seat}
       />
     }
   </Aircraft>

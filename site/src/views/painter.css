@@ -22,9 +22,8 @@
 :global(#painter) { touch-action: pan-y pinch-zoom; }
 @media not (any-pointer: coarse) { .touch-hint { display: none; } }
 
-:global(#painter .seat) { cursor: crosshair; outline: none; }
-:global(#painter .seat:hover .cushion),
-:global(#painter .seat:focus-visible .cushion) { stroke: var(--foreground); stroke-width: 2.5; }
+:global(#painter .seat) { cursor: crosshair; }
+:global(#painter .seat:hover .cushion) { stroke: var(--foreground); stroke-width: 2.5; }
 
 /* The aircraft is taller than a phone's screen, so the colors stay in reach. */
 @media (max-width: 760px) {

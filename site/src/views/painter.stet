@@ -49,10 +49,11 @@ view Tools() {
         </button>
       }
     </div>
-    <label data-tip="Paint both sides of the aisle at once">
+    <label>
       <input
         type="checkbox"
         role="switch"
+        data-tip="Paint both sides of the aisle at once"
         checked={brush.is_mirrored}
         on.change={brush.toggle_mirror()}
       />

@@ -100,6 +100,7 @@ view Spread(study: Study) {
   <svg
     class="spread"
     role="img"
+    tabindex="0"
     aria-label="From {@fastest} to {@slowest}"
     data-tip="From {@fastest} to {@slowest}"
   >
