@@ -113,3 +113,15 @@ test "a finger paints if it starts sideways, and paints nothing if it scrolls th
   tab.finger_up()
   expect groups_shown(tab, "5F 4F 2F") == "666"
 }
+
+fn switch_mode_by_key(tab: BrowserTab) { tab.press_in("Paint the groups", "right") }
+
+test "a stroke that's let go while the cabin is away doesn't follow the pointer afterward" {
+  tab = blank_plan()
+  begin_drag(tab, "3A", "5A")
+  switch_mode_by_key(tab)
+  tab.pointer_up()
+  tab.click("Paint the groups")
+  tab.point_at(at_seat("9C"), 8.0, 8.0)
+  expect groups_shown(tab, "3A 5A 9C") == "111"
+}
