@@ -125,3 +125,28 @@ test "a stroke that's let go while the cabin is away doesn't follow the pointer 
   tab.point_at(at_seat("9C"), 8.0, 8.0)
   expect groups_shown(tab, "3A 5A 9C") == "111"
 }
+
+type Interruption = mode | other_plan | delete | undo | group | help
+
+test "however a drag is interrupted, once it's let go the painting that shows is the saved one" {
+  set_time_limit(2m)
+  tab = blank_plan()
+  tab.click(at_seat("1A"))
+  begin_drag(tab, "3A", "5A")
+  match each(Interruption.all) {
+    :mode => switch_mode_by_key(tab)
+    :other_plan => tab.press_in("Open Outside in", "enter")
+    :delete => tab.press_in("Delete plan", "enter")
+    :undo => tab.press("ctrl+z")
+    :group => tab.press("2")
+    :help => tab.press_in("How it works", "enter")
+  }
+
+  tab.pointer_up()
+  if tab.count(css("dialog")) > 0 { tab.click("Close") }
+  tab.click("Paint the groups")
+  tab.point_at(at_seat("9C"), 8.0, 8.0)
+  shown = tab.texts(css("#painter .seat"))
+  tab.reload()
+  expect shown == tab.texts(css("#painter .seat"))
+}
