@@ -66,6 +66,9 @@ view Seats() {
   // The Tab key stops at just this seat, and the arrows move it.
   var cursor: Seat = 0
 
+  // The end of a drag isn't heard while the cabin is away.
+  task drop_old_stroke { brush.cancel() }
+
   fn press_key(key: KeyEvent) {
     if key.key is "Enter" | " " {
       brush.dab(@cursor)
