@@ -150,3 +150,21 @@ test "however a drag is interrupted, once it's let go the painting that shows is
   tab.reload()
   expect shown == tab.texts(css("#painter .seat"))
 }
+
+fn phone_in_mid_stroke() -> BrowserTab {
+  tab = open_blank_tab()
+  tab.add_touch_screen()
+  tab.resize(390, 1200)
+  tab.visit("/")
+  tab.finger_down(at_seat("2A"), 8.0, 8.0)
+  tab.finger_move(at_seat("2C"), 8.0, 8.0)
+  tab
+}
+
+test "a stray touch doesn't take the place of the stroke that's under way" {
+  tab = phone_in_mid_stroke()
+  tab.finger_down(at_seat("5F"), 8.0, 8.0, finger: 2)
+  tab.finger_up(finger: 2)
+  tab.finger_up()
+  expect groups_shown(tab, "2A 2C 5F") == "116"
+}
