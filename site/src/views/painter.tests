@@ -168,3 +168,17 @@ test "a stray touch doesn't take the place of the stroke that's under way" {
   tab.finger_up()
   expect groups_shown(tab, "2A 2C 5F") == "116"
 }
+
+test "wherever a second finger lands, and whichever lifts first, just the stroke is painted" {
+  set_time_limit(2m)
+  tab = phone_in_mid_stroke()
+  tab.finger_down(at_seat(each("2B", "5F")), 8.0, 8.0, finger: 2)
+  first_up = each(1, 2)
+  tab.finger_up(finger: first_up)
+  tab.finger_up(finger: 3 - first_up)
+  expect groups_shown(tab, "2A 2B 2C") == "111" and tab.texts(css(".swatch small"))[0] == "33"
+
+  // The next finger can paint again.
+  tab.tap(at_seat("4D"))
+  expect groups_shown(tab, "4D") == "1"
+}
