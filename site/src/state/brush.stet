@@ -28,6 +28,8 @@ pub fn dab(seat: Seat) {
 }
 
 pub fn press(pointer: Int, seat: Seat) {
+  // A second finger doesn't take the stroke over.
+  if @drag is some(drag) and drag.pointer != pointer { return }
   @drag = Drag { pointer, plan_id: plans.open_plan.id, stroke: Stroke(@tool, seat) }
 }
 
