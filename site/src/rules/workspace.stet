@@ -38,6 +38,9 @@ fn plan_from(id: Int, pattern: Pattern) -> Plan {
 pub fn Workspace.open_plan(self) -> Plan { @plans[@open_at] }
 
 pub fn Workspace.open(edit self, id: Int) {
+  claim @plans == old @plans
+  claim if @plans.any(plan => plan.id == id) { @open_plan().id == id }
+
   @open_at = @plans.find_where(plan => plan.id == id) else return
 }
 
@@ -61,6 +64,11 @@ pub fn Workspace.is_full(self) -> Bool { @plans.size == max_plans }
 
 // Adds a plan and opens it, unless there's no room.
 pub fn Workspace.add(edit self, name: Str, painting: Painting) {
+  // No plan is lost or changed to make room.
+  claim @plans.size == min(old @plans.size + 1, max_plans)
+  claim every i, before in old @plans { @plans[i] == before }
+  claim if old @plans.size < max_plans { @open_plan().painting == painting }
+
   if @is_full() { return }
 
   id = @plans[@plans.size - 1].id + 1
@@ -69,12 +77,21 @@ pub fn Workspace.add(edit self, name: Str, painting: Painting) {
 }
 
 pub fn Workspace.rename(edit self, id: Int, name: Str) {
+  // It changes no painting, and no other plan's name.
+  claim @open_at == old @open_at and @plans.size == old @plans.size
+  claim every i, before in old @plans {
+    @plans[i] == if before.id == id { Plan { ..before, name: @plans[i].name } } else { before }
+  }
+
   at = @plans.find_where(plan => plan.id == id) else return
   @plans[at].name = @free_name(tidy(name) else return, id)
 }
 
 // The last plan is never removed.
 pub fn Workspace.remove(edit self, id: Int) {
+  // Just that plan goes.
+  claim every plan in old @plans { @plans.has(plan) == (plan.id != id or old @plans.size == 1) }
+
   // Removing another plan leaves the open one open.
   claim if (old self).open_plan().id != id { @open_plan() == (old self).open_plan() }
 
