@@ -31,7 +31,7 @@ pub fn Bins.hunt(self, seat: Seat) -> Find {
   claim if result.bin is some(bin) {
     @has_room(bin)
   } else {
-    every bin: Bin { not @has_room(bin) }
+    every bin: Bin { @bags[bin] == bags_per_bin }
   }
 
   var nearest: Bin? = none
