@@ -262,7 +262,8 @@ fn Boarding.start_hunting(edit self, who: Size, spot: Spot) {
 fn Boarding.start_stowing(edit self, who: Size, spot: Spot) {
   proved require @aisle.places.get(who) == :in_aisle(spot) and spot.task is :carrying | :hunting
 
-  @aisle.put(who, doing(:stowing, spot.cell, @line[who].bag else 0))
+  lift = @line[who].bag else panic("someone is stowing a bag that they don't have")
+  @aisle.put(who, doing(:stowing, spot.cell, lift))
 }
 
 // Those who are in the way stand in the cells just aft of the row, once there's room there.
