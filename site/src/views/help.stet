@@ -43,7 +43,7 @@ view Assumptions() {
     </dd>
     <dt>"Bags"</dt>
     <dd>
-      "Each of the 20 bins holds 6 bags, and lifting one takes 5 to 18 seconds. Someone who sees that both of their bins are full stops a row short of them, if there's room there. Otherwise they hunt from their own row, at 2 seconds for each full bin, and after six bins the crew takes over."
+      "Each of the 20 bins holds 6 bags, and lifting one takes 5 to 18 seconds. Someone who sees that both of their bins are full stops a row short of them, if there's room there. Otherwise they hunt from their own row, at 2 seconds for each full bin, and after six bins the crew takes over. Handing a bag to the crew takes as long as lifting it, and counts as a lift."
     </dd>
     <dt>"Seats"</dt>
     <dd>
