@@ -7,7 +7,8 @@ most people. It runs in the browser, with no server, and keeps your plans there.
 - **Paint.** Pick a group and drag over seats, or use the arrows and Enter. Start from one of six
   patterns, and keep up to eight plans.
 - **Read the hold-ups.** The second cabin is shaded by people held up, or by the time lost to aisle
-  blocking or seat shuffles. It follows each stroke.
+  blocking or seat shuffles. It follows each stroke. Point at a seat, or use the arrows, for its
+  exact figures.
 - **Watch it board.** Replay a typical or a slow flight, and race another plan with the same
   passengers.
 - **Compare.** *Typical* is the time by which half of the flights were seated, and *slow* is nine in
@@ -19,6 +20,32 @@ It's written in Stet, whose pages are experimental. It has been tried only in Ch
     stet test           # runs the tests, some of them in Chromium
     stet prove          # proves the claims
     stet release        # writes the site to site/dist
+
+## Questions for the owner
+
+The spec doesn't settle these, and the first two change the answers that an analyst takes away. The
+figures are for 100 flights, at the usual settings unless they say otherwise.
+
+1. **Should people who are stuck at the gate count as held up?** Today only those in the aisle and
+   on the jet bridge do, so a front seat can stop the whole line and still look mild. With "One
+   group", the worst seats are 7F, 8A and 5F, and a seat in row 1 holds up 9 people. If the gate
+   counted whenever a queue reached it, they'd be 1F, 1A and 1B, and that figure would be 61. No
+   boarding time would change.
+2. **Should a bag that the crew takes cost its owner the lift?** Today it does, even when every bin
+   is full, as happens on more than half of the flights. Without that lift, the patterns' typical
+   times would be 17 to 33 seconds shorter. With every seat sold and a bag each, "Back to front"
+   would take 33:09 and not 43:51, and "Outside in" 19:16 and not 22:47. The patterns' order would
+   stay the same.
+3. **Should all plans be shaded on one scale?** Today the darkest shade is each plan's own worst
+   seat, which is 29 people in "Back to front" and 12 in "Outside in". One scale would let the maps
+   be compared by color, and would leave a good plan's map pale.
+4. **Should a link carry the passenger settings?** Today it has a plan's name and painting, so
+   whoever opens it may see other times. Carrying them would replace that person's own settings.
+5. **Must plans outlast a browser that's killed?** Today the last minute's changes may be lost.
+   Storage's `:unsent` area would keep them, but the saved plans would have to move there, and an
+   older version of the page wouldn't see later changes.
+6. **Should each tab have its own open plan?** Today opening one opens it in every tab, so two plans
+   can't be put side by side.
 
 ## The rules, and what's proved
 
@@ -43,17 +70,20 @@ It's also proved that:
 - The typical and slow times are the first by which half, and nine in ten, of the flights had
   boarded. A win is a flight that boarded sooner.
 - The three worst seats are the costliest, in order. On one scale, a costlier seat is never paler.
-- Painting changes just the seats that it's given, in just that plan.
+- Painting changes just the seats that it's given, in just that plan. Adding, renaming, opening or
+  deleting a plan loses no other plan, and repaints none.
 - A comparison counts as up to date just when it has every plan's painting, on the chosen settings.
+  That the page fades what's out of date is only tested.
 
 A proof says nothing of a call that panics, such as on a number too large for its type. A tick of
 the boarding is proved never to panic.
 
-**Also only tested:** which bin a bag goes in, how many people and bags a flight has, who counts as
-going early, which causes each measure adds up, the averages, the scale of the shading, and all that
-the page draws or saves. Whole flights are compared with two slow models, one of the boarding, tick
-for tick, and one of the blame. Small boardings were also worked out by hand. Page tests read the
-figures and drawings back, and compare them with the simulation's raw results.
+**Also only tested:** that a flight's time counts every tick of its boarding, which bin a bag goes
+in, how many people and bags a flight has, who counts as going early, which causes each measure adds
+up, the averages, the scale of the shading, which rival is the best, Undo, and all that the page
+draws or saves. Whole flights are compared with two slow models, one of the boarding, tick for tick,
+and one of the blame. Small boardings were also worked out by hand. Page tests read the figures and
+drawings back, and compare them with the simulation's raw results.
 
 ## Where the brief was silent
 
@@ -63,15 +93,17 @@ page, lists them.
 - There's one aircraft, with 30 rows of six seats and one door, and up to six groups.
 - Nobody overtakes or walks back up the aisle. Someone who sees that their bins are full stows a
   bag a row short of them if they can. Otherwise they hunt from beside their own row, which takes
-  longer for each full bin. A bag that the crew has to take still costs its owner the lift.
+  longer for each full bin.
 - A queue is charged to whoever has stopped at its head, and a shuffle to whoever is let in.
-  Someone who waits for room to shuffle is queuing behind whoever has that room. Waiting at the
-  gate, or behind a slow walker, isn't counted. So a front seat, which has less aisle behind it, can
-  hold up fewer people than a rear one.
-- A seat's figure is its average over all the flights, including those on which it was empty. Its
-  shade is relative to the worst seat of the same plan.
-- Flights are numbered, and a number always gives the same people for the same settings. A link
-  holds a plan's name and painting, but not those settings.
+  Someone who waits for room to shuffle is queuing behind whoever has that room. Waiting behind a
+  slow walker, which is about a tenth of the time lost on board and on the bridge, isn't counted.
+- A seat's figure is its average over all the flights, including those on which it was empty.
+- Flights are numbered, and a number always gives the same people for the same settings.
+- Undo and Redo open the plan that they change. They last until a reload, or until another tab
+  changes a plan, and never undo that tab's work.
+- A name is saved on Enter, or when its field or the page is left.
+- If the saved plans can't be read, the page says so and shows the four that it starts with. The
+  browser keeps the old text, under "workspace.unread".
 
 ## The code
 
