@@ -21,31 +21,30 @@ It's written in Stet, whose pages are experimental. It has been tried only in Ch
     stet prove          # proves the claims
     stet release        # writes the site to site/dist
 
-## Questions for the owner
+## Checking bags at the gate
 
-The spec doesn't settle these, and the first two change the answers that an analyst takes away. The
-figures are for 100 flights, at the usual settings unless they say otherwise.
+A plan's *bag rule* has two parts. Either or both may be used, and a new plan has neither.
 
-1. **Should people who are stuck at the gate count as held up?** Today only those in the aisle and
-   on the jet bridge do, so a front seat can stop the whole line and still look mild. With "One
-   group", the worst seats are 7F, 8A and 5F, and a seat in row 1 holds up 9 people. If the gate
-   counted whenever a queue reached it, they'd be 1F, 1A and 1B, and that figure would be 61. No
-   boarding time would change.
-2. **Should a bag that the crew takes cost its owner the lift?** Today it does, even when every bin
-   is full, as happens on more than half of the flights. Without that lift, the patterns' typical
-   times would be 17 to 33 seconds shorter. With every seat sold and a bag each, "Back to front"
-   would take 33:09 and not 43:51, and "Outside in" 19:16 and not 22:47. The patterns' order would
-   stay the same.
-3. **Should all plans be shaded on one scale?** Today the darkest shade is each plan's own worst
-   seat, which is 29 people in "Back to front" and 12 in "Outside in". One scale would let the maps
-   be compared by color, and would leave a good plan's map pale.
-4. **Should a link carry the passenger settings?** Today it has a plan's name and painting, so
-   whoever opens it may see other times. Carrying them would replace that person's own settings.
-5. **Must plans outlast a browser that's killed?** Today the last minute's changes may be lost.
-   Storage's `:unsent` area would keep them, but the saved plans would have to move there, and an
-   older version of the page wouldn't see later changes.
-6. **Should each tab have its own open plan?** Today opening one opens it in every tab, so two plans
-   can't be put side by side.
+- **Bag limit** is how many bags may board, as a whole number from 0 to 120, or empty for no limit.
+  Anything else is refused with a message, and the old limit stays.
+- **Groups that check bags** are any of the six. A mark shows on the group where it's picked for
+  painting.
+
+Parties are taken in the line's order, which doesn't change. A party is a family or one person, and
+its bags all board or are all checked. They're checked if the group that it boards with is marked,
+or if they'd take the number that have boarded past the limit. Checked bags don't count toward the
+limit, so a later party with fewer bags may still keep them.
+
+- Someone whose bag is checked takes longer at the scan, by the time for *Tagging a bag*, and then
+  boards as someone with no bag. That's a passenger setting, from 0 to 20 seconds and 5 at first.
+  The wait behind them is at the gate, so it's charged to no seat.
+- *Bags checked* and *Bags with no bin* are averages for a flight, and the download has each
+  flight's counts. A bag has no bin when it boarded and all 20 bins were full.
+- Every bag ends in just one place: in a bin, checked at the gate, or with the crew for want of a
+  bin. Under a limit, no more bags than that board, and none is left without a bin.
+- The rule is saved, duplicated, undone and redone with its plan, and a link carries it. A link
+  opens a plan that you already have only if both painting and rule match, and one with a bad rule
+  is reported as damaged. Older plans and links have no rule.
 
 ## The rules, and what's proved
 
@@ -93,15 +92,21 @@ page, lists them.
 - There's one aircraft, with 30 rows of six seats and one door, and up to six groups.
 - Nobody overtakes or walks back up the aisle. Someone who sees that their bins are full stows a
   bag a row short of them if they can. Otherwise they hunt from beside their own row, which takes
-  longer for each full bin.
+  longer for each full bin. A bag that's handed to the crew on board still costs its owner the lift.
 - A queue is charged to whoever has stopped at its head, and a shuffle to whoever is let in.
   Someone who waits for room to shuffle is queuing behind whoever has that room. Waiting behind a
   slow walker, which is about a tenth of the time lost on board and on the bridge, isn't counted.
-- A seat's figure is its average over all the flights, including those on which it was empty.
+- Waiting at the gate isn't counted either. Counting it made the map a worse guide to which seats
+  lengthen a boarding.
+- A seat's figure is its average over all the flights, including those on which it was empty. Each
+  plan has its own shading scale, on which its worst seat is darkest.
 - Flights are numbered, and a number always gives the same people for the same settings.
 - Undo and Redo open the plan that they change. They last until a reload, or until another tab
   changes a plan, and never undo that tab's work.
-- A name is saved on Enter, or when its field or the page is left.
+- A name or a bag limit is saved on Enter, or when its field or the page is left.
+- Tabs share the open plan, so opening one opens it in every tab.
+- A link carries no passenger settings, so whoever opens it may see other times.
+- A browser that's killed may lose the last minute's changes.
 - If the saved plans can't be read, the page says so and shows the four that it starts with. The
   browser keeps the old text, under "workspace.unread".
 
