@@ -1,9 +1,9 @@
 // Boards a line of passengers, half a second at a time. Nothing here is left to chance, so the same
 // line always boards in the same way.
 import ./aisle { Aisle, Cell, Place, Spot, Task, Wait, bridge_cells, cell_beside, cell_count }
-import ./bins { Bin, Bins }
+import ./bins { Bin, Bins, bags_per_bin }
 import ./cabin { Seat, depth, seat_count, seats_in_the_way }
-import ./load { Passenger, has_no_seat_twice }
+import ./load { Passenger, bag_count, has_no_seat_twice }
 import ./manners {
   is_in_step, is_in_the_way, is_one_tick_on, is_yet_to_move, nobody_passes_a_sitter,
   nobody_stands_for_nothing, nobody_waits_for_nothing,
@@ -23,6 +23,8 @@ pub type Boarding {
   pub readonly line: List<Passenger>,
   pub readonly aisle: Aisle,
   pub readonly bins: Bins = Bins(),
+  // How many bags the crew has taken, for want of a bin.
+  pub readonly bags_with_no_bin: Int = 0,
   // How many people have come through the gate.
   pub readonly admitted: Size = 0,
   // Who has reached each seat.
@@ -46,6 +48,15 @@ pub type Boarding {
   }
   claim nobody_stands_for_nothing(@aisle, @line)
 
+  // Each bag that has come aboard is in a bin, with the crew or still being carried. The crew takes
+  // none until every bin is full.
+  claim @bins.bags.sum() + @bags_with_no_bin + @aisle.places.count(is_carrying)
+    == bag_count(@line[..@admitted])
+  claim @bags_with_no_bin >= 0
+  claim if @bags_with_no_bin > 0 {
+    every bags in @bins.bags { bags == bags_per_bin }
+  }
+
   // Nobody overtakes. Of two people who are on their way to their seats, the one who came through
   // the gate first is further aft.
   claim every earlier, ahead in @aisle.places {
@@ -68,6 +79,8 @@ spec fn is_on_course(place: Place, ticket: Seat) -> Bool {
     }
   }
 }
+
+spec fn is_carrying(place: Place) -> Bool { place is :in_aisle(spot) and spot.task == :carrying }
 
 spec fn has_reached_seat(place: Place) -> Bool {
   place is :seated(_) or (place is :in_aisle(spot) and spot.task == :standing)
@@ -123,6 +136,10 @@ pub fn board(line: [Passenger], watch: fn(Boarding)) -> Boarding {
   claim terminates
   claim result.aisle.places.size == line.size
   claim every who, passenger in line { result.aisle.places[who] == :seated(passenger.seat) }
+
+  // The bins take the first 120 bags, and the crew takes the rest.
+  claim result.bins.bags.sum() == min(bag_count(line), 120)
+  claim result.bins.bags.sum() + result.bags_with_no_bin == bag_count(line)
 
   var boarding = Boarding { line, aisle: Aisle(line.size) }
   while not boarding.is_over() {
@@ -217,11 +234,11 @@ fn Boarding.take_turn(edit self, who: Size, spot: Spot) {
       @aisle.put(who, :seated(seat))
       @sitters[seat] = who
     }
-    :hunting => @start_stowing(who, spot)
+    :hunting => @aisle.put(who, lifting(@line[who], spot.cell))
     :carrying if is_at_row => @start_hunting(who, spot)
     :carrying if @early_bin(spot.cell, seat) is some(bin) => {
       @bins.stow(bin)
-      @start_stowing(who, spot)
+      @aisle.put(who, lifting(@line[who], spot.cell))
     }
     :stowing | :walking if is_at_row => @go_in(who, spot)
     else => @walk_on(who, spot)
@@ -250,20 +267,18 @@ fn Boarding.start_hunting(edit self, who: Size, spot: Spot) {
   proved require @aisle.places.get(who) == :in_aisle(spot) and spot.task == :carrying
 
   find = @bins.hunt(@line[who].seat)
-  if find.bin is some(bin) { @bins.stow(bin) }
+  if find.bin is some(bin) { @bins.stow(bin) } else { @bags_with_no_bin += 1 }
   if find.full_bins == 0 {
-    @start_stowing(who, spot)
+    @aisle.put(who, lifting(@line[who], spot.cell))
   } else {
     opened = min(find.full_bins, most_bins_opened)
     @aisle.put(who, doing(:hunting, spot.cell, opened * ticks_to_open_a_bin))
   }
 }
 
-fn Boarding.start_stowing(edit self, who: Size, spot: Spot) {
-  proved require @aisle.places.get(who) == :in_aisle(spot) and spot.task is :carrying | :hunting
-
-  lift = @line[who].bag else panic("someone is stowing a bag that they don't have")
-  @aisle.put(who, doing(:stowing, spot.cell, lift))
+fn lifting(passenger: Passenger, cell: Cell) -> Place {
+  lift = passenger.bag else panic("someone is stowing a bag that they don't have")
+  doing(:stowing, cell, lift)
 }
 
 // Those who are in the way stand in the cells just aft of the row, once there's room there.

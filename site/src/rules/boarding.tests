@@ -105,6 +105,12 @@ test "a hunt ends after six bins, even when the whole aircraft is full" {
   expect longest == 6 * 4
 }
 
+test "a bag has no bin only if all twenty were full, however long its hunt was" {
+  full_load = load.passengers(Crowd { seats_sold: 100, with_bags: 100 }, 1)
+  expect [119, 120, 121, 180].map(bags => board(full_load[..bags], _ => {}).bags_with_no_bin)
+    == [0, 0, 1, 60]
+}
+
 test "people move one cell at a time, and each bag is stowed while there's room" (
   crowd: Crowd,
   flight: u8,

@@ -30,6 +30,8 @@ pub data Passenger {
   bag: Ticks?,
 }
 
+pub fn bag_count(passengers: [Passenger]) -> Int { passengers.count(it => it.bag is not none) }
+
 pub spec fn has_no_seat_twice(passengers: [Passenger]) -> Bool {
   every later in 0..passengers.size {
     every earlier in 0..later { passengers[earlier].seat != passengers[later].seat }

@@ -6,7 +6,7 @@ import ./boarding { board, line_for }
 import ./load { Crowd, Passenger }
 import ./patterns { Pattern }
 
-data Cabin { line: List<Passenger>, places: List<Place>, bags: List<Int> }
+data Cabin { line: List<Passenger>, places: List<Place>, bags: List<Int>, with_crew: Int = 0 }
 
 fn at(cell: Int, task: Task, ticks_left: Int) -> Place {
   :in_aisle(Spot { cell, task, ticks_left })
@@ -44,6 +44,7 @@ fn Cabin.after_turn(edit self, who: Int, spot: Spot) -> Place {
 
   if spot.task == :carrying and row == own_row {
     opened = @stow_in_first_of(bins_in_order(row, passenger.seat)) else 20
+    if opened == 20 { @with_crew += 1 }
     return if opened == 0 { lifting } else { at(spot.cell, :hunting, 4 * min(opened, 6)) }
   }
 
@@ -93,6 +94,7 @@ fn expect_to_match_the_model(line: [Passenger]) {
     model.tick()
     expect now.aisle.places == model.places
     expect now.bins.bags.map(count => Int(count)) == model.bags
+    expect now.bags_with_no_bin == model.with_crew
   })
 }
 
