@@ -11,6 +11,10 @@ pub const ticks_per_minute: Int = 60 * ticks_per_second
 // How long one thing that a passenger does takes.
 pub type Ticks = Int where 1 <= it <= 60
 
+// How long it takes to tag a bag that's checked at the gate.
+pub const max_tagging_seconds = 20
+pub type TaggingSeconds = Int where 0 <= it <= max_tagging_seconds
+
 pub type Percent = Int where 0 <= it <= 100
 
 // The kind of crowd to make up. Bags and families are shares of the passengers.
@@ -28,6 +32,8 @@ pub data Passenger {
   pace: Ticks,
   // How long it takes to lift a bag into a bin, or none if there's no bag.
   bag: Ticks?,
+  // It's none unless their bag has been checked at the gate, which leaves them with no bag.
+  tagging: TaggingSeconds? = none,
 }
 
 pub fn bag_count(passengers: [Passenger]) -> Int { passengers.count(it => it.bag is not none) }
@@ -42,6 +48,9 @@ pub spec fn has_no_seat_twice(passengers: [Passenger]) -> Bool {
 pub fn passengers(crowd: Crowd, flight: Int) -> List<Passenger> {
   // No seat is sold twice.
   claim has_no_seat_twice(result)
+
+  // Nobody's bag has been checked yet.
+  claim every passenger in result { passenger.tagging is none }
 
   // People walk a row in 1 to 2 seconds, and lift a bag in 5 to 18, as "How it works" says.
   claim every passenger in result { ticks_per_second <= passenger.pace <= 2 * ticks_per_second }

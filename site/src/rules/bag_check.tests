@@ -1,0 +1,114 @@
+import ./bag_rule { BagLimit }
+import ./cabin { seat }
+import ./gate
+import ./load { Crowd }
+import ./painting { Group, Painting }
+import ./patterns { Pattern }
+
+pub fn rule_of(limit: BagLimit? = none, marked: List<Group> = []) -> BagRule {
+  var rule = BagRule { limit }
+  for group in marked { rule = rule.with_mark(group, true) }
+  rule
+}
+
+// Each word is a party, with "b" for someone who has a bag and "-" for someone who has none. In the
+// answer, "c" is someone whose bag was checked.
+fn under_limit(limit: BagLimit, parties: Str) -> Text {
+  var line = List<Called>()
+  for party, word in parties.words().list() {
+    for letter in word.bytes {
+      passenger = Passenger {
+        seat: line.size,
+        party,
+        pace: 2,
+        bag: if letter == 'b' { 10 } else { none },
+      }
+
+      line.push(Called { passenger, group: 1 })
+    }
+  }
+
+  passed = check_bags(line, rule_of(limit: limit), 5)
+  passed.chunks_by(it => it.passenger.party).map(party => letters(party)).join(" ")
+}
+
+fn letters(line: [Called]) -> Text {
+  line
+    .map(it => match (it.passenger.bag, it.passenger.tagging) {
+      (some(_), none) => "b"
+      (none, some(_)) => "c"
+      (none, none) => "-"
+      else => "both"
+    })
+    .join("")
+}
+
+test "a party that would pass the limit checks all its bags, and a smaller one may keep its own" {
+  expect under_limit(3, "b bbb - bb b") == "b ccc - bb c"
+}
+
+test "a limit counts bags and not people, and may be met exactly" {
+  expect under_limit(2, "b-b- b") == "b-b- c"
+  expect under_limit(1, "b-b- b") == "c-c- b"
+  expect under_limit(0, "- b -b") == "- c -c"
+  expect under_limit(0, "") == ""
+}
+
+test "a family's bags go by the group that it boards with" {
+  painting = Painting.by(it => if it == seat("5A") { 2 } else { 5 })
+  family = ["5A", "5B"].map(name => Passenger { seat: seat(name), party: 0, pace: 2, bag: 10 })
+  line = gate.line_up(family, painting)
+  expect letters(check_bags(line, rule_of(marked: [5]), 5)) == "bb"
+  expect letters(check_bags(line, rule_of(marked: [2]), 5)) == "cc"
+}
+
+test "a marked group's bags don't count toward the limit" {
+  people = ["1A", "1B", "1C"].map(name => Passenger {
+    seat: seat(name),
+    party: seat(name),
+    pace: 2,
+    bag: 10,
+  })
+
+  line = gate.line_up(people, Pattern.outside_in.painting())
+  expect letters(check_bags(line, rule_of(limit: 1, marked: [1]), 5)) == "cbc"
+}
+
+// A slow model, written from "How it works". It asks of each person in turn whether their party
+// may keep its bags, and finds that party's group from the painting.
+pub fn plain_check(
+  line: [Passenger],
+  painting: Painting,
+  rule: BagRule,
+  tagging: TaggingSeconds,
+) -> List<Passenger> {
+  var passed = List<Passenger>()
+  for person in line {
+    party = line.filter(other => other.party == person.party)
+    group = party.map(member => painting.group_of(member.seat)).sorted()[0]
+    aboard = passed.count(other => other.party != person.party and other.bag is not none)
+    theirs = party.count(member => member.bag is not none)
+    may_keep = not rule.marks[group - 1] and aboard + theirs <= (rule.limit else 180)
+    passed.push(
+      if may_keep or person.bag is none {
+        person
+      } else {
+        Passenger { ..person, bag: none, tagging }
+      }
+    )
+  }
+
+  passed
+}
+
+test "on any flight, the bags that are checked are those that the plain model checks" (
+  crowd: Crowd,
+  flight: u8,
+  pattern: Pattern,
+  rule: BagRule,
+  tagging: TaggingSeconds,
+) {
+  line = gate.line_up(load.passengers(crowd, flight), pattern.painting())
+  expect check_bags(line, rule, tagging).map(it => it.passenger)
+    == plain_check(line.map(it => it.passenger), pattern.painting(), rule, tagging)
+}
