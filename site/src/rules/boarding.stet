@@ -3,7 +3,7 @@
 import ./aisle { Aisle, Cell, Place, Spot, Task, Wait, bridge_cells, cell_beside, cell_count }
 import ./bins { Bin, Bins, bags_per_bin }
 import ./cabin { Seat, depth, seat_count, seats_in_the_way }
-import ./load { Passenger, bag_count, has_no_seat_twice }
+import ./load { Passenger, bag_count, has_no_seat_twice, ticks_per_second }
 import ./manners {
   is_in_step, is_in_the_way, is_one_tick_on, is_yet_to_move, nobody_passes_a_sitter,
   nobody_stands_for_nothing, nobody_waits_for_nothing,
@@ -208,8 +208,10 @@ fn Boarding.tick(edit self) {
 fn Boarding.admit_next(edit self) {
   proved require @admitted < @line.size and @aisle.is_free(0)
 
-  task: Task = if @line[@admitted].bag is none { :walking } else { :carrying }
-  @aisle.put(@admitted, doing(task, 0, ticks_to_scan_a_pass))
+  passenger = @line[@admitted]
+  task: Task = if passenger.bag is none { :walking } else { :carrying }
+  ticks_to_tag = (passenger.tagging else 0) * ticks_per_second
+  @aisle.put(@admitted, doing(task, 0, ticks_to_scan_a_pass + ticks_to_tag))
   @admitted += 1
 }
 

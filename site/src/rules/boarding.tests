@@ -49,6 +49,13 @@ test "one passenger takes the time to walk, stow and sit" {
   expect ticks_to_board([]) == 0
 }
 
+test "someone whose bag was checked takes longer at the scan, and then boards with no bag" {
+  seconds = each(0, 5, 20)
+  tagged = Passenger { ..traveler("1C"), tagging: seconds }
+  expect ticks_to_board([tagged]) == 1 + 6 + 2 * seconds + 12 * 2 + 4
+  expect ticks_spent([tagged], spot => spot.cell == 0) == 6 + 2 * seconds
+}
+
 test "nobody gets past someone who is stowing a bag" {
   // 1C leaves the aisle at tick 55. Then 2C crosses two cells, and sits.
   expect ticks_to_board([traveler("1C", bag: 20), traveler("2C")]) == 55 + 2 * 2 + 4

@@ -47,6 +47,11 @@ test "walking slowly holds nobody up" {
   expect cost_of("30C", [traveler("30C", pace: 4), traveler("10C", pace: 2)]) == Cost {}
 }
 
+test "the wait behind someone whose bag is being tagged is charged to no seat" {
+  line = [Passenger { ..traveler("30C"), tagging: 20 }, traveler("20C"), traveler("10C")]
+  expect ledger_costs(line).all(cost => cost == Cost {})
+}
+
 // What follows is a plain model of the blame. It doesn't scan the aisle as the ledger does. It asks
 // each person which cells they need, and follows who is in them to the head of the queue.
 

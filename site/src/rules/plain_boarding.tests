@@ -2,8 +2,10 @@
 // This says just what does, including which bin is chosen and how long each task takes. It has its
 // own numbers and no index of cells or seats, and mustn't come to share code with the real one.
 import ./aisle { Place, Spot, Task }
+import ./bag_check { plain_check }
+import ./bag_rule { BagRule }
 import ./boarding { board, line_for }
-import ./load { Crowd, Passenger }
+import ./load { Crowd, Passenger, TaggingSeconds }
 import ./patterns { Pattern }
 
 data Cabin { line: List<Passenger>, places: List<Place>, bags: List<Int>, with_crew: Int = 0 }
@@ -28,7 +30,8 @@ fn Cabin.tick(edit self) {
   }
 
   if @places.find(:at_gate) is some(next) and @is_free(0) {
-    @places[next] = at(0, if @line[next].bag is none { :walking } else { :carrying }, 6)
+    scan = if @line[next].tagging is some(seconds) { 6 + 2 * seconds } else { 6 }
+    @places[next] = at(0, if @line[next].bag is none { :walking } else { :carrying }, scan)
   }
 }
 
@@ -110,4 +113,16 @@ test "any flight boards tick for tick as the model does" (
 ) {
   set_time_limit(2m)
   expect_to_match_the_model(line_for(crowd, flight, pattern))
+}
+
+test "so does any flight on which bags have been checked" (
+  crowd: Crowd,
+  flight: u8,
+  pattern: Pattern,
+  rule: BagRule,
+  tagging: TaggingSeconds,
+) {
+  set_time_limit(2m)
+  line = line_for(crowd, flight, pattern)
+  expect_to_match_the_model(plain_check(line, pattern.painting(), rule, tagging))
 }
