@@ -8,6 +8,9 @@ pub const max_bag_limit: Int = bin_count * bags_per_bin
 // How many bags may board.
 pub type BagLimit = Int where 0 <= it <= max_bag_limit
 
+// It's none unless the text is just the digits of a number from 0 to 120.
+pub fn parse_limit(digits: Str) -> BagLimit? { BagLimit.of(try digits.parse_digits(10)) }
+
 pub data BagRule {
   limit: BagLimit? = none,
   // Says for each group, from group 1 on, whether it checks its bags.

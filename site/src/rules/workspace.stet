@@ -1,6 +1,7 @@
 // The plans that someone is working on.
 import json { Json }
 import unicode
+import ./bag_rule { BagLimit, BagRule }
 import ./cabin { Seat }
 import ./painting { Group, Painting }
 import ./patterns { Pattern }
@@ -8,7 +9,7 @@ import ./patterns { Pattern }
 pub const max_plans = 8
 pub const max_name_length = 40
 
-pub data Plan { key id: Int, name: Text, painting: Painting }
+pub data Plan { key id: Int, name: Text, painting: Painting, bag_rule: BagRule = BagRule {} }
 pub Plan is Json
 
 // There's always an open plan.
@@ -60,24 +61,46 @@ pub fn Workspace.paint(edit self, id: Int, seats: [Seat], group: Group) {
   @plans[at].painting = @plans[at].painting.painted(seats, group)
 }
 
+pub fn Workspace.set_bag_limit(edit self, id: Int, limit: BagLimit?) {
+  // It sets just that plan's limit, and changes nothing else.
+  claim @open_at == old @open_at and @plans.size == old @plans.size
+  claim every i, before in old @plans {
+    @plans[i] == if before.id == id { Plan { ..before, bag_rule: BagRule { ..before.bag_rule, limit } } } else { before }
+  }
+
+  at = @plans.find_where(plan => plan.id == id) else return
+  @plans[at].bag_rule.limit = limit
+}
+
+pub fn Workspace.set_mark(edit self, id: Int, group: Group, is_marked: Bool) {
+  // It sets just that plan's mark, and changes nothing else.
+  claim @open_at == old @open_at and @plans.size == old @plans.size
+  claim every i, before in old @plans {
+    @plans[i] == if before.id == id { Plan { ..before, bag_rule: before.bag_rule.with_mark(group, is_marked) } } else { before }
+  }
+
+  at = @plans.find_where(plan => plan.id == id) else return
+  @plans[at].bag_rule = @plans[at].bag_rule.with_mark(group, is_marked)
+}
+
 pub fn Workspace.is_full(self) -> Bool { @plans.size == max_plans }
 
 // Adds a plan and opens it, unless there's no room.
-pub fn Workspace.add(edit self, name: Str, painting: Painting) {
+pub fn Workspace.add(edit self, name: Str, painting: Painting, bag_rule: BagRule) {
   // No plan is lost or changed to make room.
   claim @plans.size == min(old @plans.size + 1, max_plans)
   claim every i, before in old @plans { @plans[i] == before }
-  claim if old @plans.size < max_plans { @open_plan().painting == painting }
+  claim if old @plans.size < max_plans { @open_plan().painting == painting and @open_plan().bag_rule == bag_rule }
 
   if @is_full() { return }
 
   id = @plans[@plans.size - 1].id + 1
-  @plans.push(Plan { id, name: @free_name(tidy(name) else "Untitled", id), painting })
+  @plans.push(Plan { id, name: @free_name(tidy(name) else "Untitled", id), painting, bag_rule })
   @open_at = @plans.size - 1
 }
 
 pub fn Workspace.rename(edit self, id: Int, name: Str) {
-  // It changes no painting, and no other plan's name.
+  // It changes no painting or bag rule, and no other plan's name.
   claim @open_at == old @open_at and @plans.size == old @plans.size
   claim every i, before in old @plans {
     @plans[i] == if before.id == id { Plan { ..before, name: @plans[i].name } } else { before }

@@ -2,6 +2,7 @@
 import browser
 import router
 import widgets/toasts
+import ../rules/bag_rule { BagRule }
 import ../rules/painting { Painting }
 import ../rules/workspace { Plan, max_plans }
 import ./plans
@@ -34,7 +35,7 @@ task open_link {
     toasts.show("You have {max_plans} plans. {advice}", kind: :warning, duration: 0s)
     return
   } else {
-    plans.add(router.query("name") else "Shared plan", painting)
+    plans.add(router.query("name") else "Shared plan", painting, BagRule {})
   }
 
   router.replace("?")

@@ -2,6 +2,7 @@
 import storage
 import extra/undo
 import widgets/toasts
+import ../rules/bag_rule { BagLimit, BagRule }
 import ../rules/cabin { Seat }
 import ../rules/painting { Group, Painting }
 import ../rules/workspace { Plan, Workspace }
@@ -29,10 +30,18 @@ task report_unreadable {
 
 pub fn open(id: Int) { @saved.change(it => it.open(id)) }
 
-pub fn add(name: Str, painting: Painting) { change(it => it.add(name, painting)) }
+pub fn add(name: Str, painting: Painting, rule: BagRule) {
+  change(it => it.add(name, painting, rule))
+}
+
 pub fn rename(id: Int, name: Str) { change(it => it.rename(id, name)) }
 pub fn remove(id: Int) { change(it => it.remove(id)) }
 pub fn paint(id: Int, seats: [Seat], group: Group) { change(it => it.paint(id, seats, group)) }
+pub fn set_bag_limit(id: Int, limit: BagLimit?) { change(it => it.set_bag_limit(id, limit)) }
+
+pub fn set_mark(id: Int, group: Group, is_marked: Bool) {
+  change(it => it.set_mark(id, group, is_marked))
+}
 
 // Makes a change that can be undone. One that changes nothing isn't a step.
 fn change(make_change: pure fn(edit Workspace)) {

@@ -1,5 +1,6 @@
 .swatches { display: flex; gap: 0.4rem; }
 .swatch {
+  position: relative;
   display: grid;
   place-content: center;
   gap: 0;
@@ -15,6 +16,9 @@
 .swatch b { font-size: 1.05rem; }
 .swatch small { color: inherit; font-size: 0.68rem; }
 .swatch[aria-pressed="true"] { box-shadow: 0 0 0 2px var(--card), 0 0 0 4px var(--foreground); }
+
+.mark { position: absolute; inset: -0.35rem -0.3rem auto auto; display: grid; padding: 0.12rem; border: 1.5px solid var(--card); border-radius: 50%; background: var(--foreground); color: var(--card); }
+.mark :global(svg) { width: 0.75rem; height: 0.75rem; }
 
 .tools { display: flex; align-items: center; gap: 0.9rem; margin-inline-start: auto; }
 

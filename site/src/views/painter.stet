@@ -1,10 +1,13 @@
 // The cabin that's painted on, and its tools.
+import icons { Icon }
 import ../rules/cabin { Seat, seat_count, seat_name }
 import ../rules/painting { group_count }
 import ../rules/stroke { Tool }
 import ../state/brush
+import ../state/plans
 import ../state/screen
 import ./aircraft { Aircraft, SeatShape }
+import ./bag_rule_form { BagRuleForm }
 import ./layout
 
 pub view Painter() {
@@ -18,6 +21,7 @@ pub view Painter() {
       <Tools/>
     </header>
     <Seats/>
+    <BagRuleForm key={plans.open_plan.id} plan={plans.open_plan}/>
   </section>
 }
 
@@ -25,16 +29,18 @@ view Swatches() {
   <div class="swatches" role="group" aria-label="Group to paint with">
     for group in 1..=group_count {
       seats = brush.painting.seats_in(group)
+      is_marked = plans.open_plan.bag_rule.is_marked(group)
       <button
         class="plain swatch group-{group}"
         aria-label="Group {group}"
         aria-pressed={group == brush.group}
-        data-tip="Group {group} has {seats.with_noun("seat", "seats")}"
+        data-tip="Group {group} has {seats.with_noun("seat", "seats")}{if is_marked { ", and checks its bags" } else { "" }}"
         data-tip-keys="{group}"
         on.click={brush.choose_group(group)}
       >
         <b>"{group}"</b>
         <small>"{seats}"</small>
+        if is_marked { <span class="mark"><Icon name={icons.tag}/></span> }
       </button>
     }
   </div>

@@ -28,7 +28,9 @@ pub view PlanHeader() {
   </header>
 }
 
-fn duplicate() { plans.add(plans.open_plan.name, plans.open_plan.painting) }
+fn duplicate() {
+  plans.add(plans.open_plan.name, plans.open_plan.painting, plans.open_plan.bag_rule)
+}
 
 fn delete(click: PointerEvent) {
   // The second click of a double click would take the next plan too.

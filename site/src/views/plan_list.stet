@@ -1,6 +1,7 @@
 // The list of plans, from which one is opened.
 import icons { Icon }
 import widgets/menus
+import ../rules/bag_rule { BagRule }
 import ../rules/cabin { column_count, column_of, is_on_left, row_count, row_of, seat_count }
 import ../rules/clock
 import ../rules/painting { Group, Painting, group_count }
@@ -43,7 +44,7 @@ view NewPlanMenu() {
   <menus.Menu class="small" disabled={plans.is_full}>
     view label() { <Icon name={icons.plus}/>"New plan" }
     for pattern in Pattern.all {
-      <menus.MenuItem on.click={plans.add(pattern.title, pattern.painting())}>
+      <menus.MenuItem on.click={plans.add(pattern.title, pattern.painting(), BagRule {})}>
         <Thumbnail painting={pattern.painting()}/>
         <span class="pattern">{pattern.title}<small class="muted">{pattern.summary}</small></span>
       </menus.MenuItem>

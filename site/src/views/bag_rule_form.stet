@@ -1,0 +1,68 @@
+// The open plan's bag rule.
+import icons { Icon }
+import unicode
+import widgets/toasts
+import ../rules/bag_rule { max_bag_limit, parse_limit }
+import ../rules/painting { group_count }
+import ../rules/workspace { Plan }
+import ../state/plans
+
+pub view BagRuleForm(plan: Plan) {
+  <footer class="bag-rule">
+    <LimitField plan={plan}/>
+    <div class="marks" role="group" aria-label="Groups that check bags">
+      <span><Icon name={icons.tag}/>"Groups that check bags"</span>
+      for group in 1..=group_count {
+        <label>
+          <input
+            type="checkbox"
+            aria-label="Group {group} checks bags"
+            checked={plan.bag_rule.is_marked(group)}
+            on.change={plans.set_mark(plan.id, group, checked)}
+          />
+          "{group}"
+        </label>
+      }
+    </div>
+  </footer>
+}
+
+view LimitField(plan: Plan) {
+  // What has been typed and not yet saved. Otherwise the field shows the plan's limit.
+  var draft: Text? = none
+  live saved: Text = if plan.bag_rule.limit is some(limit) { "{limit}" } else { "" }
+
+  fn save() {
+    typed = @draft.take() else return
+    entry = unicode.trim(typed)
+    limit = parse_limit(entry)
+    if limit is none and not entry.is_empty() {
+      advice = "Enter a whole number from 0 to {max_bag_limit}, or leave it empty for no limit."
+      toasts.show("The bag limit wasn't changed. {advice}", kind: :error)
+    } else {
+      plans.set_bag_limit(plan.id, limit)
+    }
+  }
+
+  // A field hears of no change when its page is hidden or closed.
+  task save_on_leaving {
+    loop {
+      await Window.wait_for(["visibilitychange", "pagehide"])
+      save()
+    }
+  }
+
+  // A field of type "number" would report a mistake such as "1e" as empty, and so as no limit.
+  <label class="limit">
+    "Bag limit"
+    <input
+      inputmode="numeric"
+      autocomplete="off"
+      placeholder="No limit"
+      value={@draft else @saved}
+      on.input={@draft = value}
+      on.change={save()}
+      on.blur={save()}
+    />
+  </label>
+}

@@ -1,0 +1,127 @@
+import json
+import test_tabs { BrowserTab, css, open_tab }
+import ../rules/workspace { Workspace }
+
+with test_tabs
+
+pub fn set_limit(tab: BrowserTab, entry: Str) {
+  tab.type("Bag limit", entry)
+  tab.press("enter")
+}
+
+pub fn toggle_mark(tab: BrowserTab, group: Int) { tab.click("Group {group} checks bags") }
+
+// The limit that the field shows, and the groups that are ticked.
+pub fn rule_shown(tab: BrowserTab) -> (Text, List<Int>) {
+  marked = [1, 2, 3, 4, 5, 6].filter(group => tab.is_checked("Group {group} checks bags"))
+  (tab.value("Bag limit"), marked)
+}
+
+const refusal = "Enter a whole number from 0 to 120, or leave it empty for no limit."
+
+test "a rule belongs to its own plan, and is saved and duplicated with it" {
+  tab = open_tab("/")
+  expect rule_shown(tab) == ("", [])
+  set_limit(tab, "90")
+  for group in [6, 1, 3, 3] { toggle_mark(tab, group) }
+  tab.reload()
+  expect rule_shown(tab) == ("90", [1, 6])
+
+  tab.click("Duplicate plan")
+  expect tab.value("Plan name") == "Back to front 2" and rule_shown(tab) == ("90", [1, 6])
+  tab.click("Open Outside in")
+  expect rule_shown(tab) == ("", [])
+}
+
+test "a new plan has no rule, whatever the open one has" {
+  tab = open_tab("/")
+  set_limit(tab, "90")
+  toggle_mark(tab, 2)
+  tab.click("New plan")
+  tab.click(css("[role=menuitem]", showing: "Front to back"))
+  expect rule_shown(tab) == ("", [])
+}
+
+test "a mark shows on the group where it's picked for painting" {
+  tab = open_tab("/")
+  expect tab.count(css(".swatch .mark")) == 0
+  toggle_mark(tab, 4)
+  expect tab.count(css(".swatch .mark")) == 1 and tab.count(css(".swatch.group-4 .mark")) == 1
+  expect tab.attribute("Group 4", "data-tip") == "Group 4 has 30 seats, and checks its bags"
+}
+
+test "anything but a whole number from 0 to 120 is refused, and the old limit stays" {
+  tab = open_tab("/")
+  set_limit(tab, "100")
+  expect not tab.has_text(css(".toasts"), refusal)
+  set_limit(tab, each("121", "-1", "7.5", "1e2", "ten", "1 0", "9".repeat(30)))
+  expect tab.has_text(css(".toasts"), refusal) and tab.value("Bag limit") == "100"
+  tab.click("Undo")
+  expect tab.value("Bag limit") == "" and tab.is_disabled("Undo")
+}
+
+test "the field shows the limit that was kept, and keeps the focus" {
+  tab = open_tab("/")
+  for (entry, kept) in [("0", "0"), ("120", "120"), (" 07 ", "7"), ("7", "7"), (" ", "")] {
+    set_limit(tab, entry)
+    expect tab.value("Bag limit") == kept and tab.is_focused("Bag limit")
+  }
+
+  expect not tab.has_text(css(".toasts"), refusal)
+}
+
+test "emptying the field removes the limit, and Undo brings it back" {
+  tab = open_tab("/")
+  set_limit(tab, "100")
+  tab.type("Bag limit", "")
+  if each(true, false) { tab.press("enter") }
+  tab.click("Undo")
+  expect tab.value("Bag limit") == "100"
+  tab.click("Redo")
+  tab.reload()
+  expect tab.value("Bag limit") == ""
+}
+
+test "each change to a rule is one step to undo and redo, which opens its plan" {
+  tab = open_tab("/")
+  set_limit(tab, "100")
+  toggle_mark(tab, 2)
+  tab.click("Open One group")
+  tab.click("Undo")
+  expect tab.value("Plan name") == "Back to front" and rule_shown(tab) == ("100", [])
+  tab.click("Undo")
+  expect rule_shown(tab) == ("", []) and tab.is_disabled("Undo")
+  for _ in 0..2 { tab.click("Redo") }
+  expect tab.value("Plan name") == "Back to front" and rule_shown(tab) == ("100", [2])
+}
+
+type WayOut = tab_key | other_plan | other_mode | hide | close
+
+test "a typed limit is saved to its own plan, however the field or the page is left" {
+  tab = open_tab("/")
+  tab.type("Bag limit", "80")
+  match each(WayOut.all) {
+    :tab_key => tab.press("tab")
+    :other_plan => tab.click("Open One group")
+    :other_mode => tab.click("Watch it board")
+    :hide => tab.hide()
+    :close => tab.close()
+  }
+
+  other = open_tab("/")
+  for (name, limit) in [("Back to front", "80"), ("One group", "")] {
+    other.click("Open {name}")
+    expect other.value("Bag limit") == limit
+  }
+}
+
+test "a tab that was asleep keeps the part of the rule that another tab set" {
+  tab = open_tab("/")
+  var theirs = Workspace()
+  theirs.set_bag_limit(1, 50)
+  tab.store(:local, "workspace", json.encode(theirs), is_heard: false)
+  tab.hide()
+  tab.show()
+  toggle_mark(tab, 3)
+  expect rule_shown(tab) == ("50", [3])
+}
