@@ -11,7 +11,7 @@ pub fn line_for(crowd: Crowd, flight: Int, pattern: Pattern) -> List<Passenger> 
   gate.line_up(load.passengers(crowd, flight), pattern.painting()).map(it => it.passenger)
 }
 
-fn ticks_to_board(line: [Passenger]) -> Int {
+pub fn ticks_to_board(line: [Passenger]) -> Int {
   var ticks = 0
   _ = board(line, _ => ticks += 1)
   ticks

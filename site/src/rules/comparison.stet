@@ -1,5 +1,4 @@
 // The studies of several plans, side by side.
-import ./painting { Painting }
 import ./study { Study, Trial }
 import ./workspace { Plan }
 
@@ -15,27 +14,33 @@ pub fn Comparison.add(edit self, plan_id: Int, study: Study) {
   @studies[plan_id] = study
 }
 
-// A study that needn't be run again, since it's of just this trial and painting.
-pub fn Comparison.find(self, trial: Trial, painting: Painting) -> Study? {
-  claim if result is some(study) { study.trial == trial and study.painting == painting }
+// A study that needn't be run again, since it's of just this trial, painting and bag rule.
+pub fn Comparison.find(self, trial: Trial, plan: Plan) -> Study? {
+  claim if result is some(study) { study.trial == trial and study.painting == plan.painting and study.bag_rule == plan.bag_rule }
 
   for _, study in @studies {
-    if study.trial == trial and study.painting == painting { return study }
+    if study.trial == trial and is_study_of(study, plan) { return study }
   }
 
   none
 }
 
 pub fn Comparison.is_up_to_date(self, trial: Trial, plans: [Plan]) -> Bool {
-  // Figures pass as current just when every plan's are for its painting and the chosen settings.
+  // Figures pass as current just when every plan's are for its painting, its bag rule and the
+  // chosen settings.
   claim result
     == (@trial == trial and every plan in plans {
       @studies.get(plan.id) is some(study)
         and study.trial == trial
         and study.painting == plan.painting
+        and study.bag_rule == plan.bag_rule
     })
 
-  @trial == trial and plans.all(plan => @studies.get(plan.id)?.painting == plan.painting)
+  @trial == trial and plans.all(plan => @studies.get(plan.id) is some(study) and is_study_of(study, plan))
+}
+
+fn is_study_of(study: Study, plan: Plan) -> Bool {
+  study.painting == plan.painting and study.bag_rule == plan.bag_rule
 }
 
 // The plan that has the shortest typical time, apart from this one, and that time.

@@ -1,5 +1,6 @@
 // A recording of one flight's boarding, which can be looked at from any moment.
 import ./aisle { Spot, cell_count }
+import ./bag_check { check_bags }
 import ./bins { Bags, Bins }
 import ./boarding { Boarding }
 import ./cabin { Seat }
@@ -31,14 +32,15 @@ pub type Replay { line: List<Called>, is_in_family: List<Bool>, frames: List<Fra
 // Boards one of a study's flights again, just as the study did.
 pub fn Replay.new(study: Study, flight: Int) -> Replay {
   // It shows the line that the study boarded for that flight, and it boards that line and no other.
-  claim result.line == gate.line_up(load.passengers(study.trial.crowd, flight), study.painting)
+  spec called = gate.line_up(load.passengers(study.trial.crowd, flight), study.painting)
+  claim result.line == check_bags(called, study.bag_rule, study.trial.tagging)
   claim boarding.board.calls.size == 1
   claim before boarding.board(boarded, _) {
-    boarded == gate.line_up(load.passengers(study.trial.crowd, flight), study.painting)
-      .map(it => it.passenger)
+    boarded == check_bags(called, study.bag_rule, study.trial.tagging).map(it => it.passenger)
   }
 
-  record(gate.line_up(load.passengers(study.trial.crowd, flight), study.painting))
+  line = gate.line_up(load.passengers(study.trial.crowd, flight), study.painting)
+  record(check_bags(line, study.bag_rule, study.trial.tagging))
 }
 
 fn record(line: [Called]) -> Replay {

@@ -1,12 +1,15 @@
 import ./aisle { Place }
+import ./bag_check { plain_check }
+import ./bag_rule { BagRule }
 import ./boarding { line_for, traveler }
 import ./cabin { seat }
-import ./load { Crowd, Passenger }
+import ./load { Crowd, Passenger, TaggingSeconds }
 import ./patterns { Pattern }
 import ./study { Trial }
 
-test "a replay takes just as long as the study's flight did" (pattern: Pattern) {
-  study = Study(Trial { flights: 3 }, pattern.painting())
+test "a replay takes just as long as the study's flight did" (pattern: Pattern, rule: BagRule) {
+  set_time_limit(2m)
+  study = Study(Trial { flights: 3 }, pattern.painting(), rule)
   expect [1, 2, 3].map(flight => Replay(study, flight).last_tick()) == study.ticks
 }
 
@@ -21,12 +24,15 @@ fn places_in(scene: Scene) -> List<Place> {
 test "at every tick, a replay shows the boarding that its study timed" (
   crowd: Crowd,
   pattern: Pattern,
+  rule: BagRule,
+  tagging: TaggingSeconds,
 ) {
   set_time_limit(2m)
-  study = Study(Trial { crowd, flights: 2 }, pattern.painting())
+  study = Study(Trial { crowd, flights: 2, tagging }, pattern.painting(), rule)
   replay = Replay(study, 2)
+  line = plain_check(line_for(crowd, 2, pattern), pattern.painting(), rule, tagging)
   var tick = 0
-  _ = boarding.board(line_for(crowd, 2, pattern), now => {
+  _ = boarding.board(line, now => {
     tick += 1
     scene = replay.scene_at(tick)
     expect places_in(scene) == now.aisle.places and scene.bags == now.bins.bags

@@ -1,69 +1,107 @@
-// Boards many flights with one painting, and sums up how they went.
+// Boards many flights with one painting and bag rule, and sums up how they went.
 import json { Json }
+import ./bag_check { check_bags }
+import ./bag_rule { BagRule }
 import ./boarding
 import ./cabin { seat_count }
 import ./gate
 import ./holdups { Cause, Cost, Ledger }
-import ./load { Crowd, Passenger, has_no_seat_twice, ticks_per_minute }
+import ./load { Crowd, Passenger, TaggingSeconds, has_no_seat_twice, ticks_per_minute }
 import ./painting { Painting }
 
 pub type FlightCount = Int where 1 <= it <= 500
 
 // The flights that every plan is tried on. They're numbered from 1.
-pub data Trial { crowd: Crowd = Crowd {}, flights: FlightCount = 100 }
+pub data Trial { crowd: Crowd = Crowd {}, flights: FlightCount = 100, tagging: TaggingSeconds = 5 }
 pub Trial is Json
+
+// Where one flight's bags ended up.
+pub data BagTally { in_bins: Int, checked: Int, with_no_bin: Int }
 
 pub type Study {
   pub readonly trial: Trial,
   pub readonly painting: Painting,
+  pub readonly bag_rule: BagRule,
   // How long each flight took to board.
   pub readonly ticks: List<Int>,
+  pub readonly bags: List<BagTally>,
   // What each seat's occupants cost the others, over all the flights.
   pub readonly costs: List<Cost>,
   // How many people, over all the flights, went ahead of their seat's group to stay with family.
   pub readonly early_boarders: Int,
 }
-  // Each time is for the passengers that the trial gives that flight, whatever the painting.
+  // Each time is for the passengers that the trial gives that flight, whatever the plan.
   claim @ticks.size == @trial.flights
   claim every i, ticks in @ticks {
-    ticks == fly(load.passengers(@trial.crowd, i + 1), @painting).ticks
+    ticks == fly(load.passengers(@trial.crowd, i + 1), @painting, @bag_rule, @trial.tagging).ticks
   }
 
-pub fn Study.new(trial: Trial, painting: Painting) -> Study {
-  claim result.trial == trial and result.painting == painting
+  // So is each tally of bags.
+  claim @bags.size == @trial.flights
+  claim every i, bags in @bags {
+    bags == fly(load.passengers(@trial.crowd, i + 1), @painting, @bag_rule, @trial.tagging).bags
+  }
 
-  var ticks = List<Int>(), costs = List.filled(seat_count, Cost {}), early_boarders = 0
+pub fn Study.new(trial: Trial, painting: Painting, rule: BagRule) -> Study {
+  claim result.trial == trial and result.painting == painting and result.bag_rule == rule
+
+  var ticks = List<Int>(), bags = List<BagTally>()
+  var costs = List.filled(seat_count, Cost {}), early_boarders = 0
   for i in 0..trial.flights {
-    outcome = fly(load.passengers(trial.crowd, i + 1), painting)
+    outcome = fly(load.passengers(trial.crowd, i + 1), painting, rule, trial.tagging)
     ticks.push(outcome.ticks)
+    bags.push(outcome.bags)
     for seat, cost in outcome.costs { costs[seat].add(cost) }
     early_boarders += outcome.early_boarders
   }
 
-  Study { trial, painting, ticks, costs, early_boarders }
+  Study { trial, painting, bag_rule: rule, ticks, bags, costs, early_boarders }
 }
 
-data Outcome { ticks: Int, costs: List<Cost>, early_boarders: Int }
+data Outcome { ticks: Int, bags: BagTally, costs: List<Cost>, early_boarders: Int }
 
-fn fly(passengers: [Passenger], painting: Painting) -> Outcome {
-  proved require has_no_seat_twice(passengers)
+fn fly(
+  passengers: [Passenger],
+  painting: Painting,
+  rule: BagRule,
+  tagging: TaggingSeconds,
+) -> Outcome {
+  proved require has_no_seat_twice(passengers) and passengers.all(it => it.tagging is none)
 
   // Those who are boarded are just those who were lined up, in that order.
   claim boarding.board.calls.size == 1
   claim before boarding.board(boarded, _) {
-    boarded == gate.line_up(passengers, painting).map(it => it.passenger)
+    boarded == check_bags(gate.line_up(passengers, painting), rule, tagging).map(it => it.passenger)
   }
 
-  called = gate.line_up(passengers, painting)
+  // Every bag that's brought ends in just one place, and has no bin only if all 120 spaces are
+  // taken.
+  claim result.bags.in_bins + result.bags.checked + result.bags.with_no_bin
+    == passengers.count(it => it.bag is not none)
+  claim result.bags.with_no_bin >= 0
+    and if result.bags.with_no_bin > 0 { result.bags.in_bins == 120 }
+
+  // Under a limit, no more bags than that board, and none is left without a bin.
+  claim if rule.limit is some(limit) {
+    result.bags.in_bins <= limit and result.bags.with_no_bin == 0
+  }
+
+  called = check_bags(gate.line_up(passengers, painting), rule, tagging)
   line = called.map(it => it.passenger)
   var ledger = Ledger(), ticks = 0
-  _ = boarding.board(line, now => {
+  ended = boarding.board(line, now => {
     ledger.note(now.aisle, line)
     ticks += 1
   })
 
+  bags = BagTally {
+    in_bins: ended.bins.bags.sum(),
+    checked: line.count(it => it.tagging is not none),
+    with_no_bin: ended.bags_with_no_bin,
+  }
+
   early_boarders = called.count(it => it.group < painting.group_of(it.passenger.seat))
-  Outcome { ticks, costs: ledger.by_seat, early_boarders }
+  Outcome { ticks, bags, costs: ledger.by_seat, early_boarders }
 }
 
 pub fn Study.typical_ticks(self) -> Int {
@@ -86,6 +124,14 @@ pub fn Study.ticks_lost_to(self, cause: Cause) -> Int { @costs.sum(cost => cost.
 
 pub fn Study.minutes_lost_per_flight(self, cause: Cause) -> F64 {
   F64(@ticks_lost_to(cause)) / F64(@trial.flights * ticks_per_minute)
+}
+
+pub fn Study.bags_checked_per_flight(self) -> F64 {
+  F64(@bags.sum(it => it.checked)) / F64(@trial.flights)
+}
+
+pub fn Study.bags_with_no_bin_per_flight(self) -> F64 {
+  F64(@bags.sum(it => it.with_no_bin)) / F64(@trial.flights)
 }
 
 // The number of the first flight that took this long.

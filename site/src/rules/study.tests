@@ -1,9 +1,14 @@
-import ./boarding { line_for, traveler }
+import ./bag_check { plain_check }
+import ./boarding { line_for, ticks_to_board, traveler }
 import ./holdups { plain_costs }
 import ./patterns { Pattern }
 
 fn study_of(pattern: Pattern, crowd: Crowd = Crowd {}) -> Study {
-  Study(Trial { crowd, flights: 20 }, pattern.painting())
+  Study(Trial { crowd, flights: 20 }, pattern.painting(), BagRule {})
+}
+
+fn fly_with_no_rule(passengers: [Passenger], painting: Painting) -> Outcome {
+  fly(passengers, painting, BagRule {}, 5)
 }
 
 test "a percentile is a time that some flight really took" {
@@ -45,17 +50,18 @@ test "with no bags, no time goes on bins" {
 
 test "only those whom a family pulls ahead count as boarding early" {
   family = ["5A", "5B", "5C"].map(name => Passenger { ..traveler(name), party: 0 })
-  expect fly(family + [traveler("9C")], Pattern.outside_in.painting()).early_boarders == 2
+  expect fly_with_no_rule(family + [traveler("9C")], Pattern.outside_in.painting()).early_boarders
+    == 2
 
   // Without 5A, the aisle seat is pulled ahead only as far as group 2.
-  expect fly(family[1..], Pattern.outside_in.painting()).early_boarders == 1
+  expect fly_with_no_rule(family[1..], Pattern.outside_in.painting()).early_boarders == 1
 }
 
 test "a study's costs are the sum of its flights' costs" {
   painting = Pattern.back_to_front.painting()
-  study = Study(Trial { flights: 2 }, painting)
-  first = fly(load.passengers(Crowd {}, 1), painting)
-  second = fly(load.passengers(Crowd {}, 2), painting)
+  study = Study(Trial { flights: 2 }, painting, BagRule {})
+  first = fly_with_no_rule(load.passengers(Crowd {}, 1), painting)
+  second = fly_with_no_rule(load.passengers(Crowd {}, 2), painting)
   expect study.ticks == [first.ticks, second.ticks]
   expect study.early_boarders == first.early_boarders + second.early_boarders
   for seat, cost in study.costs {
@@ -66,10 +72,32 @@ test "a study's costs are the sum of its flights' costs" {
 
 test "a study charges each seat, cause by cause, what the plain model does for its flights" {
   crowd = Crowd { seats_sold: 95, with_bags: 85, in_families: 50 }
-  study = Study(Trial { crowd, flights: 3 }, Pattern.pyramid.painting())
+  study = Study(Trial { crowd, flights: 3 }, Pattern.pyramid.painting(), BagRule {})
   flights = [1, 2, 3].map(flight => plain_costs(line_for(crowd, flight, :pyramid)))
   for seat, cost in study.costs {
     expect cost.people == flights.sum(costs => costs[seat].people)
     expect cost.ticks == [0, 1, 2, 3].map(cause => flights.sum(costs => costs[seat].ticks[cause]))
   }
+}
+
+test "a study under a bag rule boards, charges and tallies the line that the plain model gives" (
+  crowd: Crowd,
+  pattern: Pattern,
+  rule: BagRule,
+  tagging: TaggingSeconds,
+) {
+  set_time_limit(2m)
+  study = Study(Trial { crowd, flights: 1, tagging }, pattern.painting(), rule)
+  called = line_for(crowd, 1, pattern)
+  line = plain_check(called, pattern.painting(), rule, tagging)
+  expect study.ticks == [ticks_to_board(line)] and study.costs == plain_costs(line)
+
+  (brought, aboard) = (called.count(it => it.bag is not none), line.count(it => it.bag is not none))
+  expect study.bags == [
+    BagTally {
+      in_bins: min(aboard, 120),
+      checked: brought - aboard,
+      with_no_bin: max(aboard - 120, 0),
+    },
+  ]
 }

@@ -3,8 +3,8 @@ import storage
 import worker
 import ../rules/comparison { Comparison }
 import ../rules/load { Crowd }
-import ../rules/painting { Painting }
 import ../rules/study { FlightCount, Study, Trial }
+import ../rules/workspace { Plan }
 import ./plans
 
 live saved = storage.slot("trial", Trial {})
@@ -29,7 +29,7 @@ task compare {
   to_try = copy plans.all
   known = copy @comparison
   studies = await all_of(to_try, plan => {
-    known.find(wanted, plan.painting) else await run_study(wanted, plan.painting)
+    known.find(wanted, plan) else await run_study(wanted, plan)
   })
 
   var fresh = Comparison(wanted)
@@ -37,6 +37,6 @@ task compare {
   @comparison = fresh
 }
 
-fn run_study(wanted: Trial, painting: Painting) -> Study {
-  (await worker.run(() => Study(wanted, painting))) else Study(wanted, painting)
+fn run_study(wanted: Trial, plan: Plan) -> Study {
+  (await worker.run(() => Study(wanted, plan.painting, plan.bag_rule))) else Study(wanted, plan.painting, plan.bag_rule)
 }

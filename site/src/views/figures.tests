@@ -1,7 +1,10 @@
 import test_tabs { BrowserTab, css, open_tab, wait }
+import ../rules/bag_check { rule_of }
+import ../rules/bag_rule { BagRule }
 import ../rules/load { Crowd }
 import ../rules/patterns { Pattern }
 import ../rules/study { Trial }
+import ./bag_rule_form { set_limit, toggle_mark }
 import ./painter { at_seat }
 
 with test_tabs
@@ -14,8 +17,8 @@ pub fn open_with_results() -> BrowserTab {
   tab
 }
 
-pub fn study_of(pattern: Pattern, crowd: Crowd = Crowd {}) -> Study {
-  Study(Trial { crowd, flights: 20 }, pattern.painting())
+pub fn study_of(pattern: Pattern, crowd: Crowd = Crowd {}, rule: BagRule = BagRule {}) -> Study {
+  Study(Trial { crowd, flights: 20 }, pattern.painting(), rule)
 }
 
 // The whole seconds that the flight of this rank took, where the fastest is 1.
@@ -72,6 +75,22 @@ test "figures are marked as out of date until a stroke has been tried" {
   wait(1s)
   expect tab.count(css(".stale")) == 0
   expect figures(tab)[0] == written(seconds_at(study_of(:one_group), 10))
+}
+
+test "a change to either part of a bag rule puts the figures out of date, for a copy too" {
+  tab = open_with_results()
+  tab.click("Duplicate plan")
+  wait(1s)
+  before = figures(tab)
+  is_limit = each(true, false)
+  if is_limit { set_limit(tab, "60") } else { toggle_mark(tab, 2) }
+  expect tab.count(css(".figures.stale")) == 1 and figures(tab) == before
+
+  wait(1s)
+  rule = if is_limit { rule_of(limit: 60) } else { rule_of(marked: [2]) }
+  expect tab.count(css(".stale")) == 0 and figures(tab)[0] != before[0]
+  expect figures(tab)[0] == written(seconds_at(study_of(:back_to_front, rule: rule), 10))
+  expect tab.texts(css(".plan-time b"))[0] == before[0]
 }
 
 test "changes that come while flights are being boarded are all counted" {

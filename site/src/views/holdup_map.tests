@@ -1,4 +1,5 @@
 import test_tabs { BrowserTab, css, open_tab, role, wait }
+import ../rules/bag_rule { BagRule }
 import ../rules/cabin { seat }
 import ../rules/load { Crowd }
 import ../rules/patterns { Pattern }
@@ -30,7 +31,7 @@ test "with a hundred flights, the averages are over all hundred" {
   set_time_limit(2m)
   tab = open_tab("/")
   wait(1s)
-  study = Study(Trial { flights: 100 }, Pattern.back_to_front.painting())
+  study = Study(Trial { flights: 100 }, Pattern.back_to_front.painting(), BagRule {})
   expect labels(tab) == averaged(study.costs.map(it => it.people), 100.0)
 
   minutes = (F64(study.costs.sum(it => it.ticks[0])) / 12000.0).to_fixed(1)
