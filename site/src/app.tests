@@ -57,7 +57,7 @@ test "a flight with nobody on it takes no time, and can still be watched" {
   crowd = `{"seats_sold": 0, "with_bags": 0, "in_families": 0}`
   tab.store(:local, "trial", "\{\"crowd\": {crowd}, \"flights\": 20}")
   wait(1s)
-  expect tab.texts(css(".figures dd")) == ["0:00", "0:00", "0:00", "0"]
+  expect tab.texts(css(".figures dd")) == ["0:00", "0:00", "0:00", "0", "0.0", "0.0"]
   tab.click("Watch it board")
   expect tab.texts(css(".lane .badge")) == ["Done in 0:00", "Done in 0:00"]
 }

@@ -16,6 +16,7 @@ pub data BagRule {
   // Says for each group, from group 1 on, whether it checks its bags.
   marks: [Bool; group_count] = [false; group_count],
 }
+
 pub BagRule is Json
 
 pub fn BagRule.is_marked(self, group: Group) -> Bool { @marks[group - 1] }

@@ -16,7 +16,9 @@ pub fn Comparison.add(edit self, plan_id: Int, study: Study) {
 
 // A study that needn't be run again, since it's of just this trial, painting and bag rule.
 pub fn Comparison.find(self, trial: Trial, plan: Plan) -> Study? {
-  claim if result is some(study) { study.trial == trial and study.painting == plan.painting and study.bag_rule == plan.bag_rule }
+  claim if result is some(study) {
+    study.trial == trial and study.painting == plan.painting and study.bag_rule == plan.bag_rule
+  }
 
   for _, study in @studies {
     if study.trial == trial and is_study_of(study, plan) { return study }
@@ -36,7 +38,8 @@ pub fn Comparison.is_up_to_date(self, trial: Trial, plans: [Plan]) -> Bool {
         and study.bag_rule == plan.bag_rule
     })
 
-  @trial == trial and plans.all(plan => @studies.get(plan.id) is some(study) and is_study_of(study, plan))
+  @trial == trial
+    and plans.all(plan => @studies.get(plan.id) is some(study) and is_study_of(study, plan))
 }
 
 fn is_study_of(study: Study, plan: Plan) -> Bool {

@@ -1,10 +1,11 @@
-// Writes every flight's boarding times for a spreadsheet.
+// Writes every flight's boarding times and bags for a spreadsheet.
 import csv
 import ./clock
 import ./comparison { Comparison }
 import ./workspace { Plan }
 
 // There's a row for each flight, and a column of seconds for each plan that has been studied.
+// After those come two columns of bags for each.
 pub fn times_as_csv(comparison: Comparison, plans: [Plan]) -> Text {
   var rows = List<List<Text>>.filled_by(comparison.trial.flights, i => ["{i + 1}"])
   var heading: List<Text> = ["Flight"]
@@ -12,6 +13,12 @@ pub fn times_as_csv(comparison: Comparison, plans: [Plan]) -> Text {
     study = comparison.studies.get(plan.id) else continue
     heading.push("{plan.name} (seconds)")
     for i, ticks in study.ticks { rows[i].push("{clock.seconds(ticks)}") }
+  }
+
+  for plan in plans {
+    study = comparison.studies.get(plan.id) else continue
+    heading.append(["{plan.name} (bags checked)", "{plan.name} (bags with no bin)"])
+    for i, bags in study.bags { rows[i].append(["{bags.checked}", "{bags.with_no_bin}"]) }
   }
 
   var out = csv.Writer.for_people(',')

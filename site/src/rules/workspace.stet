@@ -65,7 +65,12 @@ pub fn Workspace.set_bag_limit(edit self, id: Int, limit: BagLimit?) {
   // It sets just that plan's limit, and changes nothing else.
   claim @open_at == old @open_at and @plans.size == old @plans.size
   claim every i, before in old @plans {
-    @plans[i] == if before.id == id { Plan { ..before, bag_rule: BagRule { ..before.bag_rule, limit } } } else { before }
+    @plans[i]
+      == if before.id == id {
+        Plan { ..before, bag_rule: BagRule { ..before.bag_rule, limit } }
+      } else {
+        before
+      }
   }
 
   at = @plans.find_where(plan => plan.id == id) else return
@@ -76,7 +81,12 @@ pub fn Workspace.set_mark(edit self, id: Int, group: Group, is_marked: Bool) {
   // It sets just that plan's mark, and changes nothing else.
   claim @open_at == old @open_at and @plans.size == old @plans.size
   claim every i, before in old @plans {
-    @plans[i] == if before.id == id { Plan { ..before, bag_rule: before.bag_rule.with_mark(group, is_marked) } } else { before }
+    @plans[i]
+      == if before.id == id {
+        Plan { ..before, bag_rule: before.bag_rule.with_mark(group, is_marked) }
+      } else {
+        before
+      }
   }
 
   at = @plans.find_where(plan => plan.id == id) else return
@@ -90,7 +100,9 @@ pub fn Workspace.add(edit self, name: Str, painting: Painting, bag_rule: BagRule
   // No plan is lost or changed to make room.
   claim @plans.size == min(old @plans.size + 1, max_plans)
   claim every i, before in old @plans { @plans[i] == before }
-  claim if old @plans.size < max_plans { @open_plan().painting == painting and @open_plan().bag_rule == bag_rule }
+  claim if old @plans.size < max_plans {
+    @open_plan().painting == painting and @open_plan().bag_rule == bag_rule
+  }
 
   if @is_full() { return }
 

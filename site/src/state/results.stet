@@ -28,9 +28,8 @@ task compare {
   wanted = copy @trial
   to_try = copy plans.all
   known = copy @comparison
-  studies = await all_of(to_try, plan => {
-    known.find(wanted, plan) else await run_study(wanted, plan)
-  })
+  studies =
+    await all_of(to_try, plan => { known.find(wanted, plan) else await run_study(wanted, plan) })
 
   var fresh = Comparison(wanted)
   for i, plan in to_try { fresh.add(plan.id, studies[i]) }
@@ -38,5 +37,6 @@ task compare {
 }
 
 fn run_study(wanted: Trial, plan: Plan) -> Study {
-  (await worker.run(() => Study(wanted, plan.painting, plan.bag_rule))) else Study(wanted, plan.painting, plan.bag_rule)
+  (await worker.run(() => Study(wanted, plan.painting, plan.bag_rule)))
+    else Study(wanted, plan.painting, plan.bag_rule)
 }

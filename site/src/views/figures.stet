@@ -20,6 +20,15 @@ pub view Figures() {
       >
         {(F64(study.early_boarders) / F64(study.trial.flights)).to_fixed(0)}
       </Figure>
+      <Figure label="Bags checked" tip="Bags taken at the gate, on an average flight">
+        {study.bags_checked_per_flight().to_fixed(1)}
+      </Figure>
+      <Figure
+        label="Bags with no bin"
+        tip="Bags that boarded and found every bin full, on an average flight"
+      >
+        {study.bags_with_no_bin_per_flight().to_fixed(1)}
+      </Figure>
     } else {
       <Figure label="Boarding {results.trial.flights} flights" tip="This takes a moment">
         "…"

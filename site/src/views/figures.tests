@@ -26,6 +26,11 @@ pub fn seconds_at(study: Study, rank: Int) -> Int { (study.ticks.sorted()[rank -
 
 pub fn written(seconds: Int) -> Text { "{seconds / 60}:{seconds % 60 / 10}{seconds % 10}" }
 
+// How many bags are brought to each of the twenty flights.
+pub fn bags_on_flights() -> List<Int> {
+  List.filled_by(20, i => load.passengers(Crowd {}, i + 1).count(it => it.bag is not none))
+}
+
 fn figures(tab: BrowserTab) -> List<Text> { tab.texts(css(".figures dd")) }
 
 test "the figures are the open plan's, and it's measured against the best of the others" {
@@ -36,6 +41,8 @@ test "the figures are the open plan's, and it's measured against the best of the
     written(seconds_at(open, 18)),
     written(seconds_at(open, 10) - seconds_at(best, 10)),
     "{(open.early_boarders + 10) / 20}",
+    "0.0",
+    (F64(bags_on_flights().sum(bags => max(bags - 120, 0))) / 20.0).to_fixed(1),
   ]
   expect tab.is_visible("Behind Outside in")
 
@@ -113,4 +120,14 @@ test "the list gives each plan its own times and picture" {
   // Group 1 is the windows, which are along the bottom and the top.
   windows = tab.attribute(css("[aria-label='Open Outside in'] .group-1"), "d") else ""
   expect windows.starts_with("M0 17h2v3h-2zM0 0h2v3h-2zM2 17h2v3h-2z")
+}
+
+test "the cabin stays where it is as the first results come in" {
+  tab = open_tab("/")
+  tab.click("20 flights")
+  tab.resize(each(1280, 1600), 800)
+  before = tab.bounding_box(css("#painter"))
+  expect figures(tab) == ["…"]
+  wait(1s)
+  expect figures(tab).size == 6 and tab.bounding_box(css("#painter")) == before
 }

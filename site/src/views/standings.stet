@@ -13,7 +13,16 @@ import ../state/results
 import ./plan_list { Thumbnail }
 
 // The times are in ticks. `wins` is none for the open plan, which the others are measured against.
-data Standing { id: Int, name: Text, typical: Int, slow: Int, wins: Int? }
+data Standing {
+  id: Int,
+  name: Text,
+  typical: Int,
+  slow: Int,
+  wins: Int?,
+  bags_checked: F64,
+  bags_with_no_bin: F64,
+}
+
 Standing is fields.Fields
 
 live standings = plans.all.filter_map(standing_of)
@@ -28,6 +37,8 @@ fn standing_of(plan: Plan) -> Standing? {
     typical: study.typical_ticks(),
     slow: study.slow_ticks(),
     wins: if is_open { none } else { results.open_study.map(open => study.wins_over(open)) },
+    bags_checked: study.bags_checked_per_flight(),
+    bags_with_no_bin: study.bags_with_no_bin_per_flight(),
   }
 }
 
@@ -36,6 +47,8 @@ const columns: List<data_table.Column> = [
   data_table.column("typical", "Typical", numeric: true),
   data_table.column("slow", "Slow", numeric: true),
   data_table.column("wins", "Beats open plan", numeric: true),
+  data_table.column("bags_checked", "Bags checked", numeric: true),
+  data_table.column("bags_with_no_bin", "Bags with no bin", numeric: true),
   data_table.column(
     "spread",
     "Every flight",
@@ -86,6 +99,8 @@ view Cell(standing: Standing, field: Str) {
     } else if plan.id == plans.open_plan.id {
       <span class="badge primary">"Open"</span>
     }
+    "bags_checked" => "{standing.bags_checked.to_fixed(1)}"
+    "bags_with_no_bin" => "{standing.bags_with_no_bin.to_fixed(1)}"
     else => <Spread study={study}/>
   }
 }

@@ -1,6 +1,7 @@
 import test_tabs { BrowserTab, css, role, wait }
 import ../rules/patterns { Pattern }
-import ./figures { open_with_results, seconds_at, study_of, written }
+import ./bag_rule_form { set_limit }
+import ./figures { bags_on_flights, open_with_results, seconds_at, study_of, written }
 
 with test_tabs
 
@@ -54,6 +55,29 @@ test "each row's drawing is of its own flights, on the scale that all of them sh
   expect outline([0, 4, 1]) == "M1 1v-1.000h0.9V1zM2 1v-0.250h0.9V1z"
 }
 
+test "each row has its own plan's bags, and can be sorted by them" {
+  tab = open_with_results()
+  set_limit(tab, "0")
+  wait(1s)
+  brought = (F64(bags_on_flights().sum()) / 20.0).to_fixed(1)
+  spare = (F64(bags_on_flights().sum(bags => max(bags - 120, 0))) / 20.0).to_fixed(1)
+  tab.click(css("th button", text: "Bags with no bin"))
+  expect column(tab, 1)[0] == "Back to front"
+  expect column(tab, 5) == [brought, "0.0", "0.0", "0.0"]
+  expect column(tab, 6) == ["0.0", spare, spare, spare]
+}
+
+test "the whole table fits a window 1280 pixels wide, even with the widest name" {
+  tab = open_with_results()
+  tab.resize(1280, 800)
+  tab.type("Plan name", each("W", "﷽").repeat(40))
+  tab.click("Duplicate plan")
+  wait(1s)
+  (panel, table) = (tab.bounding_box(css(".standings")), tab.bounding_box(css(".standings table")))
+  expect column(tab, 1).size == 5 and table.x + table.width <= panel.x + panel.width - 14.0
+  expect not tab.overflows_horizontally(css("html"))
+}
+
 test "a plan leaves the table as soon as it's deleted" {
   tab = open_with_results()
   tab.click("Delete plan")
@@ -70,10 +94,25 @@ test "the download has each flight's seconds under each plan's name" {
   expect lines.size == 21
   expect lines[0].contains("Flight,\"Tail, then nose (seconds)\",Outside in (seconds),")
   listed: List<Pattern> = [:back_to_front, :outside_in, :pyramid, :one_group]
-  expect lines[7] == "7," + listed.map(it => "{(study_of(it).ticks[6] + 1) / 2}").join(",")
+  seconds = listed.map(it => "{(study_of(it).ticks[6] + 1) / 2}").join(",")
+  expect lines[7] == "7,{seconds}" + ",0,{max(bags_on_flights()[6] - 120, 0)}".repeat(4)
 
   tab.type("Seats sold", "50")
   expect tab.is_disabled("Download CSV")
+}
+
+test "after the seconds, the download has two counts of bags for each plan in turn" {
+  tab = open_with_results()
+  for _ in 0..2 { tab.click("Delete plan") }
+  set_limit(tab, "0")
+  wait(1s)
+  tab.click("Download CSV")
+
+  rows = tab.downloads()[0].text().lines().map(line => line.split(',').list()[3..].join(","))
+  expect rows[0]
+    == "Reverse pyramid (bags checked),Reverse pyramid (bags with no bin),"
+      + "One group (bags checked),One group (bags with no bin)"
+  expect rows[1..] == bags_on_flights().map(bags => "{bags},0,0,{max(bags - 120, 0)}")
 }
 
 // Without this mark, Excel reads the file in the computer's own encoding.
