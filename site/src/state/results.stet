@@ -2,7 +2,7 @@
 import storage
 import worker
 import ../rules/comparison { Comparison }
-import ../rules/load { Crowd }
+import ../rules/load { Crowd, TaggingSeconds }
 import ../rules/study { FlightCount, Study, Trial }
 import ../rules/workspace { Plan }
 import ./plans
@@ -18,6 +18,7 @@ pub live open_study: Study? = @comparison.studies.get(plans.open_plan.id)
 
 pub fn set_crowd(crowd: Crowd) { @saved.change(it => it.crowd = crowd) }
 pub fn set_flights(flights: FlightCount) { @saved.change(it => it.flights = flights) }
+pub fn set_tagging(seconds: TaggingSeconds) { @saved.change(it => it.tagging = seconds) }
 
 task compare {
   restart on @trial, plans.all

@@ -1,5 +1,5 @@
 // The settings for the made-up passengers.
-import ../rules/load { Crowd, Percent, passenger_count }
+import ../rules/load { Crowd, Percent, max_tagging_seconds, passenger_count }
 import ../rules/study { FlightCount }
 import ../state/results
 
@@ -31,6 +31,18 @@ pub view CrowdForm() {
       percent={@crowd.in_families}
       on.slide={results.set_crowd(Crowd { ..@crowd, in_families: value })}
     />
+    <label>
+      <span>"Tagging a bag"<b>"{results.trial.tagging} s"</b></span>
+      <input
+        type="range"
+        aria-label="Tagging a bag"
+        aria-valuetext={results.trial.tagging.with_noun("second", "seconds")}
+        min="0"
+        max={max_tagging_seconds}
+        value={results.trial.tagging}
+        on.input={results.set_tagging(value)}
+      />
+    </label>
     <div class="flights">
       <span>"Flights"</span>
       <div class="segmented" role="group" aria-label="Flights">

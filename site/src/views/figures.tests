@@ -72,6 +72,28 @@ test "the sliders change every plan's passengers, and are remembered" {
   expect tab.is_visible("Each flight has 90 made-up people, the same for every plan.")
 }
 
+test "tagging takes from 0 to 20 seconds, is shared by every plan, and is remembered" {
+  tab = open_with_results()
+  expect tab.value("Tagging a bag") == "5" and tab.is_visible("5 s")
+  expect ["min", "max"].map(end => tab.attribute("Tagging a bag", end) else "") == ["0", "20"]
+  set_limit(tab, "50")
+  tab.click("Open Outside in")
+  set_limit(tab, "50")
+  wait(1s)
+
+  tagging = each(0, 20)
+  tab.type("Tagging a bag", "{tagging}")
+  expect tab.count(css(".figures.stale")) == 1
+  tab.reload()
+  wait(1s)
+  expected = [Pattern.back_to_front, :outside_in].map(pattern => {
+    study = Study(Trial { flights: 20, tagging }, pattern.painting(), rule_of(limit: 50))
+    written(seconds_at(study, 10))
+  })
+
+  expect tab.is_visible("{tagging} s") and tab.texts(css(".plan-time b"))[..2] == expected
+}
+
 test "figures are marked as out of date until a stroke has been tried" {
   tab = open_with_results()
   before = figures(tab)
