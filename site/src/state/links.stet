@@ -1,9 +1,9 @@
-// Shares a plan as a link that holds its whole painting, and opens such links.
+// Shares a plan as a link that holds its whole painting and its bag rule, and opens such links.
 import browser
 import router
 import widgets/toasts
-import ../rules/bag_rule { BagRule }
-import ../rules/painting { Painting }
+import ../rules/bag_rule { BagRule, parse_limit }
+import ../rules/painting { Group, Painting, group_count }
 import ../rules/workspace { Plan, max_plans }
 import ./plans
 
@@ -11,7 +11,10 @@ pub action copy_link(plan: Plan) {
   skip if running
 
   here = window.location.origin + window.location.pathname
-  link = "{here}?name={plan.name.percent_encode()}&groups={plan.painting.digits()}"
+
+  // The painting goes last, so that a link that's cut short can't pass for one with another rule.
+  name = plan.name.percent_encode()
+  link = "{here}?name={name}{query_for(plan.bag_rule)}&groups={plan.painting.digits()}"
   if await Clipboard.write(link) {
     toasts.show("Copied a link to “{plan.name}”.", kind: :success)
   } else {
@@ -19,14 +22,40 @@ pub action copy_link(plan: Plan) {
   }
 }
 
+// Such as "&limit=90&check=16", for groups 1 and 6. A part that isn't used is left out.
+fn query_for(rule: BagRule) -> Text {
+  var query = "", marked = ""
+  if rule.limit is some(limit) { query.add("&limit={limit}") }
+  for group in 1..=group_count {
+    if rule.is_marked(group) { marked.add("{group}") }
+  }
+
+  if marked.is_empty() { query } else { "{query}&check={marked}" }
+}
+
+// It's none if either part is damaged.
+fn rule_from(limit: Text?, marked: Text?) -> BagRule? {
+  if marked == "" { return none }
+
+  var rule = BagRule {}
+  if limit is some(digits) { rule.limit = try parse_limit(digits) }
+  for digit in (marked else "").bytes {
+    rule = rule.with_mark(try Group.of(try digit.to_digit(10)), true)
+  }
+
+  rule
+}
+
 task open_link {
   digits = router.query("groups") else return
-  painting = Painting.from_digits(digits) else {
+  linked_rule = rule_from(router.query("limit"), router.query("check"))
+  (some(painting), some(rule)) = (Painting.from_digits(digits), linked_rule) else {
     toasts.show("That link's plan is damaged or cut short.", kind: :error, duration: 0s)
     return
   }
 
-  if plans.all.first_where(plan => plan.painting == painting) is some(known) {
+  if plans.all.first_where(plan => plan.painting == painting and plan.bag_rule == rule)
+      is some(known) {
     plans.open(known.id)
     toasts.show("You already have that plan, as “{known.name}”.")
   } else if plans.is_full {
@@ -35,7 +64,7 @@ task open_link {
     toasts.show("You have {max_plans} plans. {advice}", kind: :warning, duration: 0s)
     return
   } else {
-    plans.add(router.query("name") else "Shared plan", painting, BagRule {})
+    plans.add(router.query("name") else "Shared plan", painting, rule)
   }
 
   router.replace("?")

@@ -1,19 +1,25 @@
-import test_tabs { css, open_tab }
+import test_tabs { BrowserTab, css, open_tab }
 import ../app { groups_shown }
+import ../views/bag_rule_form { rule_shown, set_limit, toggle_mark }
 import ../views/plan_header { plan_names }
 
 with test_tabs
 
 fn link_to(name: Str, digits: Str) -> Text { "/?name={name}&groups={digits}" }
 
+// The address, within the site, of a link to the open plan.
+pub fn copy_link_in(tab: BrowserTab) -> Text {
+  tab.click("Copy a link to this plan")
+  (_, some(query)) = (tab.copied() else "").cut('?') else panic("the link has no query")
+  "/?{query}"
+}
+
 test "a copied link opens the same plan in someone else's browser, once" {
   mine = open_tab("/")
   mine.type("Plan name", "Bins & bags")
   mine.press_in(css("#seat-0"), "enter")
-  mine.click("Copy a link to this plan")
-  (_, some(query)) = (mine.copied() else "").cut('?') else panic("the link has no query")
 
-  theirs = open_tab("/?{query}", browser: "friend")
+  theirs = open_tab(copy_link_in(mine), browser: "friend")
   expect theirs.value("Plan name") == "Bins & bags" and groups_shown(theirs, "1A 1B 30F") == "161"
   theirs.click("Delete plan")
   theirs.reload()
@@ -42,4 +48,52 @@ test "with no room for a linked plan, it waits for a reload" {
   tab.click("Delete plan")
   tab.reload()
   expect plan_names(tab).last() == "Late"
+}
+
+fn parameter(query: Str, name: Str) -> Text? {
+  "{try query.split('&').list().filter_map(part => part.strip_prefix("{name}=")).first()}"
+}
+
+test "any bag rule reads back from its link" (rule: BagRule) {
+  query = query_for(rule)
+  expect rule_from(parameter(query, "limit"), parameter(query, "check")) == rule
+}
+
+test "a link opens a plan that's already here only if its rule matches too" {
+  tab = open_tab("/")
+  tab.click("Open One group")
+  set_limit(tab, "0")
+  for group in [6, 2] { toggle_mark(tab, group) }
+  link = copy_link_in(tab)
+  expect link == "/?name=One%20group&limit=0&check=26&groups={"1".repeat(180)}"
+
+  tab.click("Open Outside in")
+  tab.visit(link)
+  expect plan_names(tab).size == 4 and tab.value("Plan name") == "One group"
+
+  tab.visit(link.replace("&limit=0", ""))
+  expect plan_names(tab).size == 5 and rule_shown(tab) == ("", [2, 6])
+  tab.visit(link.replace("&check=26", ""))
+  expect plan_names(tab).size == 6 and rule_shown(tab) == ("0", [])
+
+  // This is a link from before there were bag rules.
+  tab.visit(link_to("Old", "1".repeat(180)))
+  expect plan_names(tab).size == 7 and rule_shown(tab) == ("", [])
+}
+
+test "a link with a bad rule adds nothing, and says so" {
+  rule =
+    each("limit=121", "limit=-1", "limit=7.5", "limit=", "check=0", "check=17", "check=x", "check=")
+  tab = open_tab("/?{rule}&groups={"1".repeat(180)}")
+  expect plan_names(tab).size == 4 and tab.value("Plan name") == "Back to front"
+  expect tab.has_text(css(".toasts"), "That link's plan is damaged or cut short.")
+}
+
+test "a link that's cut short never opens with another rule" {
+  mine = open_tab("/")
+  set_limit(mine, "90")
+  for group in [1, 2] { toggle_mark(mine, group) }
+  link = copy_link_in(mine)
+  theirs = open_tab(link[..link.size - each(1, 10, 189, 198)], browser: "friend")
+  expect plan_names(theirs).size == 4 and rule_shown(theirs) == ("", [])
 }
