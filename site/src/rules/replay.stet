@@ -87,6 +87,8 @@ pub data Scene {
   // Everyone who has come through the gate.
   people: List<Person>,
   bags: List<Bags>,
+  // A bag counts as checked from when its owner's scan begins.
+  bags_checked: Int,
   seated: Int,
   expected: Int,
   // The group of whoever is next at the gate.
@@ -103,6 +105,10 @@ pub fn Replay.scene_at(self, tick: Size) -> Scene {
       and person.group == @line[who].group
       and person.is_in_family == @is_in_family[who]
   }
+
+  // It counts the checked bags of just those people.
+  claim result.bags_checked
+    == @line[..result.people.size].count(it => it.passenger.tagging is not none)
 
   // No two of them are in one cell.
   claim every one, here in result.people {
@@ -137,6 +143,7 @@ pub fn Replay.scene_at(self, tick: Size) -> Scene {
   Scene {
     people,
     bags: frame.bags,
+    bags_checked: @line[..frame.admitted].count(it => it.passenger.tagging is not none),
     seated: frame.admitted - frame.in_aisle.size,
     expected: @line.size,
     calling: @line.get(frame.admitted)?.group,

@@ -37,6 +37,7 @@ test "at every tick, a replay shows the boarding that its study timed" (
     scene = replay.scene_at(tick)
     expect places_in(scene) == now.aisle.places and scene.bags == now.bins.bags
     expect scene.seated == now.aisle.places.count(place => place is :seated(_))
+    expect scene.bags_checked == line[..now.admitted].count(it => it.tagging is not none)
   })
 
   expect tick == replay.last_tick() and tick == study.ticks[1]

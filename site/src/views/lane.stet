@@ -14,6 +14,7 @@ pub view Lane(name: Str, painting: Painting, replay: Replay, tick: Size) {
   <div class="lane">
     <header>
       <h3>{name}</h3>
+      <span class="checked">"{@scene.bags_checked.with_noun("bag", "bags")} checked"</span>
       <progress
         aria-label="Seated with {name}"
         value={@scene.seated}

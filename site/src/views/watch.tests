@@ -4,6 +4,7 @@ import ../rules/cabin { seat_name }
 import ../rules/load { Crowd, Passenger }
 import ../rules/patterns { Pattern }
 import ../rules/replay { Replay }
+import ./bag_rule_form { toggle_mark }
 import ./figures { open_with_results, seconds_at, study_of, written }
 
 with test_tabs
@@ -194,6 +195,30 @@ test "bags are drawn in the hands of those who have them, and in the bins that t
     expect tab.count(css("{drawn} .bag")) == bags
     expect tab.count(css("{drawn}.full")) == if bags == 6 { 1 } else { 0 }
   }
+}
+
+test "those whose bags were checked walk without them, and each lane counts its own so far" {
+  tab = open_with_results()
+  for group in 1..=6 { toggle_mark(tab, group) }
+  wait(1s)
+  tab.set_frame_rate(5)
+  tab.click("Watch it board")
+  tab.type("Time", "0")
+  expect tab.texts(css(".lane .checked")) == ["0 bags checked", "0 bags checked"]
+
+  flight = tab.texts(css(".stepper span"))[0].words().list()[1].to_int() else panic("no flight")
+  with_bags = load.passengers(Crowd {}, flight).filter(it => it.bag is not none)
+  tab.type("Time", "600")
+  through = with_bags.count(
+    it => tab.count(css(".lane:first-child [data-seat='{seat_name(it.seat)}']")) == 1
+  )
+  expect 1 < through < with_bags.size and tab.count(css(".lane:first-child .in-aisle")) > 0
+  expect tab.texts(css(".lane .checked")) == ["{through} bags checked", "0 bags checked"]
+  expect tab.count(css(".lane:first-child .bag")) == 0
+  expect tab.count(css(".lane:last-child .person .bag")) > 0
+
+  skip_to_end(tab)
+  expect tab.texts(css(".lane .checked")) == ["{with_bags.size} bags checked", "0 bags checked"]
 }
 
 // Reads a finished lane back, and compares it with the passengers and the painting alone.
