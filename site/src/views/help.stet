@@ -37,13 +37,21 @@ view Assumptions() {
     <dd>
       "Groups are called in order, and a pass takes 3 seconds to scan. A family of two to four sits together, and boards together with the earliest group that any of them holds."
     </dd>
+    <dt>"Checking bags"</dt>
+    <dd>
+      "A plan can limit how many bags may board, from 0 to 120, and mark groups that check their bags. Parties are taken in the line's order, and a party is a family or one person. Its bags are all checked if the group that it boards with is marked, or if they'd take the number that have boarded past the limit. Otherwise they all board. Checked bags don't count toward the limit, so a later party with fewer bags may still keep them."
+    </dd>
+    <dt>"Tagging"</dt>
+    <dd>
+      "Someone whose bag is checked takes longer at the scan, by the time set for tagging a bag, which is 5 seconds at first. Then they board as someone with no bag. The wait behind them is at the gate, so it's charged to no seat."
+    </dd>
     <dt>"In the aisle"</dt>
     <dd>
       "There's room for one person beside each row, and nobody overtakes. People take 1 to 2 seconds to walk a row."
     </dd>
     <dt>"Bags"</dt>
     <dd>
-      "Each of the 20 bins holds 6 bags, and lifting one takes 5 to 18 seconds. Someone who sees that both of their bins are full stops a row short of them, if there's room there. Otherwise they hunt from their own row, at 2 seconds for each full bin, and after six bins the crew takes over. Handing a bag to the crew takes as long as lifting it, and counts as a lift."
+      "Each of the 20 bins holds 6 bags, and lifting one takes 5 to 18 seconds. Someone who sees that both of their bins are full stops a row short of them, if there's room there. Otherwise they hunt from their own row, at 2 seconds for each full bin, and after six bins the crew takes over. Handing a bag to the crew takes as long as lifting it, and counts as a lift. A bag has no bin when it boarded and all 20 bins were full."
     </dd>
     <dt>"Seats"</dt>
     <dd>

@@ -1,7 +1,9 @@
 // Every number that "How it works" gives is measured here, on the simulation itself.
 import test_tabs { css, open_tab }
+import ../rules/bag_rule { parse_limit }
 import ../rules/boarding { board, ticks_spent, traveler }
 import ../rules/load { Crowd, Passenger, ticks_per_second }
+import ../rules/study { Trial }
 
 with test_tabs
 
@@ -50,6 +52,16 @@ test "a scan and a family are as the help says" {
   expect help.contains("A family of {smallest} to {largest} sits together")
 }
 
+test "a bag limit and the tagging time are as the help says" {
+  limits = List.filled_by(200, n => n - 10).filter(n => parse_limit("{n}") is not none)
+  tagged = Passenger { ..traveler("1C"), tagging: Trial {}.tagging }
+  scans = [traveler("1C"), tagged].map(it => ticks_spent([it], spot => spot.cell == 0))
+
+  help = assumptions()
+  expect help.contains("how many bags may board, from {limits[0]} to {limits[limits.size - 1]},")
+  expect help.contains("tagging a bag, which is {seconds(scans[1] - scans[0])} seconds at first.")
+}
+
 fn ticks_going_in(names: Str) -> Int {
   line = names.words().list().map(name => traveler(name))
   ticks_spent(line, spot => spot.task is :sitting | :shuffling)
@@ -75,6 +87,7 @@ test "the bins hold as much, and a hunt takes as long, as the help says" {
 
   help = assumptions()
   expect help.contains("Each of the {bags.size} bins holds {bags[0]} bags")
+  expect help.contains("has no bin when it boarded and all {bags.size} bins were full.")
   expect help.contains(
     "at {seconds(for_one)} seconds for each full bin, and after {in_words(most)} bins"
   )
