@@ -4,6 +4,8 @@ import ./gate { Called }
 import ./load { Passenger, TaggingSeconds }
 
 pub fn check_bags(line: [Called], rule: BagRule, tagging: TaggingSeconds) -> List<Called> {
+  proved require every called in line { called.passenger.tagging is none }
+
   // The line keeps its order, and nothing about anyone changes but that their bag may be checked.
   claim result.size == line.size
   claim every who, called in line {
@@ -18,6 +20,9 @@ pub fn check_bags(line: [Called], rule: BagRule, tagging: TaggingSeconds) -> Lis
     }
   }
 
+  // Each bag either boards or is checked.
+  claim bags_in_hand(result) + bags_checked(result) == bags_in_hand(line)
+
   // No more bags board than the limit allows.
   claim if rule.limit is some(limit) { bags_in_hand(result) <= limit }
 
@@ -26,6 +31,20 @@ pub fn check_bags(line: [Called], rule: BagRule, tagging: TaggingSeconds) -> Lis
 
   var passed = List<Called>(), boarded = 0
   while passed.size < line.size {
+    invariant passed.size <= line.size and boarded == bags_in_hand(passed)
+    invariant boarded + bags_checked(passed) == bags_in_hand(line[..passed.size])
+    invariant if rule.limit is some(limit) { boarded <= limit }
+    invariant if 0 < passed.size < line.size {
+      line[passed.size - 1].passenger.party != line[passed.size].passenger.party
+    }
+
+    invariant every end in 0..=passed.size {
+      every start in 0..end {
+        if is_party(line, start, end) { follows_rule(line, passed, start, end, rule, tagging) }
+      }
+    }
+
+    spec earlier = passed
     party = first_party(line[passed.size..])
     bags = party.count(it => it.passenger.bag is not none)
     if rule.is_marked(party[0].group) or (rule.limit is some(limit) and boarded + bags > limit) {
@@ -34,6 +53,16 @@ pub fn check_bags(line: [Called], rule: BagRule, tagging: TaggingSeconds) -> Lis
       passed.extend(party)
       boarded += bags
     }
+
+    prove passed[..earlier.size] == earlier
+    prove follows_rule(line, passed, earlier.size, passed.size, rule, tagging)
+    prove every end in earlier.size + 1..=passed.size {
+      every start in 0..end {
+        if is_party(line, start, end) { start == earlier.size and end == passed.size }
+      }
+    }
+
+    prove every start in 0..=earlier.size { passed[..start] == earlier[..start] }
   }
 
   passed
@@ -50,6 +79,8 @@ fn without_bag(called: Called, tagging: TaggingSeconds) -> Called {
 }
 
 spec fn bags_in_hand(line: [Called]) -> Int { line.count(it => it.passenger.bag is not none) }
+
+spec fn bags_checked(line: [Called]) -> Int { line.count(it => it.passenger.tagging is not none) }
 
 spec fn is_checked(before: Called, after: Called, tagging: TaggingSeconds) -> Bool {
   before.passenger.bag is not none

@@ -285,7 +285,7 @@ fn lifting(passenger: Passenger, cell: Cell) -> Place {
 
 // Those who are in the way stand in the cells just aft of the row, once there's room there.
 fn Boarding.go_in(edit self, who: Size, spot: Spot) {
-  proved require @aisle.places.get(who) == :in_aisle(spot) and not is_going_in(spot.task)
+  proved require @aisle.places.get(who) == :in_aisle(spot) and spot.task is :stowing | :walking
   proved require spot.cell == cell_beside(@line[who].seat) and spot.ticks_left <= 1
   proved require is_in_step(@aisle, @line, spot.cell + 1)
   proved require nobody_waits_for_nothing(@aisle, @line, spot.cell + 1)

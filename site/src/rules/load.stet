@@ -36,7 +36,7 @@ pub data Passenger {
   tagging: TaggingSeconds? = none,
 }
 
-pub fn bag_count(passengers: [Passenger]) -> Int { passengers.count(it => it.bag is not none) }
+pub spec fn bag_count(passengers: [Passenger]) -> Int { passengers.count(it => it.bag is not none) }
 
 pub spec fn has_no_seat_twice(passengers: [Passenger]) -> Bool {
   every later in 0..passengers.size {

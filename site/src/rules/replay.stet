@@ -66,6 +66,8 @@ fn frame_of(now: Boarding) -> Frame {
     if place is :in_aisle(spot) { result.in_aisle.has((who, spot)) }
   }
 
+  claim if now.aisle.cells.all(occupant => occupant is none) { result.in_aisle.is_empty() }
+
   var in_aisle = List<(Size, Spot)>()
   for cell in 0..cell_count {
     invariant every who, place in now.aisle.places {

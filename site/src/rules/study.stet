@@ -86,8 +86,15 @@ fn fly(
     result.bags.in_bins <= limit and result.bags.with_no_bin == 0
   }
 
-  called = check_bags(gate.line_up(passengers, painting), rule, tagging)
+  lined_up = gate.line_up(passengers, painting)
+  called = check_bags(lined_up, rule, tagging)
   line = called.map(it => it.passenger)
+  prove load.bag_count(lined_up.map(it => it.passenger)) == load.bag_count(passengers)
+  prove lined_up.count(it => it.passenger.bag is not none) == load.bag_count(passengers)
+  prove load.bag_count(line) == called.count(it => it.passenger.bag is not none)
+  prove line.count(it => it.tagging is not none)
+    == called.count(it => it.passenger.tagging is not none)
+
   var ledger = Ledger(), ticks = 0
   ended = boarding.board(line, now => {
     ledger.note(now.aisle, line)
