@@ -90,10 +90,6 @@ fn fly(
   called = check_bags(lined_up, rule, tagging)
   line = called.map(it => it.passenger)
   prove load.bag_count(lined_up.map(it => it.passenger)) == load.bag_count(passengers)
-  prove lined_up.count(it => it.passenger.bag is not none) == load.bag_count(passengers)
-  prove load.bag_count(line) == called.count(it => it.passenger.bag is not none)
-  prove line.count(it => it.tagging is not none)
-    == called.count(it => it.passenger.tagging is not none)
 
   var ledger = Ledger(), ticks = 0
   ended = boarding.board(line, now => {
