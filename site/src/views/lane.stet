@@ -14,13 +14,13 @@ pub view Lane(name: Str, painting: Painting, replay: Replay, tick: Size) {
   <div class="lane">
     <header>
       <h3>{name}</h3>
-      <span class="checked">"{@scene.bags_checked.with_noun("bag", "bags")} checked"</span>
       <progress
         aria-label="Seated with {name}"
         value={@scene.seated}
         max={max(@scene.expected, 1)}
       ></progress>
       <span class="seated">"{@scene.seated} of {@scene.expected} seated"</span>
+      <span class="checked">"{@scene.bags_checked.with_noun("bag", "bags")} checked"</span>
       if tick >= replay.last_tick() {
         <span class="badge success">"Done in {clock.time(replay.last_tick())}"</span>
       } else if @scene.calling is some(group) {
