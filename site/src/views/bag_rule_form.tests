@@ -95,6 +95,16 @@ test "each change to a rule is one step to undo and redo, which opens its plan" 
   expect tab.value("Plan name") == "Back to front" and rule_shown(tab) == ("100", [2])
 }
 
+test "the keyboard can mark a group and undo that, and a typed digit picks no group" {
+  tab = open_tab("/")
+  tab.press_in("Group 2 checks bags", "space")
+  expect rule_shown(tab) == ("", [2])
+  tab.press("ctrl+z")
+  expect rule_shown(tab) == ("", [])
+  tab.press_in("Bag limit", "5")
+  expect tab.attribute("Group 1", "aria-pressed") == "true"
+}
+
 type WayOut = tab_key | other_plan | other_mode | hide | close
 
 test "a typed limit is saved to its own plan, however the field or the page is left" {
