@@ -54,6 +54,7 @@ pub fn check_bags(line: [Called], rule: BagRule, tagging: TaggingSeconds) -> Lis
       boarded += bags
     }
 
+    // This party follows the rule, it's the only one that ends here, and those before it stand.
     prove passed[..earlier.size] == earlier
     prove follows_rule(line, passed, earlier.size, passed.size, rule, tagging)
     prove every end in earlier.size + 1..=passed.size {

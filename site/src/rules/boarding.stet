@@ -279,6 +279,8 @@ fn Boarding.start_hunting(edit self, who: Size, spot: Spot) {
 }
 
 fn lifting(passenger: Passenger, cell: Cell) -> Place {
+  proved require passenger.bag is not none
+
   lift = passenger.bag else panic("someone is stowing a bag that they don't have")
   doing(:stowing, cell, lift)
 }
