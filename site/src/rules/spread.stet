@@ -30,7 +30,14 @@ pub fn Scale.bars(self, times: [Int]) -> List<Int> {
 
 // The minutes to label, with how far along each one is.
 pub fn Scale.marks(self) -> List<(Int, F64)> {
-  step = if @last_minute - @first_minute > 12 { 5 } else { 1 }
+  // The table has room for nine labels.
+  step = match @last_minute - @first_minute {
+    1..=9 => 1
+    10..=12 => 2
+    13..=45 => 5
+    else => 10
+  }
+
   var marks = List<(Int, F64)>()
   for minute in @first_minute + 1..@last_minute {
     if minute % step == 0 { marks.push((minute, @percent(minute * ticks_per_minute))) }

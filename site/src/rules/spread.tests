@@ -12,3 +12,10 @@ test "every time is in one bar" (times: List<u16>) {
   ticks = times.map(time => Int(time))
   expect Scale.around(ticks).bars(ticks).sum() == ticks.size
 }
+
+// The slowest flights, with every bag tagged for 20 seconds, take about 70 minutes.
+test "however far apart the times are, their labels are at least a ninth of the scale apart" {
+  marks = Scale.around([0, each(0..80) * ticks_per_minute]).marks()
+  expect not marks.is_empty()
+  for i in 1..marks.size { expect marks[i].1 - marks[i - 1].1 > 11.0 }
+}

@@ -13,7 +13,7 @@
   .named { min-width: 9rem; }
   .standings :global(:is(th, td)) { padding-inline: 0.25rem; }
   .standings :global(th button) { height: auto; line-height: 1.2; text-align: end; white-space: normal; }
-  .standings :global(:is(.spread-cell, th:last-child)) { padding-inline-start: 1.25rem; }
+  .standings :global(:is(.spread-cell, th:last-child)) { padding-inline: 1rem 0.6rem; }
 }
 
 @media (min-width: 1200px) {
