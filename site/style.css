@@ -53,6 +53,11 @@ h2 { margin: 0; font-size: 1rem; }
   margin-inline: auto;
   padding: 0.9rem 1.5rem 3rem;
 }
+
+/* This keeps room for the results. Without it, a reload couldn't scroll back to where it was until
+   they came in, and the page would jump then. */
+.page.loading { padding-bottom: 40rem; }
+
 .page > main { grid-area: main; display: grid; grid-template-columns: minmax(0, 1fr); gap: 0.9rem; align-content: start; padding: 0; }
 .sidebar { grid-area: sidebar; display: grid; gap: 1.75rem; align-content: start; }
 

@@ -4,6 +4,7 @@ import widgets/tabs
 import widgets/toasts
 import widgets/tooltips
 import ./state/commands
+import ./state/results
 import ./views/crowd_form { CrowdForm }
 import ./views/figures { Figures }
 import ./views/help { Help }
@@ -24,7 +25,11 @@ table Mode | title: Str {
 var mode = Mode.paint
 
 view Page() {
-  <div class="page" on.keydown={commands.press(event)}>
+  <div
+    class="page"
+    class.loading={results.comparison.studies.is_empty()}
+    on.keydown={commands.press(event)}
+  >
     <header class="masthead">
       <Icon name={icons.plane_takeoff}/>
       <h1>"Boarding Group Painter"</h1>

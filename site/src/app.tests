@@ -81,6 +81,16 @@ test "clicking and typing at random breaks nothing" {
   tab.run_random_steps(60)
 }
 
+test "after a reload at the foot of the page, nothing jumps as the results come in" {
+  tab = open_with_results()
+  tab.click("Slow")
+  before = tab.bounding_box("Mirror").y
+  tab.reload()
+  expect tab.count(css(".spread")) == 0 and tab.bounding_box("Mirror").y == before
+  wait(1s)
+  expect tab.count(css(".spread")) == 4 and tab.bounding_box("Mirror").y == before
+}
+
 test "a control that's used by the keyboard, and is still there, keeps the focus" {
   tab = open_with_results()
   tab.set_frame_rate(2)

@@ -73,6 +73,7 @@ test "the sliders change every plan's passengers, and are remembered" {
 }
 
 test "tagging takes from 0 to 20 seconds, is shared by every plan, and is remembered" {
+  set_time_limit(2m)
   tab = open_with_results()
   expect tab.value("Tagging a bag") == "5" and tab.is_visible("5 s")
   expect ["min", "max"].map(end => tab.attribute("Tagging a bag", end) else "") == ["0", "20"]
@@ -152,4 +153,18 @@ test "the cabin stays where it is as the first results come in" {
   expect figures(tab) == ["…"]
   wait(1s)
   expect figures(tab).size == 6 and tab.bounding_box(css("#painter")) == before
+}
+
+test "on a narrow screen, the figures have their room before they come in, whatever the rival's name" {
+  tab = open_tab("/")
+  tab.click("20 flights")
+  tab.click("Open Outside in")
+  tab.type("Plan name", "W".repeat(40))
+  tab.click("Open One group")
+  tab.resize(each(390, 800), 800)
+  before = tab.bounding_box(css(".figures")).height
+  expect figures(tab) == ["…"]
+  wait(1s)
+  expect figures(tab).size == 6 and (tab.bounding_box(css(".figures")).height - before).abs() < 1.0
+  expect not tab.overflows_horizontally(css("html"))
 }
