@@ -6,6 +6,7 @@ most people. It runs in the browser, with no server, and keeps your plans there.
 
 - **Paint.** Pick a group and drag over seats, or use the arrows and Enter. Start from one of six
   patterns, and keep up to eight plans.
+- **Line up by row.** Below the painting, have each group board from the back row to the front.
 - **Check bags.** Below the painting, limit how many bags may board, or mark the groups that check
   theirs at the gate.
 - **Read the hold-ups.** The second cabin is shaded by people held up, or by the time lost to aisle
@@ -23,6 +24,26 @@ It's written in Stet, whose pages are experimental. It has been tried only in Ch
     stet prove          # proves the claims
     stet release        # writes the site to site/dist
 
+## Lining up by row
+
+**A question for the owner:** where should a family that sits across two rows stand? Strict row
+order would put strangers between its members, and the brief says that families board together. So
+it stays together, and stands between the two rows: after everyone else in the rear one, and before
+everyone else in the front one. Its members in the rear row go first. The line still runs from back
+to front, but within those two rows the family doesn't keep the place that it reached the gate in.
+
+Each plan has a switch, *Line up by row*, which is off in a new plan. With it off, parties board
+within their group in the order that they reached the gate. With it on, each group lines up from row
+30 to row 1, and those who have the same row keep the order that they'd have with it off.
+
+- Groups are still called in order, and lining up takes no time. Nobody's group, seat or walking
+  speed changes, nor the bag that they bring.
+- The bag rule takes the line in its new order, so other people's bags may be the ones checked.
+- The figures, the hold-up map, the table, the download and the replay all follow the switch, and
+  changing it puts them out of date.
+- It's saved, duplicated, undone and redone with its plan, and a link carries it. A link with a bad
+  switch is reported as damaged. Older plans and links have it off.
+
 ## Checking bags at the gate
 
 A plan's *bag rule* has two parts. Either or both may be used, and a new plan has neither.
@@ -32,10 +53,10 @@ A plan's *bag rule* has two parts. Either or both may be used, and a new plan ha
 - **Groups that check bags** are any of the six. A mark shows on the group where it's picked for
   painting.
 
-Parties are taken in the line's order, which doesn't change. A party is a family or one person, and
-its bags all board or are all checked. They're checked if the group that it boards with is marked,
-or if they'd take the number that have boarded past the limit. Checked bags don't count toward the
-limit, so a later party with fewer bags may still keep them.
+Parties are taken in the line's order, which the rule doesn't change. A party is a family or one
+person, and its bags all board or are all checked. They're checked if the group that it boards with
+is marked, or if they'd take the number that have boarded past the limit. Checked bags don't count
+toward the limit, so a later party with fewer bags may still keep them.
 
 - Someone whose bag is checked takes longer at the scan, by the time for *Tagging a bag*, and then
   boards as someone with no bag. That's a passenger setting, from 0 to 20 seconds and 5 at first.
@@ -46,8 +67,8 @@ limit, so a later party with fewer bags may still keep them.
 - Every bag ends in just one place: in a bin, checked at the gate, or with the crew for want of a
   bin. Under a limit, no more bags than that board, and none is left without a bin.
 - The rule is saved, duplicated, undone and redone with its plan, and a link carries it. A link
-  opens a plan that you already have only if both painting and rule match, and one with a bad rule
-  is reported as damaged. Older plans and links have no rule.
+  opens a plan that you already have only if its painting, rule and *Line up by row* all match, and
+  one with a bad rule is reported as damaged. Older plans and links have no rule.
 
 ## The rules, and what's proved
 
