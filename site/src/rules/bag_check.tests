@@ -1,6 +1,6 @@
 import ./bag_rule { BagLimit }
-import ./cabin { seat }
-import ./gate
+import ./cabin { seat, seat_name }
+import ./gate { arriving }
 import ./load { Crowd }
 import ./painting { Group, Painting }
 import ./patterns { Pattern }
@@ -74,6 +74,15 @@ test "a marked group's bags don't count toward the limit" {
   expect letters(check_bags(line, rule_of(limit: 1, marked: [1]), 5)) == "cbc"
 }
 
+test "a limit takes the line in its order by row, if it has one" {
+  people = arriving("3A 17C 30F 17A 9D").map(it => Passenger { ..it, bag: 10 })
+  for (is_by_row, keepers) in [(false, "3A 17C"), (true, "30F 17C")] {
+    line = gate.line_up(people, Pattern.one_group.painting(), is_by_row: is_by_row)
+    kept = check_bags(line, rule_of(limit: 2), 5).filter(it => it.passenger.bag is not none)
+    expect kept.map(it => seat_name(it.passenger.seat)).join(" ") == keepers
+  }
+}
+
 // A slow model, written from "How it works". It asks of each person in turn whether their party
 // may keep its bags, and finds that party's group from the painting.
 pub fn plain_check(
@@ -107,8 +116,9 @@ test "on any flight, the bags that are checked are those that the plain model ch
   pattern: Pattern,
   rule: BagRule,
   tagging: TaggingSeconds,
+  is_by_row: Bool,
 ) {
-  line = gate.line_up(load.passengers(crowd, flight), pattern.painting())
+  line = gate.line_up(load.passengers(crowd, flight), pattern.painting(), is_by_row: is_by_row)
   expect check_bags(line, rule, tagging).map(it => it.passenger)
     == plain_check(line.map(it => it.passenger), pattern.painting(), rule, tagging)
 }

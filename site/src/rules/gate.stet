@@ -1,5 +1,6 @@
-// Lines a flight's passengers up in the order that a painting calls them.
-import ./cabin { depth, seat_count }
+// Lines a flight's passengers up in the order that a painting calls them, and by row if the plan
+// says so.
+import ./cabin { Row, depth, row_count, row_of, seat_count }
 import ./load { Party, Passenger, has_no_seat_twice }
 import ./manners { is_in_the_way }
 import ./painting { Group, Painting, group_count }
@@ -7,8 +8,12 @@ import ./painting { Group, Painting, group_count }
 // A passenger in the line, with the group that they board in.
 pub data Called { passenger: Passenger, group: Group }
 
-pub fn line_up(passengers: [Passenger], painting: Painting) -> List<Called> {
-  // A painting changes the order of the line, but not who's in it, their bags or their speeds.
+pub fn line_up(
+  passengers: [Passenger],
+  painting: Painting,
+  is_by_row: Bool = false,
+) -> List<Called> {
+  // A plan changes the order of the line, but not who's in it, their bags or their speeds.
   claim is_permutation(result.map(it => it.passenger), passengers)
   claim if has_no_seat_twice(passengers) { has_no_seat_twice(result.map(it => it.passenger)) }
 
@@ -37,11 +42,11 @@ pub fn line_up(passengers: [Passenger], painting: Painting) -> List<Called> {
     }
   }
 
-  // Within a group, parties keep the order that they reached the gate in, whatever their sizes
-  // and seats.
+  // Unless a group lines up by row, its parties keep the order that they reached the gate in,
+  // whatever their sizes and seats.
   claim every later in 0..result.size {
     every earlier in 0..later {
-      if result[earlier].group == result[later].group {
+      if not is_by_row and result[earlier].group == result[later].group {
         result[earlier].passenger.party <= result[later].passenger.party
       }
     }
@@ -56,7 +61,17 @@ pub fn line_up(passengers: [Passenger], painting: Painting) -> List<Called> {
   }
 
   groups = earliest_groups(passengers, painting)
-  line = passengers.sorted_by(it => (groups[it.party], it.party, -depth(it.seat)))
+  line = if is_by_row {
+    // A family moves as one, so one that sits across two rows stands between them.
+    rows = rows_taken(passengers)
+    passengers.sorted_by(it => {
+      (rear, front) = rows[it.party]
+      (groups[it.party], -rear, -front, it.party, -row_of(it.seat), -depth(it.seat))
+    })
+  } else {
+    passengers.sorted_by(it => (groups[it.party], it.party, -depth(it.seat)))
+  }
+
   line.map(passenger => Called { passenger, group: groups[passenger.party] })
 }
 
@@ -74,6 +89,18 @@ fn earliest_groups(passengers: [Passenger], painting: Painting) -> List<Group> {
   }
 
   groups
+}
+
+// The rearmost and the frontmost row that each party sits in, by the party's number.
+fn rows_taken(passengers: [Passenger]) -> List<(Row, Row)> {
+  var rows = List<(Row, Row)>.filled(seat_count, (0, row_count - 1))
+  for passenger in passengers {
+    (rear, front) = rows[passenger.party]
+    row = row_of(passenger.seat)
+    rows[passenger.party] = (max(rear, row), min(front, row))
+  }
+
+  rows
 }
 
 spec fn is_held(group: Group, party: Party, passengers: [Passenger], painting: Painting) -> Bool {

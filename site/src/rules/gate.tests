@@ -32,6 +32,79 @@ test "an empty flight has an empty line" {
   expect line_up([], Pattern.one_group.painting()).is_empty()
 }
 
+// Each word is a party, such as "3A" or "5A+5B", and they reach the gate in that order.
+pub fn arriving(parties: Str) -> List<Passenger> {
+  var people = List<Passenger>()
+  for party, word in parties.words().list() {
+    for name in word.split_text("+") { people.push(traveler(name, party)) }
+  }
+
+  people
+}
+
+fn by_row(parties: Str, painting: Painting = Pattern.one_group.painting()) -> Text {
+  line = line_up(arriving(parties), painting, is_by_row: true)
+  line.map(it => seat_name(it.passenger.seat)).join(" ")
+}
+
+test "by row, each group lines up from the back, and a row keeps the order it came in" {
+  expect by_row("3A 17C 30F 17A 9D") == "30F 17C 17A 9D 3A"
+
+  two_groups = Painting.by(it => if it == seat("3A") or it == seat("9D") { 1 } else { 2 })
+  expect by_row("3A 17C 30F 17A 9D", painting: two_groups) == "9D 3A 30F 17C 17A"
+  expect by_row("") == ""
+}
+
+test "by row, a family in one row keeps its place in that row, window seat first" {
+  expect by_row("5D 5C+5B+5A 5F 6C") == "6C 5D 5A 5B 5C 5F"
+}
+
+test "by row, a family that sits across two rows stands between them, rear row first" {
+  expect by_row("5A 6A 5E+5F+6E+6F 6B 5B") == "6A 6B 6F 6E 5F 5E 5A 5B"
+  expect by_row("4A+5A 5F+6F 5C") == "6F 5F 5C 5A 4A"
+}
+
+test "by row, a family still goes with its earliest group, and stays together however it's spread" {
+  expect by_row("9B 5F+6E+6F 7A 2A", painting: Pattern.outside_in.painting()) == "7A 6F 6E 5F 2A 9B"
+  expect by_row("15A 1A+30A 29A") == "30A 1A 29A 15A"
+}
+
+// A slow model, written from "How it works". It takes the line as it is with the switch off, and
+// walks each group's posts from the back. There's one for each row, and one between each two rows.
+pub fn plain_by_row(line: [Passenger], painting: Painting) -> List<Passenger> {
+  var at_posts = List<Passenger>()
+  parties = line.chunks_by(it => it.party)
+  for group in 1..=6 {
+    called = parties.filter(party => party.map(it => painting.group_of(it.seat)).min() == group)
+    for row in reverse 0..30 {
+      for party in called {
+        if party.all(it => it.seat / 6 == row) { at_posts.extend(party) }
+      }
+
+      for party in called {
+        here = party.filter(it => it.seat / 6 == row)
+        ahead = party.filter(it => it.seat / 6 == row - 1)
+        if not here.is_empty() and not ahead.is_empty() { at_posts.append(here + ahead) }
+      }
+    }
+  }
+
+  at_posts
+}
+
+test "on any flight, the line by row is the plain model's, and no group's rows ever go back up" (
+  crowd: Crowd,
+  flight: u8,
+  groups: [Group; 7],
+) {
+  painting = Painting.by(it => groups[it % 7])
+  people = load.passengers(crowd, flight)
+  (off, on) = (line_up(people, painting), line_up(people, painting, is_by_row: true))
+  expect on.map(it => it.passenger) == plain_by_row(off.map(it => it.passenger), painting)
+  expect on.map(it => (it.group, -row_of(it.passenger.seat))).is_sorted()
+  expect on.sorted_by(it => it.passenger.seat) == off.sorted_by(it => it.passenger.seat)
+}
+
 // A party as it comes through the gate, and which quarter of its flight's parties it's in.
 data Arrival { leader: Passenger, size: Int, quarter: Int }
 
