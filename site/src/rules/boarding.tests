@@ -1,5 +1,5 @@
 import ./cabin { seat }
-import ./gate
+import ./gate { plain_by_row }
 import ./load { Crowd, Ticks }
 import ./patterns { Pattern }
 
@@ -7,8 +7,14 @@ pub fn traveler(name: Str, pace: Ticks = 2, bag: Ticks? = none) -> Passenger {
   Passenger { seat: seat(name), party: seat(name), pace, bag }
 }
 
-pub fn line_for(crowd: Crowd, flight: Int, pattern: Pattern) -> List<Passenger> {
-  gate.line_up(load.passengers(crowd, flight), pattern.painting()).map(it => it.passenger)
+pub fn line_for(
+  crowd: Crowd,
+  flight: Int,
+  pattern: Pattern,
+  is_by_row: Bool = false,
+) -> List<Passenger> {
+  line = gate.line_up(load.passengers(crowd, flight), pattern.painting()).map(it => it.passenger)
+  if is_by_row { plain_by_row(line, pattern.painting()) } else { line }
 }
 
 pub fn ticks_to_board(line: [Passenger]) -> Int {

@@ -115,14 +115,15 @@ test "any flight boards tick for tick as the model does" (
   expect_to_match_the_model(line_for(crowd, flight, pattern))
 }
 
-test "so does any flight on which bags have been checked" (
+test "so does any flight on which bags have been checked, lined up by row or not" (
   crowd: Crowd,
   flight: u8,
   pattern: Pattern,
   rule: BagRule,
   tagging: TaggingSeconds,
+  is_by_row: Bool,
 ) {
   set_time_limit(2m)
-  line = line_for(crowd, flight, pattern)
+  line = line_for(crowd, flight, pattern, is_by_row: is_by_row)
   expect_to_match_the_model(plain_check(line, pattern.painting(), rule, tagging))
 }

@@ -32,14 +32,16 @@ pub type Replay { line: List<Called>, is_in_family: List<Bool>, frames: List<Fra
 // Boards one of a study's flights again, just as the study did.
 pub fn Replay.new(study: Study, flight: Int) -> Replay {
   // It shows the line that the study boarded for that flight, and it boards that line and no other.
-  spec called = gate.line_up(load.passengers(study.trial.crowd, flight), study.painting)
+  spec booked = load.passengers(study.trial.crowd, flight)
+  spec called = gate.line_up(booked, study.painting, is_by_row: study.is_by_row)
   claim result.line == check_bags(called, study.bag_rule, study.trial.tagging)
   claim boarding.board.calls.size == 1
   claim before boarding.board(boarded, _) {
     boarded == check_bags(called, study.bag_rule, study.trial.tagging).map(it => it.passenger)
   }
 
-  line = gate.line_up(load.passengers(study.trial.crowd, flight), study.painting)
+  passengers = load.passengers(study.trial.crowd, flight)
+  line = gate.line_up(passengers, study.painting, is_by_row: study.is_by_row)
   record(check_bags(line, study.bag_rule, study.trial.tagging))
 }
 

@@ -26,11 +26,14 @@ test "at every tick, a replay shows the boarding that its study timed" (
   pattern: Pattern,
   rule: BagRule,
   tagging: TaggingSeconds,
+  is_by_row: Bool,
 ) {
   set_time_limit(2m)
-  study = Study(Trial { crowd, flights: 2, tagging }, pattern.painting(), rule)
+  study =
+    Study(Trial { crowd, flights: 2, tagging }, pattern.painting(), rule, is_by_row: is_by_row)
   replay = Replay(study, 2)
-  line = plain_check(line_for(crowd, 2, pattern), pattern.painting(), rule, tagging)
+  called = line_for(crowd, 2, pattern, is_by_row: is_by_row)
+  line = plain_check(called, pattern.painting(), rule, tagging)
   var tick = 0
   _ = boarding.board(line, now => {
     tick += 1

@@ -1,4 +1,4 @@
-// Boards many flights with one painting and bag rule, and sums up how they went.
+// Boards many flights under one plan, and sums up how they went.
 import json { Json }
 import ./bag_check { check_bags }
 import ./bag_rule { BagRule }
@@ -22,6 +22,7 @@ pub type Study {
   pub readonly trial: Trial,
   pub readonly painting: Painting,
   pub readonly bag_rule: BagRule,
+  pub readonly is_by_row: Bool,
   // How long each flight took to board.
   pub readonly ticks: List<Int>,
   pub readonly bags: List<BagTally>,
@@ -33,29 +34,37 @@ pub type Study {
   // Each time is for the passengers that the trial gives that flight, whatever the plan.
   claim @ticks.size == @trial.flights
   claim every i, ticks in @ticks {
-    ticks == fly(load.passengers(@trial.crowd, i + 1), @painting, @bag_rule, @trial.tagging).ticks
+    passengers = load.passengers(@trial.crowd, i + 1)
+    ticks == fly(passengers, @painting, @is_by_row, @bag_rule, @trial.tagging).ticks
   }
 
   // So is each tally of bags.
   claim @bags.size == @trial.flights
   claim every i, bags in @bags {
-    bags == fly(load.passengers(@trial.crowd, i + 1), @painting, @bag_rule, @trial.tagging).bags
+    passengers = load.passengers(@trial.crowd, i + 1)
+    bags == fly(passengers, @painting, @is_by_row, @bag_rule, @trial.tagging).bags
   }
 
-pub fn Study.new(trial: Trial, painting: Painting, rule: BagRule) -> Study {
+pub fn Study.new(
+  trial: Trial,
+  painting: Painting,
+  rule: BagRule,
+  is_by_row: Bool = false,
+) -> Study {
   claim result.trial == trial and result.painting == painting and result.bag_rule == rule
+  claim result.is_by_row == is_by_row
 
   var ticks = List<Int>(), bags = List<BagTally>()
   var costs = List.filled(seat_count, Cost {}), early_boarders = 0
   for i in 0..trial.flights {
-    outcome = fly(load.passengers(trial.crowd, i + 1), painting, rule, trial.tagging)
+    outcome = fly(load.passengers(trial.crowd, i + 1), painting, is_by_row, rule, trial.tagging)
     ticks.push(outcome.ticks)
     bags.push(outcome.bags)
     for seat, cost in outcome.costs { costs[seat].add(cost) }
     early_boarders += outcome.early_boarders
   }
 
-  Study { trial, painting, bag_rule: rule, ticks, bags, costs, early_boarders }
+  Study { trial, painting, bag_rule: rule, is_by_row, ticks, bags, costs, early_boarders }
 }
 
 data Outcome { ticks: Int, bags: BagTally, costs: List<Cost>, early_boarders: Int }
@@ -63,15 +72,17 @@ data Outcome { ticks: Int, bags: BagTally, costs: List<Cost>, early_boarders: In
 fn fly(
   passengers: [Passenger],
   painting: Painting,
+  is_by_row: Bool,
   rule: BagRule,
   tagging: TaggingSeconds,
 ) -> Outcome {
   proved require has_no_seat_twice(passengers) and passengers.all(it => it.tagging is none)
 
   // Those who are boarded are just those who were lined up, in that order.
+  spec in_order = gate.line_up(passengers, painting, is_by_row: is_by_row)
   claim boarding.board.calls.size == 1
   claim before boarding.board(boarded, _) {
-    boarded == check_bags(gate.line_up(passengers, painting), rule, tagging).map(it => it.passenger)
+    boarded == check_bags(in_order, rule, tagging).map(it => it.passenger)
   }
 
   // Every bag that's brought ends in just one place, and has no bin only if all 120 spaces are
@@ -86,7 +97,7 @@ fn fly(
     result.bags.in_bins <= limit and result.bags.with_no_bin == 0
   }
 
-  lined_up = gate.line_up(passengers, painting)
+  lined_up = gate.line_up(passengers, painting, is_by_row: is_by_row)
   called = check_bags(lined_up, rule, tagging)
   line = called.map(it => it.passenger)
   prove load.bag_count(lined_up.map(it => it.passenger)) == load.bag_count(passengers)

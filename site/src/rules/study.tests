@@ -8,7 +8,7 @@ fn study_of(pattern: Pattern, crowd: Crowd = Crowd {}) -> Study {
 }
 
 fn fly_with_no_rule(passengers: [Passenger], painting: Painting) -> Outcome {
-  fly(passengers, painting, BagRule {}, 5)
+  fly(passengers, painting, false, BagRule {}, 5)
 }
 
 test "a percentile is a time that some flight really took" {
@@ -85,10 +85,12 @@ test "a study under a bag rule boards, charges and tallies the line that the pla
   pattern: Pattern,
   rule: BagRule,
   tagging: TaggingSeconds,
+  is_by_row: Bool,
 ) {
   set_time_limit(2m)
-  study = Study(Trial { crowd, flights: 1, tagging }, pattern.painting(), rule)
-  called = line_for(crowd, 1, pattern)
+  study =
+    Study(Trial { crowd, flights: 1, tagging }, pattern.painting(), rule, is_by_row: is_by_row)
+  called = line_for(crowd, 1, pattern, is_by_row: is_by_row)
   line = plain_check(called, pattern.painting(), rule, tagging)
   expect study.ticks == [ticks_to_board(line)] and study.costs == plain_costs(line)
 
