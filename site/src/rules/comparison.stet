@@ -14,10 +14,10 @@ pub fn Comparison.add(edit self, plan_id: Int, study: Study) {
   @studies[plan_id] = study
 }
 
-// A study that needn't be run again, since it's of just this trial, painting and bag rule.
+// A study that needn't be run again, since it's of just this trial, painting, bag rule and switch.
 pub fn Comparison.find(self, trial: Trial, plan: Plan) -> Study? {
   claim if result is some(study) {
-    study.trial == trial and study.painting == plan.painting and study.bag_rule == plan.bag_rule
+    study.trial == trial and study.painting == plan.painting and study.bag_rule == plan.bag_rule and study.is_by_row == plan.is_by_row
   }
 
   for _, study in @studies {
@@ -28,14 +28,15 @@ pub fn Comparison.find(self, trial: Trial, plan: Plan) -> Study? {
 }
 
 pub fn Comparison.is_up_to_date(self, trial: Trial, plans: [Plan]) -> Bool {
-  // Figures pass as current just when every plan's are for its painting, its bag rule and the
-  // chosen settings.
+  // Figures pass as current just when every plan's are for its painting, its bag rule, its
+  // switch and the chosen settings.
   claim result
     == (@trial == trial and every plan in plans {
       @studies.get(plan.id) is some(study)
         and study.trial == trial
         and study.painting == plan.painting
         and study.bag_rule == plan.bag_rule
+        and study.is_by_row == plan.is_by_row
     })
 
   @trial == trial
@@ -43,7 +44,7 @@ pub fn Comparison.is_up_to_date(self, trial: Trial, plans: [Plan]) -> Bool {
 }
 
 fn is_study_of(study: Study, plan: Plan) -> Bool {
-  study.painting == plan.painting and study.bag_rule == plan.bag_rule
+  study.painting == plan.painting and study.bag_rule == plan.bag_rule and study.is_by_row == plan.is_by_row
 }
 
 // The plan that has the shortest typical time, apart from this one, and that time.

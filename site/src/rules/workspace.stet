@@ -9,7 +9,15 @@ import ./patterns { Pattern }
 pub const max_plans = 8
 pub const max_name_length = 40
 
-pub data Plan { key id: Int, name: Text, painting: Painting, bag_rule: BagRule = BagRule {} }
+pub data Plan {
+  key id: Int,
+  name: Text,
+  painting: Painting,
+  bag_rule: BagRule = BagRule {},
+  // Says whether each group lines up from the back row to the front.
+  is_by_row: Bool = false,
+}
+
 pub Plan is Json
 
 // There's always an open plan.
@@ -93,26 +101,38 @@ pub fn Workspace.set_mark(edit self, id: Int, group: Group, is_marked: Bool) {
   @plans[at].bag_rule = @plans[at].bag_rule.with_mark(group, is_marked)
 }
 
+pub fn Workspace.set_by_row(edit self, id: Int, is_by_row: Bool) {
+  // It sets just that plan's switch, and changes nothing else.
+  claim @open_at == old @open_at and @plans.size == old @plans.size
+  claim every i, before in old @plans {
+    @plans[i] == if before.id == id { Plan { ..before, is_by_row } } else { before }
+  }
+
+  at = @plans.find_where(plan => plan.id == id) else return
+  @plans[at].is_by_row = is_by_row
+}
+
 pub fn Workspace.is_full(self) -> Bool { @plans.size == max_plans }
 
 // Adds a plan and opens it, unless there's no room.
-pub fn Workspace.add(edit self, name: Str, painting: Painting, bag_rule: BagRule) {
+pub fn Workspace.add(edit self, name: Str, painting: Painting, bag_rule: BagRule, is_by_row: Bool) {
   // No plan is lost or changed to make room.
   claim @plans.size == min(old @plans.size + 1, max_plans)
   claim every i, before in old @plans { @plans[i] == before }
   claim if old @plans.size < max_plans {
-    @open_plan().painting == painting and @open_plan().bag_rule == bag_rule
+    @open_plan().painting == painting and @open_plan().bag_rule == bag_rule and @open_plan().is_by_row == is_by_row
   }
 
   if @is_full() { return }
 
   id = @plans[@plans.size - 1].id + 1
-  @plans.push(Plan { id, name: @free_name(tidy(name) else "Untitled", id), painting, bag_rule })
+  free_name = @free_name(tidy(name) else "Untitled", id)
+  @plans.push(Plan { id, name: free_name, painting, bag_rule, is_by_row })
   @open_at = @plans.size - 1
 }
 
 pub fn Workspace.rename(edit self, id: Int, name: Str) {
-  // It changes no painting or bag rule, and no other plan's name.
+  // It changes no painting, bag rule or switch, and no other plan's name.
   claim @open_at == old @open_at and @plans.size == old @plans.size
   claim every i, before in old @plans {
     @plans[i] == if before.id == id { Plan { ..before, name: @plans[i].name } } else { before }

@@ -30,13 +30,14 @@ task report_unreadable {
 
 pub fn open(id: Int) { @saved.change(it => it.open(id)) }
 
-pub fn add(name: Str, painting: Painting, rule: BagRule) {
-  change(it => it.add(name, painting, rule))
+pub fn add(name: Str, painting: Painting, rule: BagRule, is_by_row: Bool = false) {
+  change(it => it.add(name, painting, rule, is_by_row))
 }
 
 pub fn rename(id: Int, name: Str) { change(it => it.rename(id, name)) }
 pub fn remove(id: Int) { change(it => it.remove(id)) }
 pub fn paint(id: Int, seats: [Seat], group: Group) { change(it => it.paint(id, seats, group)) }
+pub fn set_by_row(id: Int, is_by_row: Bool) { change(it => it.set_by_row(id, is_by_row)) }
 pub fn set_bag_limit(id: Int, limit: BagLimit?) { change(it => it.set_bag_limit(id, limit)) }
 
 pub fn set_mark(id: Int, group: Group, is_marked: Bool) {

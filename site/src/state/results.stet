@@ -38,6 +38,6 @@ task compare {
 }
 
 fn run_study(wanted: Trial, plan: Plan) -> Study {
-  (await worker.run(() => Study(wanted, plan.painting, plan.bag_rule)))
-    else Study(wanted, plan.painting, plan.bag_rule)
+  (await worker.run(() => Study(wanted, plan.painting, plan.bag_rule, is_by_row: plan.is_by_row)))
+    else Study(wanted, plan.painting, plan.bag_rule, is_by_row: plan.is_by_row)
 }

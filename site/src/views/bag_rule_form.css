@@ -1,4 +1,4 @@
-.bag-rule { display: flex; flex-wrap: wrap; align-items: center; gap: 0.5rem 2.25rem; padding: 0.5rem 0.9rem; font-size: 0.875rem; font-weight: 500; }
+.bag-rule { display: flex; flex-wrap: wrap; align-items: center; gap: 0.5rem 2.25rem; }
 .limit { display: flex; align-items: center; gap: 0.6rem; }
 .limit input { width: 5.5rem; }
 .marks { display: flex; flex-wrap: wrap; align-items: center; gap: 0.4rem 0.9rem; }

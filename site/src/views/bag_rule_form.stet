@@ -8,7 +8,7 @@ import ../rules/workspace { Plan }
 import ../state/plans
 
 pub view BagRuleForm(plan: Plan) {
-  <footer class="bag-rule">
+  <div class="bag-rule">
     <LimitField plan={plan}/>
     <div class="marks" role="group" aria-label="Groups that check bags">
       <span><Icon name={icons.tag}/>"Groups that check bags"</span>
@@ -24,7 +24,7 @@ pub view BagRuleForm(plan: Plan) {
         </label>
       }
     </div>
-  </footer>
+  </div>
 }
 
 view LimitField(plan: Plan) {

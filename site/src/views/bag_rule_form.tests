@@ -125,6 +125,14 @@ test "a typed limit is saved to its own plan, however the field or the page is l
   }
 }
 
+test "a limit that's still being typed is kept when the plan is lined up by row" {
+  tab = open_tab("/")
+  tab.type("Bag limit", "80")
+  tab.click("Line up by row")
+  tab.reload()
+  expect rule_shown(tab) == ("80", []) and tab.is_checked("Line up by row")
+}
+
 test "a tab that was asleep keeps the part of the rule that another tab set" {
   tab = open_tab("/")
   var theirs = Workspace()

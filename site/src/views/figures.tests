@@ -17,8 +17,13 @@ pub fn open_with_results() -> BrowserTab {
   tab
 }
 
-pub fn study_of(pattern: Pattern, crowd: Crowd = Crowd {}, rule: BagRule = BagRule {}) -> Study {
-  Study(Trial { crowd, flights: 20 }, pattern.painting(), rule)
+pub fn study_of(
+  pattern: Pattern,
+  crowd: Crowd = Crowd {},
+  rule: BagRule = BagRule {},
+  is_by_row: Bool = false,
+) -> Study {
+  Study(Trial { crowd, flights: 20 }, pattern.painting(), rule, is_by_row: is_by_row)
 }
 
 // The whole seconds that the flight of this rank took, where the fastest is 1.
@@ -120,6 +125,21 @@ test "a change to either part of a bag rule puts the figures out of date, for a 
   rule = if is_limit { rule_of(limit: 60) } else { rule_of(marked: [2]) }
   expect tab.count(css(".stale")) == 0 and figures(tab)[0] != before[0]
   expect figures(tab)[0] == written(seconds_at(study_of(:back_to_front, rule: rule), 10))
+  expect tab.texts(css(".plan-time b"))[0] == before[0]
+}
+
+test "lining up by row puts the figures out of date, and changes just that copy's" {
+  tab = open_with_results()
+  tab.click("Duplicate plan")
+  wait(1s)
+  before = figures(tab)
+  tab.click("Line up by row")
+  expect tab.count(css(".figures.stale")) == 1 and figures(tab) == before
+  expect tab.is_disabled("Download CSV")
+
+  wait(1s)
+  expect tab.count(css(".stale")) == 0 and figures(tab)[0] != before[0]
+  expect figures(tab)[0] == written(seconds_at(study_of(:back_to_front, is_by_row: true), 10))
   expect tab.texts(css(".plan-time b"))[0] == before[0]
 }
 

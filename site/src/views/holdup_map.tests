@@ -27,6 +27,15 @@ test "every seat shows its average for the chosen measure" {
   expect labels(tab)[seat("14C")] == "0" and tab.count(css("#holdups .shade-0")) == 60
 }
 
+test "the map follows a plan that lines up by row" {
+  tab = open_with_results()
+  before = labels(tab)
+  tab.click("Line up by row")
+  wait(1s)
+  costs = study_of(:back_to_front, is_by_row: true).costs
+  expect labels(tab) == averaged(costs.map(it => it.people), 20.0) and labels(tab) != before
+}
+
 test "with a hundred flights, the averages are over all hundred" {
   set_time_limit(2m)
   tab = open_tab("/")

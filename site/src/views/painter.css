@@ -22,6 +22,8 @@
 
 .tools { display: flex; align-items: center; gap: 0.9rem; margin-inline-start: auto; }
 
+footer { display: flex; flex-wrap: wrap; align-items: center; gap: 0.5rem 2.25rem; padding: 0.5rem 0.9rem; font-size: 0.875rem; font-weight: 500; }
+
 /* A finger can still scroll the page. Once a drag has begun sideways, it paints in any direction. */
 :global(#painter) { touch-action: pan-y pinch-zoom; }
 @media not (any-pointer: coarse) { .touch-hint { display: none; } }

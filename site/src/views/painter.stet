@@ -1,6 +1,6 @@
 // The cabin that's painted on, and its tools.
 import icons { Icon }
-import ../rules/cabin { Seat, seat_count, seat_name }
+import ../rules/cabin { Seat, row_count, seat_count, seat_name }
 import ../rules/painting { group_count }
 import ../rules/stroke { Tool }
 import ../state/brush
@@ -21,8 +21,24 @@ pub view Painter() {
       <Tools/>
     </header>
     <Seats/>
-    <BagRuleForm key={plans.open_plan.id} plan={plans.open_plan}/>
+    <footer>
+      <RowSwitch/>
+      <BagRuleForm key={plans.open_plan.id} plan={plans.open_plan}/>
+    </footer>
   </section>
+}
+
+view RowSwitch() {
+  <label>
+    <input
+      type="checkbox"
+      role="switch"
+      data-tip="Each group boards from row {row_count} to row 1"
+      checked={plans.open_plan.is_by_row}
+      on.change={plans.set_by_row(plans.open_plan.id, checked)}
+    />
+    "Line up by row"
+  </label>
 }
 
 view Swatches() {

@@ -182,3 +182,33 @@ test "wherever a second finger lands, and whichever lifts first, just the stroke
   tab.tap(at_seat("4D"))
   expect groups_shown(tab, "4D") == "1"
 }
+
+test "lining up by row belongs to its own plan, and is saved and duplicated with it" {
+  tab = open_tab("/")
+  tab.click("Line up by row")
+  tab.reload()
+  expect tab.is_checked("Line up by row")
+  tab.click("Open Outside in")
+  expect not tab.is_checked("Line up by row")
+
+  tab.click("Open Back to front")
+  tab.click("Duplicate plan")
+  expect tab.value("Plan name") == "Back to front 2" and tab.is_checked("Line up by row")
+  tab.click("New plan")
+  tab.click(css("[role=menuitem]", showing: "Front to back"))
+  expect not tab.is_checked("Line up by row")
+}
+
+test "each flip of that switch is one step to undo and redo, which opens its plan" {
+  tab = open_tab("/")
+  for _ in 0..2 { tab.press_in("Line up by row", "space") }
+  expect not tab.is_checked("Line up by row") and tab.is_focused("Line up by row")
+  tab.press("ctrl+z")
+  expect tab.is_checked("Line up by row")
+  tab.click("Undo")
+  expect not tab.is_checked("Line up by row") and tab.is_disabled("Undo")
+
+  tab.click("Open One group")
+  tab.click("Redo")
+  expect tab.value("Plan name") == "Back to front" and tab.is_checked("Line up by row")
+}

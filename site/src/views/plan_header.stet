@@ -29,7 +29,8 @@ pub view PlanHeader() {
 }
 
 fn duplicate() {
-  plans.add(plans.open_plan.name, plans.open_plan.painting, plans.open_plan.bag_rule)
+  plan = copy plans.open_plan
+  plans.add(plan.name, plan.painting, plan.bag_rule, is_by_row: plan.is_by_row)
 }
 
 fn delete(click: PointerEvent) {
