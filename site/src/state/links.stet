@@ -1,4 +1,5 @@
-// Shares a plan as a link that holds its whole painting and its bag rule, and opens such links.
+// Shares a plan as a link that holds its whole painting, its bag rule and whether it lines up by
+// row, and opens such links.
 import browser
 import router
 import widgets/toasts
@@ -12,9 +13,10 @@ pub action copy_link(plan: Plan) {
 
   here = window.location.origin + window.location.pathname
 
-  // The painting goes last, so that a link that's cut short can't pass for one with another rule.
+  // The painting goes last, so that a link that's cut short can't pass for one with other rules.
   name = plan.name.percent_encode()
-  link = "{here}?name={name}{query_for(plan.bag_rule)}&groups={plan.painting.digits()}"
+  order = if plan.is_by_row { "&order=row" } else { "" }
+  link = "{here}?name={name}{order}{query_for(plan.bag_rule)}&groups={plan.painting.digits()}"
   if await Clipboard.write(link) {
     toasts.show("Copied a link to “{plan.name}”.", kind: :success)
   } else {
@@ -46,16 +48,31 @@ fn rule_from(limit: Text?, marked: Text?) -> BagRule? {
   rule
 }
 
+// It's none if the order is damaged.
+table is_by_row_from(order: Text?) -> Bool? {
+  none        => false
+  some("row") => true
+  else        => none
+}
+
 task open_link {
   digits = router.query("groups") else return
-  linked_rule = rule_from(router.query("limit"), router.query("check"))
-  (some(painting), some(rule)) = (Painting.from_digits(digits), linked_rule) else {
+  linked = (
+    Painting.from_digits(digits),
+    rule_from(router.query("limit"), router.query("check")),
+    is_by_row_from(router.query("order")),
+  )
+
+  (some(painting), some(rule), some(is_by_row)) = linked else {
     toasts.show("That link's plan is damaged or cut short.", kind: :error, duration: 0s)
     return
   }
 
-  if plans.all.first_where(plan => plan.painting == painting and plan.bag_rule == rule)
-      is some(known) {
+  same_plan = plans.all.first_where(plan => {
+    plan.painting == painting and plan.bag_rule == rule and plan.is_by_row == is_by_row
+  })
+
+  if same_plan is some(known) {
     plans.open(known.id)
     toasts.show("You already have that plan, as “{known.name}”.")
   } else if plans.is_full {
@@ -64,7 +81,7 @@ task open_link {
     toasts.show("You have {max_plans} plans. {advice}", kind: :warning, duration: 0s)
     return
   } else {
-    plans.add(router.query("name") else "Shared plan", painting, rule)
+    plans.add(router.query("name") else "Shared plan", painting, rule, is_by_row: is_by_row)
   }
 
   router.replace("?")

@@ -97,3 +97,28 @@ test "a link that's cut short never opens with another rule" {
   theirs = open_tab(link[..link.size - each(1, 10, 189, 198)], browser: "friend")
   expect plan_names(theirs).size == 4 and rule_shown(theirs) == ("", [])
 }
+
+test "a link opens a plan that's already here only if it lines up the same way too" {
+  tab = open_tab("/")
+  tab.click("Open One group")
+  tab.click("Line up by row")
+  set_limit(tab, "9")
+  link = copy_link_in(tab)
+  expect link == "/?name=One%20group&order=row&limit=9&groups={"1".repeat(180)}"
+
+  tab.click("Open Outside in")
+  tab.visit(link)
+  expect plan_names(tab).size == 4 and tab.value("Plan name") == "One group"
+
+  // This is a link from before plans could line up by row.
+  tab.visit(link.replace("&order=row", ""))
+  expect plan_names(tab).size == 5 and not tab.is_checked("Line up by row")
+  tab.visit(link.replace("&limit=9", ""))
+  expect plan_names(tab).size == 6 and tab.is_checked("Line up by row")
+}
+
+test "a link with a bad order adds nothing, and says so" {
+  tab = open_tab("/?order={each("", "ro", "rows", "1")}&groups={"2".repeat(180)}")
+  expect plan_names(tab).size == 4 and tab.value("Plan name") == "Back to front"
+  expect tab.has_text(css(".toasts"), "That link's plan is damaged or cut short.")
+}
