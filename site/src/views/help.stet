@@ -37,6 +37,10 @@ view Assumptions() {
     <dd>
       "Groups are called in order, and a pass takes 3 seconds to scan. A family of two to four sits together, and boards together with the earliest group that any of them holds."
     </dd>
+    <dt>"Lining up"</dt>
+    <dd>
+      "Within a group, people board in the order that they reached the gate. With “Line up by row” on, each group lines up from the back instead: row 30 first, and row 1 last. Those who have the same row keep their order. A family stays together, so one that sits across two rows stands between those rows, with its rear row first. Lining up takes no time, and the bag rule takes the line in its new order."
+    </dd>
     <dt>"Checking bags"</dt>
     <dd>
       "A plan can limit how many bags may board, from 0 to 120, and mark groups that check their bags. Parties are taken in the line's order, and a party is a family or one person. Its bags are all checked if the group that it boards with is marked, or if they'd take the number that have boarded past the limit. Otherwise they all board. Checked bags don't count toward the limit, so a later party with fewer bags may still keep them."

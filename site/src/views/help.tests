@@ -2,7 +2,10 @@
 import test_tabs { css, open_tab }
 import ../rules/bag_rule { parse_limit }
 import ../rules/boarding { board, ticks_spent, traveler }
+import ../rules/cabin { row_of }
+import ../rules/gate
 import ../rules/load { Crowd, Passenger, ticks_per_second }
+import ../rules/patterns { Pattern }
 import ../rules/study { Trial }
 
 with test_tabs
@@ -50,6 +53,13 @@ test "a scan and a family are as the help says" {
   help = assumptions()
   expect help.contains("a pass takes {seconds(scan)} seconds to scan.")
   expect help.contains("A family of {smallest} to {largest} sits together")
+}
+
+test "a line by row begins and ends as the help says" {
+  full_load = load.passengers(Crowd { seats_sold: 100 }, 1)
+  line = gate.line_up(full_load, Pattern.one_group.painting(), is_by_row: true)
+  rows = line.map(it => row_of(it.passenger.seat) + 1)
+  expect assumptions().contains("row {rows[0]} first, and row {rows[rows.size - 1]} last.")
 }
 
 test "a bag limit and the tagging time are as the help says" {
