@@ -11,7 +11,7 @@ with test_tabs
 const usual_back_to_front = "26:12 28:24 0.0 2.7"
 
 // A plan's typical time, slow time, bags checked and bags with no bin, from its row in the table.
-fn row_for(tab: BrowserTab, name: Str) -> Text {
+pub fn row_for(tab: BrowserTab, name: Str) -> Text {
   wait(1s)
   rows = tab.texts(css(".standings tbody tr > *")).chunks(7).list().map(row => row.map(it => it))
   row = rows.first_where(cells => cells[0] == name) else panic("that plan has no row")
@@ -19,7 +19,7 @@ fn row_for(tab: BrowserTab, name: Str) -> Text {
 }
 
 // The same four for the open plan, which its figures and its row have to agree on.
-fn shown(tab: BrowserTab) -> Text {
+pub fn shown(tab: BrowserTab) -> Text {
   row = row_for(tab, tab.value("Plan name"))
   expect [0, 1, 4, 5].map(at => tab.texts(css(".figures dd"))[at]).join(" ") == row
   row
