@@ -68,11 +68,9 @@ task open_link {
     return
   }
 
-  same_plan = plans.all.first_where(plan => {
-    plan.painting == painting and plan.bag_rule == rule and plan.is_by_row == is_by_row
-  })
-
-  if same_plan is some(known) {
+  if plans.all.first_where(
+    plan => plan.painting == painting and plan.bag_rule == rule and plan.is_by_row == is_by_row
+  ) is some(known) {
     plans.open(known.id)
     toasts.show("You already have that plan, as “{known.name}”.")
   } else if plans.is_full {
