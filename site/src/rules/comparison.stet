@@ -17,7 +17,10 @@ pub fn Comparison.add(edit self, plan_id: Int, study: Study) {
 // A study that needn't be run again, since it's of just this trial, painting, bag rule and switch.
 pub fn Comparison.find(self, trial: Trial, plan: Plan) -> Study? {
   claim if result is some(study) {
-    study.trial == trial and study.painting == plan.painting and study.bag_rule == plan.bag_rule and study.is_by_row == plan.is_by_row
+    study.trial == trial
+      and study.painting == plan.painting
+      and study.bag_rule == plan.bag_rule
+      and study.is_by_row == plan.is_by_row
   }
 
   for _, study in @studies {
@@ -44,7 +47,9 @@ pub fn Comparison.is_up_to_date(self, trial: Trial, plans: [Plan]) -> Bool {
 }
 
 fn is_study_of(study: Study, plan: Plan) -> Bool {
-  study.painting == plan.painting and study.bag_rule == plan.bag_rule and study.is_by_row == plan.is_by_row
+  study.painting == plan.painting
+    and study.bag_rule == plan.bag_rule
+    and study.is_by_row == plan.is_by_row
 }
 
 // The plan that has the shortest typical time, apart from this one, and that time.

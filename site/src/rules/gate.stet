@@ -52,6 +52,34 @@ pub fn line_up(
     }
   }
 
+  // By row, a group's parties line up from the back, and those with the same rows keep the order
+  // that they reached the gate in. A family's own members go from the back too.
+  claim every later in 0..result.size {
+    every earlier in 0..later {
+      (ahead, behind) = (result[earlier].passenger, result[later].passenger)
+      if is_by_row and result[earlier].group == result[later].group {
+        if ahead.party == behind.party {
+          row_of(ahead.seat) >= row_of(behind.seat)
+        } else {
+          is_before_by_row(ahead.party, behind.party, passengers)
+        }
+      }
+    }
+  }
+
+  // So nobody follows a person of their group who sits further forward, unless that person is
+  // keeping up with family who sit at least as far back.
+  claim every later in 0..result.size {
+    every earlier in 0..later {
+      if is_by_row and result[earlier].group == result[later].group {
+        any member in passengers {
+          member.party == result[earlier].passenger.party
+            and row_of(member.seat) >= row_of(result[later].passenger.seat)
+        }
+      }
+    }
+  }
+
   // A family sends its window seat in first, so that its members seldom stand up for each other.
   claim every later in 0..result.size {
     every earlier in 0..later {
@@ -75,6 +103,14 @@ pub fn line_up(
   line.map(passenger => Called { passenger, group: groups[passenger.party] })
 }
 
+// The switch only reorders the line. Everyone keeps their group, seat, pace and bag.
+pub proof fn by_row_only_reorders(passengers: [Passenger], painting: Painting) {
+  claim is_permutation(
+    line_up(passengers, painting, is_by_row: true),
+    line_up(passengers, painting),
+  )
+}
+
 // The earliest group that each party holds, by the party's number.
 fn earliest_groups(passengers: [Passenger], painting: Painting) -> List<Group> {
   claim result.size == seat_count
@@ -93,8 +129,23 @@ fn earliest_groups(passengers: [Passenger], painting: Painting) -> List<Group> {
 
 // The rearmost and the frontmost row that each party sits in, by the party's number.
 fn rows_taken(passengers: [Passenger]) -> List<(Row, Row)> {
+  claim result.size == seat_count
+  claim every party: Party {
+    result[party].0 == 0 or sits_in(result[party].0, party, passengers)
+  }
+
+  claim every member in passengers { result[member.party].0 >= row_of(member.seat) }
+  claim every member in passengers {
+    result[member.party]
+      == (rear_row(member.party, passengers), front_row(member.party, passengers))
+  }
+
   var rows = List<(Row, Row)>.filled(seat_count, (0, row_count - 1))
-  for passenger in passengers {
+  for done, passenger in passengers {
+    invariant every party: Party {
+      rows[party] == (rear_row(party, passengers[..done]), front_row(party, passengers[..done]))
+    }
+
     (rear, front) = rows[passenger.party]
     row = row_of(passenger.seat)
     rows[passenger.party] = (max(rear, row), min(front, row))
@@ -107,4 +158,30 @@ spec fn is_held(group: Group, party: Party, passengers: [Passenger], painting: P
   any member in passengers {
     member.party == party and painting.group_of(member.seat) == group
   }
+}
+
+spec fn rows_of(party: Party, passengers: [Passenger]) -> [Row] {
+  passengers.filter(it => it.party == party).map(it => row_of(it.seat))
+}
+
+spec fn rear_row(party: Party, passengers: [Passenger]) -> Row {
+  rows_of(party, passengers).max() else 0
+}
+
+spec fn front_row(party: Party, passengers: [Passenger]) -> Row {
+  rows_of(party, passengers).min() else row_count - 1
+}
+
+spec fn is_before_by_row(one: Party, other: Party, passengers: [Passenger]) -> Bool {
+  if rear_row(one, passengers) != rear_row(other, passengers) {
+    rear_row(one, passengers) > rear_row(other, passengers)
+  } else if front_row(one, passengers) != front_row(other, passengers) {
+    front_row(one, passengers) > front_row(other, passengers)
+  } else {
+    one < other
+  }
+}
+
+spec fn sits_in(row: Row, party: Party, passengers: [Passenger]) -> Bool {
+  any member in passengers { member.party == party and row_of(member.seat) == row }
 }

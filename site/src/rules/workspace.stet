@@ -120,7 +120,9 @@ pub fn Workspace.add(edit self, name: Str, painting: Painting, bag_rule: BagRule
   claim @plans.size == min(old @plans.size + 1, max_plans)
   claim every i, before in old @plans { @plans[i] == before }
   claim if old @plans.size < max_plans {
-    @open_plan().painting == painting and @open_plan().bag_rule == bag_rule and @open_plan().is_by_row == is_by_row
+    @open_plan().painting == painting
+      and @open_plan().bag_rule == bag_rule
+      and @open_plan().is_by_row == is_by_row
   }
 
   if @is_full() { return }
