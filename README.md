@@ -72,50 +72,63 @@ toward the limit, so a later party with fewer bags may still keep them.
 
 ## The rules, and what's proved
 
-These are proved for every painting and bag rule, with *Line up by row* on or off, and for every load
-of passengers in which no seat is sold twice. It's proved too that the page boards no other kind.
-The files are in site/src/rules.
+The proofs cover the simulation, for every painting and bag rule, with *Line up by row* on or off.
+They hold for any passengers who each have a seat of their own, and it's proved that the page makes
+up no others. **Nothing that the page draws, saves or downloads is proved.** That's only tested, as
+are the other jobs that are listed at the end.
+
+A *cell* is room for one person in the aisle or on the jet bridge, and a *tick* is half a second. The
+files are in site/src/rules.
 
 | Rule | What's proved | Where the proof stops | Files |
 |-|-|-|-|
-| No two people occupy one aisle cell | It holds after every move, on the jet bridge too, for those who stand up to let someone in, and in every scene of a replay. | Where a cell is drawn is only tested. | aisle, replay |
-| Every passenger ends in their assigned seat | Boarding never jams, and ends with everyone in the seat on their ticket. Nobody walks past their row. A replay ends with everyone seated. | Where a seat is drawn is only tested. | boarding, load, replay |
-| A family boards with the earliest group held by any member | Each person is called with that group, and groups line up in order. No stranger comes between members of a family in the line, and of those on one side of a row, whoever sits furthest in goes first. | Making up families, and seating them together, is only tested. | gate |
-| Compared plans use the same passengers, bags and walking speeds | A painting and the switch only reorder a flight's passengers, and a bag rule only checks some of their bags. Each time and count of bags in a study comes from the passengers that the settings and the flight's number give. A replay boards that same line, and shows its people in that order with their groups. | That a comparison's studies have the same settings is checked each time one is added. That a race gives both lanes one flight, and that a replay has each tick of its boarding, are only tested. | gate, bag_check, study, replay |
-| A party's bags all board or are all checked | They're checked just when the party's group is marked, or they'd take the number that have boarded past the limit. The line keeps its order, and with no rule nobody loses a bag. | That tagging takes its time, and that the wait behind it is charged to no seat, are only tested. | bag_check |
-| Every bag ends in just one place | On each flight, the bags in bins, checked and with the crew add up to those that were brought. The crew has none unless the bins hold 120. | Bags are counted, and not followed one by one. The averages and the download are only tested. | boarding, study |
-| Under a limit, no more bags than that board, and none is left without a bin | It holds on every flight, whichever groups are marked. | Reading a limit from its field or a link is only tested. | bag_check, study |
-| People stand up to let others in | Nobody goes in past a seated neighbor, or reaches a seat without going in. Only those who are in the way stand up. | How long it takes is only tested. | boarding, manners |
-| Nobody overtakes | People come through the gate in the line's order, and no two in the aisle ever change places. They walk aft, a cell at a time, at their own pace, and finish each task that they begin. | That the next person is let through as soon as there's room is only tested. | boarding, manners |
-| A queue is charged to whoever has stopped at its head, and a shuffle to whoever is let in | Each tick that someone waits or stands is charged once, to that seat and cause, unless the head of their queue is only walking. A seat counts each person once a flight. Nobody is blamed for their own wait, or while seated or walking. Whoever waits has someone in the next cell, or in the next two if they're beside their window seat. | That every tick of a flight is noted, and adding the flights up, are only tested. | holdups, blame, manners |
-| With the switch off, the order within a group is left to chance | Parties keep the order that they reached the gate in. | That this order owes nothing to a party's size, seats, bags or pace is only tested, by counts over 300 flights. So is that the times are those from before there was a switch. | gate |
-| With it on, each group lines up from the back | Parties go by their rearmost row, then by their frontmost, and then in the order that they reached the gate. A family's rear row goes first. Nobody follows someone of their group who sits further forward, unless that person has family at least as far back. | That made-up families never put a line out of row order is only tested, as is that a family's members in one row keep their order. | gate |
+| No two people occupy one aisle cell | It holds after every move, and at every moment of a replay. It covers the jet bridge, and people who stand up to let someone in. | | aisle, replay |
+| Every passenger ends in their assigned seat | Boarding never jams, and ends with everyone in the seat on their ticket. Nobody walks past their row on the way in. A replay ends with everyone seated. | | boarding, load, replay |
+| A family boards with the earliest group held by any member | Each person is called with that group, and groups line up in order. No stranger comes between members of a family. Of those who share one side of a row, whoever sits nearest the window goes first. | | gate |
+| Compared plans use the same passengers, bags and walking speeds | The settings and a flight's number alone decide who's on it. A painting and the switch only reorder those people, and a bag rule only checks some of their bags. A replay boards the same line as the flight that was timed. | That compared plans have the same settings is checked each time that results come in. That both plans in a race get the same flight is only tested. | gate, bag_check, study, replay |
+| A party's bags all board or are all checked | They're checked if the party's group is marked, or if they'd take the number that have boarded past the limit, and never otherwise. The line keeps its order. | | bag_check |
+| Every bag ends in just one place | On each flight, the bags in bins, checked and with no bin add up to those that were brought. None is left without a bin until the bins hold 120. | That *Bags checked* and *Bags with no bin* each report the right share of that total is only tested. | boarding, study |
+| Under a limit, no more bags than that board, and none is left without a bin | It holds on every flight, whichever groups are marked. | | bag_check, study |
+| People stand up to let others in | Nobody goes in past a seated neighbor, and only those who are in the way stand up. | | boarding, manners |
+| Nobody overtakes | People come through the gate in the line's order, and no two in the aisle ever change places. They walk toward the back a cell at a time, at their own pace, and finish whatever they stop to do. | That the gate lets the next person through as soon as there's room is only tested. | boarding, manners |
+| A queue is charged to whoever has stopped at its head, and a shuffle to whoever is let in | Each tick that someone waits or stands in a cell is charged once, to that seat and cause. Waiting at the gate or behind a slow walker is charged to nobody. A seat counts each person that it holds up once a flight. Nobody is blamed for their own wait, or while seated or walking, and nobody waits with the way ahead clear. | It's proved a tick at a time. That the map adds up every tick of every flight is only tested. | holdups, blame, manners |
+| With the switch off, the order within a group is left to chance | Parties keep the order that they reached the gate in. | That this order owes nothing to a party's size, seats, bags or pace is only tested, over 300 flights. | gate |
+| With it on, each group lines up from the back | Parties go by their rearmost row, then by their frontmost, and then in the order that they reached the gate. A family's rear row goes first. | That the rows still run from 30 to 1 when there are families is only tested, as is that a family's members in one row keep their order. | gate |
 | The switch changes only the order within a group | On or off, the line has the same people, with the same groups, seats and walking speeds, and the same bags brought. | Under a bag limit, it may change whose bags are checked. | gate |
-| The timings are those in "How it works" | Everyone's pace is 1 to 2 seconds a row, and their lift 5 to 18 seconds. | The other timings are only tested, as is that a lift takes its time. A test measures the help's figures on the simulation, and finds them in its text. | load |
+| The timings are those in "How it works" | Everyone walks a row in 1 to 2 seconds, and is given 5 to 18 seconds for lifting a bag. | That lifting, scanning, tagging, hunting and sitting take the times that it lists is only tested. | load |
 
 It's also proved that:
 
 - No bin is overfilled, and a hunt comes up empty only when every bin is full.
 - The typical and slow times are the first by which half, and nine in ten, of the flights had
-  boarded. A win is a flight that boarded sooner.
+  boarded. A win is a flight that boarded sooner, even by a tick, which the download's whole seconds
+  may not show.
 - The three worst seats are the costliest, in order. On one scale, a costlier seat is never paler.
-- Painting changes just the seats that it's given, in just that plan, and setting a limit, a mark
-  or the switch changes just that. Adding, renaming, opening or deleting a plan loses no other plan,
-  and changes no painting, bag rule or switch.
-- A comparison counts as up to date just when it has every plan's painting, bag rule and switch, on
-  the chosen settings. That the page fades what's out of date is only tested.
-- A replay counts the checked bags of just those who have come through the gate.
+- Painting changes just the chosen seats, in just that plan, and setting a limit, a mark or the
+  switch changes just that. Adding, renaming, opening or deleting a plan loses no other plan, and
+  changes no painting, bag rule or switch.
+- Results count as up to date when they're for the chosen settings and for every plan's painting,
+  bag rule and switch, and never otherwise.
+- A replay shows people in the line's order, with their groups, and counts the checked bags of just
+  the people that it shows.
 
-A proof says nothing of a call that panics, such as on a number too large for its type. A tick of
-the boarding is proved never to panic.
+A proof says nothing about a step that stops with an error, such as on a number that's too large.
+Moving the passengers on by a tick is proved never to do so.
 
-**Also only tested:** that a flight's time counts every tick of its boarding, which bin a bag goes
-in, how many people and bags a flight has, who counts as going early, which causes each measure adds
-up, the averages, the scale of the shading, which rival is the best, Undo, links, and all that the
-page draws or saves. Whole flights are compared with four slow models: of the line by row, of the
-bags that are checked, of the boarding, tick for tick, and of the blame. Small boardings were also
-worked out by hand. Page tests read the figures and drawings back, and compare them with the
-simulation's raw results, and with the owner's own figures for bag rules and for lining up by row.
+**Also only tested:**
+
+- **The passengers:** how many people, bags and families a flight has, and where they sit.
+- **The boarding:** which bin a bag goes in, that a flight's time counts every tick, and that the
+  times with the switch off are those from before there was a switch.
+- **The figures:** every average, who counts as going early, which causes each kind of shading adds
+  up, the scale of the shading, and which rival is the best.
+- **A replay:** that what it shows at each time on its clock is what happened at that time.
+- **The controls:** which seats a drag chooses, reading a bag limit, Undo and links.
+
+The tests compare whole flights with four slow, plain models: of the line by row, the bags that are
+checked, the boarding and the blame. Small boardings were also worked out by hand. Page tests read
+the figures and drawings back, and compare them with the simulation's own results, and with the
+owner's figures for bag rules and for lining up by row.
 
 ## Where the brief was silent
 
