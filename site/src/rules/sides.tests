@@ -1,0 +1,47 @@
+// Nothing but the painting and chance makes one side of the aisle hold up more than the other.
+import ./bag_rule { BagRule }
+import ./cabin { Seat, column_of, row_of, seat_count }
+import ./clock
+import ./load { Crowd }
+import ./patterns { Pattern }
+import ./study { Study, Trial }
+
+// How many people these seats hold up, on average.
+fn held_up(study: Study, is_counted: fn(Seat) -> Bool) -> F64 {
+  seats = List.filled_by(seat_count, seat => seat).filter(seat => is_counted(seat))
+  F64(seats.sum(seat => study.costs[seat].people)) / F64(seats.size * study.trial.flights)
+}
+
+test "outside in, mirror-image seats hold up as many people, to within one" {
+  set_time_limit(2m)
+  (in_families, is_by_row) = each((30, true), (100, false))
+  trial = Trial { crowd: Crowd { in_families }, flights: 500 }
+  study = Study(trial, Pattern.outside_in.painting(), BagRule {}, is_by_row: is_by_row)
+
+  // These are F in rows 1, 3 and so on and A in rows 2, 4 and so on, and then the other windows.
+  zig = held_up(study, seat => column_of(seat) == if row_of(seat) % 2 == 0 { 5 } else { 0 })
+  zag = held_up(study, seat => column_of(seat) == if row_of(seat) % 2 == 0 { 0 } else { 5 })
+  expect (zig - zag).abs() <= 1.0
+
+  for column in 0..3 {
+    left = held_up(study, seat => column_of(seat) == column)
+    right = held_up(study, seat => column_of(seat) == 5 - column)
+    expect (left - right).abs() <= 1.0
+  }
+}
+
+const starting_patterns: List<Pattern> = [:back_to_front, :outside_in, :pyramid, :one_group]
+
+fn starting_studies(trial: Trial) -> List<Study> {
+  starting_patterns.map(pattern => Study(trial, pattern.painting(), BagRule {}))
+}
+
+test "the starting plans take the times that the owner gives, with families and without" {
+  set_time_limit(2m)
+  expect starting_studies(Trial { flights: 500 }).map(it => clock.time(it.typical_ticks()))
+    == ["26:21", "16:13", "16:45", "19:27"]
+
+  alone = starting_studies(Trial { crowd: Crowd { in_families: 0 }, flights: 100 })
+  expect alone.map(it => "{clock.time(it.typical_ticks())} {clock.time(it.slow_ticks())}")
+    == ["26:19 28:32", "15:03 16:29", "14:55 15:56", "18:41 20:42"]
+}
