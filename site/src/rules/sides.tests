@@ -1,10 +1,12 @@
 // Nothing but the painting and chance makes one side of the aisle hold up more than the other.
 import ./bag_rule { BagRule }
-import ./cabin { Seat, column_of, row_of, seat_count }
+import ./cabin { Seat, column_of, depth, opposite, row_count, row_of, seat_at, seat_count }
 import ./clock
+import ./holdups { Cost }
 import ./load { Crowd }
+import ./painting { Group, Painting }
 import ./patterns { Pattern }
-import ./study { Study, Trial }
+import ./study { Study, Trial, costs_by_flight }
 
 // How many people these seats hold up, on average.
 fn held_up(study: Study, is_counted: fn(Seat) -> Bool) -> F64 {
@@ -27,6 +29,42 @@ test "outside in, mirror-image seats hold up as many people, to within one" {
     left = held_up(study, seat => column_of(seat) == column)
     right = held_up(study, seat => column_of(seat) == 5 - column)
     expect (left - right).abs() <= 1.0
+  }
+}
+
+// Says whether these seats cost as much as their mirror images, but for chance. If a flight is as
+// likely to lean one way as the other, it's false less than once in thirty million tries.
+fn is_level(flights: [List<Cost>], seats: [Seat], measure: fn(Cost) -> Int) -> Bool {
+  leans = flights.map(costs => seats.sum(it => measure(costs[it]) - measure(costs[opposite(it)])))
+  leans.sum().pow(2) <= 36 * leans.sum(lean => lean * lean)
+}
+
+// Each seat on the left by itself, and then each column in all rows, in odd ones and in even ones.
+fn sets_of_seats() -> List<List<Seat>> {
+  var sets = List<List<Seat>>()
+  for column in 0..3 {
+    seats: List<Seat> = List.filled_by(row_count, row => seat_at(row, column))
+    for seat in seats { sets.push([seat]) }
+    sets.push(seats)
+    for parity in 0..2 { sets.push(seats.filter(seat => row_of(seat) % 2 == parity)) }
+  }
+
+  sets
+}
+
+test "under any painting that's the same on both sides, the sides differ only by chance" (
+  crowd: Crowd,
+  groups: [Group; 7],
+  rule: BagRule,
+  is_by_row: Bool,
+) {
+  set_time_limit(3m)
+  painting = Painting.by(seat => groups[(3 * row_of(seat) + depth(seat)) % 7])
+  flights = costs_by_flight(Trial { crowd, flights: 200 }, painting, rule, is_by_row)
+  sets = sets_of_seats()
+  expect sets.filter(seats => not is_level(flights, seats, cost => cost.people)) == []
+  for cause in 0..4 {
+    expect sets.filter(seats => not is_level(flights, seats, cost => cost.ticks[cause])) == []
   }
 }
 

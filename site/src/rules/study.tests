@@ -11,6 +11,18 @@ fn fly_with_no_rule(passengers: [Passenger], painting: Painting) -> Outcome {
   fly(passengers, painting, false, BagRule {}, 5)
 }
 
+// What each seat cost on each of a trial's flights.
+pub fn costs_by_flight(
+  trial: Trial,
+  painting: Painting,
+  rule: BagRule,
+  is_by_row: Bool,
+) -> List<List<Cost>> {
+  List.filled_by(trial.flights, i => {
+    fly(load.passengers(trial.crowd, i + 1), painting, is_by_row, rule, trial.tagging).costs
+  })
+}
+
 test "a percentile is a time that some flight really took" {
   times = [70, 20, 100, 40, 10, 90, 30, 60, 50, 80]
   expect percentile(times, 50) == 50 and percentile(times, 90) == 90
