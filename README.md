@@ -122,6 +122,8 @@ Moving the passengers on by a tick is proved never to do so.
   times with the switch off are those from before there was a switch.
 - **The figures:** every average, who counts as going early, which causes each kind of shading adds
   up, the scale of the shading, and which rival is the best.
+- **The two sides:** that under a painting that's the same on both, they differ only by chance. It's
+  tested seat by seat, over 200 flights each of many crowds, paintings and bag rules.
 - **A replay:** that what it shows at each time on its clock is what happened at that time.
 - **The controls:** which seats a drag chooses, reading a bag limit, Undo and links.
 
@@ -147,6 +149,9 @@ page, lists them.
 - A seat's figure is its average over all the flights, including those on which it was empty. Each
   plan has its own shading scale, on which its worst seat is darkest.
 - Flights are numbered, and a number always gives the same people for the same settings.
+- Nothing but the painting and chance makes one side of the aisle hold up more people than the
+  other. Flights come in pairs, and one of each, picked by chance, seats and orders its families
+  from the left, and the other from the right.
 - Undo and Redo open the plan that they change. They last until a reload, or until another tab
   changes a plan, and never undo that tab's work.
 - A name or a bag limit is saved on Enter, or when its field or the page is left.

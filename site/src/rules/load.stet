@@ -72,10 +72,22 @@ pub fn passengers(crowd: Crowd, flight: Int) -> List<Passenger> {
     booked.push(Passenger { seat, party, pace, bag: if has_bag { lift } else { none } })
   }
 
-  booked
+  if not is_mirrored(crowd, flight) { return booked }
+  booked.map(passenger => Passenger { ..passenger, seat: opposite(passenger.seat) })
+}
+
+// Families lean to one side. They spill into the next row only where `winding` turns, and members
+// who are equally far from the aisle board in the order that they're listed. So one flight of each
+// pair, picked by chance, is mirrored. A coin for every flight would leave some of the lean in a
+// short trial.
+fn is_mirrored(crowd: Crowd, flight: Int) -> Bool {
+  var coin = random.stream(flight.ceil_div(2), 1)
+  people_in_families(crowd) >= 2 and coin.below(2) == flight.floor_mod(2)
 }
 
 pub fn passenger_count(crowd: Crowd) -> Int { (seat_count * crowd.seats_sold + 50) / 100 }
+
+fn people_in_families(crowd: Crowd) -> Int { passenger_count(crowd) * crowd.in_families / 100 }
 
 // Gives the party in each seat, or none where it's unsold. A family sits side by side.
 fn book_seats(edit rng: Rng, crowd: Crowd) -> List<Party?> {
@@ -103,13 +115,12 @@ fn winding(place: Seat) -> Seat {
 }
 
 fn party_sizes(edit rng: Rng, crowd: Crowd) -> List<Int> {
-  everyone = passenger_count(crowd)
-  var sizes = List<Int>(), in_families = everyone * crowd.in_families / 100
+  var sizes = List<Int>(), in_families = people_in_families(crowd)
   while in_families >= 2 {
     size = min(rng.between(2, 4), in_families)
     sizes.push(size)
     in_families -= size
   }
 
-  sizes + List.filled(everyone - sizes.sum(), 1)
+  sizes + List.filled(passenger_count(crowd) - sizes.sum(), 1)
 }

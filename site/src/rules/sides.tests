@@ -83,3 +83,9 @@ test "the starting plans take the times that the owner gives, with families and 
   expect alone.map(it => "{clock.time(it.typical_ticks())} {clock.time(it.slow_ticks())}")
     == ["26:19 28:32", "15:03 16:29", "14:55 15:56", "18:41 20:42"]
 }
+
+// The times above would be the same if these flights were mirrored, but the map wouldn't.
+test "flights with no families aren't mirrored" {
+  study = Study(Trial { crowd: Crowd { in_families: 0 } }, Pattern.pyramid.painting(), BagRule {})
+  expect study.costs[..6].map(it => it.people) == [1103, 998, 675, 612, 1043, 1064]
+}
