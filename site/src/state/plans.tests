@@ -138,6 +138,25 @@ test "whichever plan a step repaints or brings back is then the open one" {
   }
 }
 
+test "a deleted plan comes back after 210 seats have been painted one at a time" {
+  set_time_limit(2m)
+  tab = open_tab("/")
+  tab.click("Delete plan")
+  tab.click("Open One group")
+  for (group, seats) in [(2, 180), (3, 30)] {
+    tab.click("Group {group}")
+    for seat in 0..seats { tab.press_in(css("#seat-{seat}"), "enter") }
+  }
+
+  for _ in 0..211 { tab.press("ctrl+z") }
+  expect stored(tab).plans == Workspace().plans and tab.is_disabled("Undo")
+
+  for _ in 0..211 { tab.press("ctrl+shift+z") }
+  expect plan_names(tab) == ["Outside in", "Reverse pyramid", "One group"]
+  expect tab.value("Plan name") == "One group" and tab.is_disabled("Redo")
+  expect tab.texts(css(".swatch small")) == ["0", "150", "30", "0", "0", "0"]
+}
+
 const warning = "Your saved plans couldn't be read"
 
 test "when the saved plans can't be read, the page says so" {
