@@ -2,6 +2,7 @@ import json
 import random
 import test_tabs { BrowserTab, css, open_tab }
 import ../app { groups_shown }
+import ../views/bag_rule_form { set_limit, toggle_mark }
 import ../views/painter { at_seat }
 import ../views/plan_header { plan_names }
 
@@ -155,6 +156,49 @@ test "a deleted plan comes back after 210 seats have been painted one at a time"
   expect plan_names(tab) == ["Outside in", "Reverse pyramid", "One group"]
   expect tab.value("Plan name") == "One group" and tab.is_disabled("Redo")
   expect tab.texts(css(".swatch small")) == ["0", "150", "30", "0", "0", "0"]
+}
+
+// Most steps paint a seat, which is the quickest to test.
+fn change_something(tab: BrowserTab, edit rng: random.Rng) {
+  match rng.below(40) {
+    0 => tab.click(if plan_names(tab).size > 1 { "Delete plan" } else { "Duplicate plan" })
+    1 => tab.click(if plan_names(tab).size < 4 { "Duplicate plan" } else { "Delete plan" })
+    2 => tab.click("Line up by row")
+    3 => toggle_mark(tab, rng.between(1, 6))
+    4 => set_limit(tab, "{rng.below(121)}")
+    5 => {
+      tab.type("Plan name", "{rng.below(100)}")
+      tab.press("enter")
+    }
+    6..=9 => tab.press_in(css("#seat-0"), "{rng.between(1, 6)}")
+    else => tab.press_in(css("#seat-{rng.below(180)}"), "enter")
+  }
+}
+
+// That's more steps than the undo library keeps unless it's told otherwise.
+test "Undo and Redo reach every one of 1,100 changes of every kind, in order" {
+  set_time_limit(5m)
+  tab = open_tab("/")
+  var rng = random.new(1), versions: List<List<Plan>> = [Workspace().plans]
+  while versions.size <= 1100 {
+    change_something(tab, edit rng)
+    now = stored(tab).plans
+    if now != versions.last() { versions.push(now) }
+  }
+
+  tab.focus(at_seat("1A"))
+  for version in reverse versions[..1100] {
+    tab.press("ctrl+z")
+    expect stored(tab).plans == version
+  }
+
+  expect tab.is_disabled("Undo")
+  for version in versions[1..] {
+    tab.press("ctrl+shift+z")
+    expect stored(tab).plans == version
+  }
+
+  expect tab.is_disabled("Redo")
 }
 
 const warning = "Your saved plans couldn't be read"
