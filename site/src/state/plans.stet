@@ -7,7 +7,8 @@ import ../rules/cabin { Seat }
 import ../rules/painting { Group, Painting }
 import ../rules/workspace { Plan, Workspace }
 
-var history = undo.History<Workspace>.new(max_steps: 200)
+// It forgets no step, since Undo is the only way to get a deleted plan back.
+var history = undo.History<Workspace>.new(max_steps: Size.largest())
 
 // The plans as this tab last saved them. Undoing past another tab's change would erase it, so the
 // history is used only on plans that are still these.
