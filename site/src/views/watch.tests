@@ -1,4 +1,4 @@
-import test_tabs { BrowserTab, css, wait }
+import test_tabs { BrowserTab, css, open_tab, wait }
 import ../rules/aisle { Spot }
 import ../rules/cabin { seat_name }
 import ../rules/load { Crowd, Passenger }
@@ -195,6 +195,33 @@ test "bags are drawn in the hands of those who have them, and in the bins that t
     expect tab.count(css("{drawn} .bag")) == bags
     expect tab.count(css("{drawn}.full")) == if bags == 6 { 1 } else { 0 }
   }
+}
+
+// How many bags are drawn in hands and in bins, that many seconds in.
+fn bags_at(tab: BrowserTab, seconds: Int) -> (Int, Int) {
+  tab.type("Time", "{2 * seconds}")
+  (tab.count(css(".person .bag")), tab.count(css(".bin .bag")))
+}
+
+test "a bag goes from its owner's hand to its bin as the lift ends" {
+  set_time_limit(2m)
+  tab = open_tab("/")
+  tab.type("Travel as a family", "0")
+  wait(1s)
+  tab.set_frame_rate(1)
+  tab.click("Watch it board")
+  tab.type(css(".rival select"), "No other plan")
+  expect tab.is_visible("Flight 24 of 100")
+
+  expect bags_at(tab, 48) == (12, 0) and bags_at(tab, 50) == (11, 1)
+  expect bags_at(tab, 18 * 60 + 12) == (17, 87)
+  beside_row_9 = ".in-aisle[style*='translate: 386px']"
+  expect tab.count(css(beside_row_9)) == 1 and tab.count(css("{beside_row_9} .bag")) == 0
+
+  skip_to_end(tab)
+  expect clock_shown(tab) == "26:19" and tab.count(css(".person .bag")) == 0
+  expect tab.count(css(".bin .bag")) == 120
+  expect load.passengers(Crowd { in_families: 0 }, 24).count(it => it.bag is not none) == 123
 }
 
 test "those whose bags were checked walk without them, and each lane counts its own so far" {
