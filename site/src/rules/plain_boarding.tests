@@ -7,8 +7,23 @@ import ./bag_rule { BagRule }
 import ./boarding { board, line_for }
 import ./load { Crowd, Passenger, TaggingSeconds }
 import ./patterns { Pattern }
+import ./replay { Replay }
+import ./study { Study, Trial }
 
-data Cabin { line: List<Passenger>, places: List<Place>, bags: List<Int>, with_crew: Int = 0 }
+data Cabin {
+  line: List<Passenger>,
+  places: List<Place>,
+  // The spaces that are taken in each bin, and the bags that have been lifted into it.
+  bags: List<Int> = List.filled(20, 0),
+  lifted: List<Int> = List.filled(20, 0),
+  // Who is holding a bag, and the bin that it's bound for, once there is one.
+  in_hand: Map<Int, Int?> = Map(),
+  with_crew: Int = 0,
+}
+
+fn Cabin.new(line: [Passenger]) -> Cabin {
+  Cabin { line, places: List.filled(line.size, Place.at_gate) }
+}
 
 fn at(cell: Int, task: Task, ticks_left: Int) -> Place {
   :in_aisle(Spot { cell, task, ticks_left })
@@ -32,6 +47,7 @@ fn Cabin.tick(edit self) {
   if @places.find(:at_gate) is some(next) and @is_free(0) {
     scan = if @line[next].tagging is some(seconds) { 6 + 2 * seconds } else { 6 }
     @places[next] = at(0, if @line[next].bag is none { :walking } else { :carrying }, scan)
+    if @line[next].bag is not none { @in_hand[next] = none }
   }
 }
 
@@ -44,16 +60,19 @@ fn Cabin.after_turn(edit self, who: Int, spot: Spot) -> Place {
   if spot.ticks_left > 1 { return at(spot.cell, spot.task, spot.ticks_left - 1) }
   if spot.task is :sitting | :shuffling | :standing { return :seated(passenger.seat) }
   if spot.task == :hunting { return lifting }
+  if spot.task == :stowing and @in_hand.swap_remove(who) is some(some(bin)) { @lifted[bin] += 1 }
 
   if spot.task == :carrying and row == own_row {
-    opened = @stow_in_first_of(bins_in_order(row, passenger.seat)) else 20
+    opened = @stow_in_first_of(who, bins_in_order(row, passenger.seat)) else 20
     if opened == 20 { @with_crew += 1 }
     return if opened == 0 { lifting } else { at(spot.cell, :hunting, 4 * min(opened, 6)) }
   }
 
   is_just_short = row >= 0 and row + 1 == own_row / 3 * 3
   if spot.task == :carrying and is_just_short and @bags[own_row / 3 * 2..][..2] == [6, 6] {
-    if @stow_in_first_of(bins_in_order(row, passenger.seat)[..2]) is not none { return lifting }
+    if @stow_in_first_of(who, bins_in_order(row, passenger.seat)[..2]) is not none {
+      return lifting
+    }
   }
 
   if row == own_row { return @go_in(passenger.seat, spot.cell) else waiting }
@@ -69,9 +88,10 @@ fn bins_in_order(row: Int, seat: Int) -> List<Int> {
 }
 
 // Returns how many full bins came before it, or none if they're all full.
-fn Cabin.stow_in_first_of(edit self, bins: [Int]) -> Int? {
+fn Cabin.stow_in_first_of(edit self, who: Int, bins: [Int]) -> Int? {
   opened = try bins.find_where(bin => @bags[bin] < 6)
   @bags[bins[opened]] += 1
+  @in_hand[who] = bins[opened]
   opened
 }
 
@@ -90,8 +110,7 @@ fn Cabin.go_in(edit self, seat: Int, cell: Int) -> Place? {
 }
 
 fn expect_to_match_the_model(line: [Passenger]) {
-  places = List.filled(line.size, Place.at_gate)
-  var model = Cabin { line, places, bags: List.filled(20, 0) }
+  var model = Cabin(line)
   _ = board(line, now => {
     expect model.places.any(place => place is not :seated(_))
     model.tick()
@@ -126,4 +145,26 @@ test "so does any flight on which bags have been checked, lined up by row or not
   set_time_limit(2m)
   line = line_for(crowd, flight, pattern, is_by_row: is_by_row)
   expect_to_match_the_model(plain_check(line, pattern.painting(), rule, tagging))
+}
+
+fn expect_bags_where_the_model_has_them(crowd: Crowd, pattern: Pattern, rule: BagRule) {
+  replay = Replay(Study(Trial { crowd, flights: 1 }, pattern.painting(), rule), 1)
+  var model = Cabin(plain_check(line_for(crowd, 1, pattern), pattern.painting(), rule, 5))
+  for tick in 0..=replay.last_tick() {
+    scene = replay.scene_at(tick)
+    expect scene.bags.map(count => Int(count)) == model.lifted
+    for who, person in scene.people { expect person.has_bag_in_hand == model.in_hand.has(who) }
+    model.tick()
+  }
+}
+
+test "with more bags than fit, a replay has each where the model does, at every tick" {
+  set_time_limit(2m)
+  crowd = Crowd { seats_sold: 100, with_bags: 90 }
+  expect_bags_where_the_model_has_them(crowd, each(Pattern.all), BagRule {})
+}
+
+test "so does a replay of any flight" (crowd: Crowd, pattern: Pattern, rule: BagRule) {
+  set_time_limit(2m)
+  expect_bags_where_the_model_has_them(crowd, pattern, rule)
 }

@@ -84,8 +84,14 @@ fn frame_of(now: Boarding) -> Frame {
 
 pub fn Replay.last_tick(self) -> Int { @frames.size - 1 }
 
-// `spot` is none for someone who is seated.
-pub data Person { key seat: Seat, group: Group, is_in_family: Bool, spot: Spot? }
+pub data Person {
+  key seat: Seat,
+  group: Group,
+  is_in_family: Bool,
+  // It's none for someone who is seated.
+  spot: Spot?,
+  has_bag_in_hand: Bool,
+}
 
 pub data Scene {
   // Everyone who has come through the gate.
@@ -98,6 +104,8 @@ pub data Scene {
   // The group of whoever is next at the gate.
   calling: Group?,
 }
+
+spec fn bags_among(line: [Called]) -> Int { line.count(it => it.passenger.bag is not none) }
 
 // After its last tick, a replay stays as it ended.
 pub fn Replay.scene_at(self, tick: Size) -> Scene {
@@ -113,6 +121,12 @@ pub fn Replay.scene_at(self, tick: Size) -> Scene {
   // It counts the checked bags of just those people.
   claim result.bags_checked
     == @line[..result.people.size].count(it => it.passenger.tagging is not none)
+
+  // No bag is in two places. Each that has boarded is in a hand or a bin, unless it's one of those
+  // that the bins' 120 spaces won't hold, which go to the crew.
+  spec boarded = bags_among(@line[..result.people.size])
+  spec in_sight = result.people.count(it => it.has_bag_in_hand) + result.bags.sum()
+  claim 0 <= boarded - in_sight <= max(bags_among(@line) - 120, 0)
 
   // No two of them are in one cell.
   claim every one, here in result.people {
@@ -134,6 +148,7 @@ pub fn Replay.scene_at(self, tick: Size) -> Scene {
     group: @line[who].group,
     is_in_family: @is_in_family[who],
     spot: none,
+    has_bag_in_hand: false,
   })
 
   for done, (who, spot) in frame.in_aisle {
@@ -142,6 +157,7 @@ pub fn Replay.scene_at(self, tick: Size) -> Scene {
     }
 
     people[who].spot = spot
+    people[who].has_bag_in_hand = spot.task is :carrying | :hunting | :stowing
   }
 
   Scene {

@@ -73,7 +73,7 @@ view Passenger(person: Person) {
   >
     if person.spot is some(spot) {
       <circle class="halo {halo(spot)}" r="14"/>
-      if spot.task is :carrying | :hunting | :stowing {
+      if person.has_bag_in_hand {
         <rect class="bag" x="-15" y="-1" width="9" height="12" rx="2"/>
       }
     }
