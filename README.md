@@ -88,6 +88,7 @@ files are in site/src/rules.
 | Compared plans use the same passengers, bags and walking speeds | The settings and a flight's number alone decide who's on it. A painting and the switch only reorder those people, and a bag rule only checks some of their bags. A replay boards the same line as the flight that was timed. | That compared plans have the same settings is checked each time that results come in. That both plans in a race get the same flight is only tested. | gate, bag_check, study, replay |
 | A party's bags all board or are all checked | They're checked if the party's group is marked, or if they'd take the number that have boarded past the limit, and never otherwise. The line keeps its order. | | bag_check |
 | Every bag ends in just one place | On each flight, the bags in bins, checked and with no bin add up to those that were brought. None is left without a bin until the bins hold 120. | That *Bags checked* and *Bags with no bin* each report the right share of that total is only tested. | boarding, study |
+| At every moment of a replay, each bag that has boarded is in just one place | The bags in hands and in bins never add up to more than have boarded. They fall short by no more than the flight has beyond the bins' 120, which go to the crew. | That each bag leaves the hand just as its lift ends, and shows in the right bin, is only tested. | boarding, replay |
 | Under a limit, no more bags than that board, and none is left without a bin | It holds on every flight, whichever groups are marked. | | bag_check, study |
 | People stand up to let others in | Nobody goes in past a seated neighbor, and only those who are in the way stand up. | | boarding, manners |
 | Nobody overtakes | People come through the gate in the line's order, and no two in the aisle ever change places. They walk toward the back a cell at a time, at their own pace, and finish whatever they stop to do. | That the gate lets the next person through as soon as there's room is only tested. | boarding, manners |
@@ -141,6 +142,10 @@ page, lists them.
 - Nobody overtakes or walks back up the aisle. Someone who sees that their bins are full stows a
   bag a row short of them if they can. Otherwise they hunt from beside their own row, which takes
   longer for each full bin. A bag that's handed to the crew on board still costs its owner the lift.
+- A replay draws a bag in its owner's hand until the lift ends, and only in its bin from then on.
+  One that's left with the crew for want of a bin is then drawn nowhere. A bin looks full when six
+  bags are drawn in it. A space is taken as the hunt or the lift begins, so someone may pass over a
+  bin that doesn't look full yet.
 - A queue is charged to whoever has stopped at its head, and a shuffle to whoever is let in.
   Someone who waits for room to shuffle is queuing behind whoever has that room. Waiting behind a
   slow walker, which is about a tenth of the time lost on board and on the bridge, isn't counted.

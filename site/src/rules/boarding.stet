@@ -22,7 +22,10 @@ const most_bins_opened = 6
 pub type Boarding {
   pub readonly line: List<Passenger>,
   pub readonly aisle: Aisle,
+  // A space counts as taken from when it's chosen, which is before the bag is lifted into it.
   pub readonly bins: Bins = Bins(),
+  // The bin that each person has chosen, if they have.
+  pub readonly bin_for: List<Bin?>,
   // How many bags the crew has taken, for want of a bin.
   pub readonly bags_with_no_bin: Int = 0,
   // How many people have come through the gate.
@@ -34,7 +37,9 @@ pub type Boarding {
   claim every who, place in @aisle.places { (place is :at_gate) == (who >= @admitted) }
   claim every who, place in @aisle.places { is_on_course(place, @line[who].seat) }
   claim every who, place in @aisle.places {
-    if place is :in_aisle(spot) and spot.task is :carrying | :hunting { @line[who].bag is not none }
+    if place is :in_aisle(spot) and spot.task is :carrying | :hunting | :stowing {
+      @line[who].bag is not none
+    }
   }
   claim has_no_seat_twice(@line)
   claim @sitters.size == seat_count
@@ -55,6 +60,14 @@ pub type Boarding {
   claim @bags_with_no_bin >= 0
   claim if @bags_with_no_bin > 0 {
     every bags in @bins.bags { bags == bags_per_bin }
+  }
+
+  // Each space that's taken is for one person's bag.
+  claim @bin_for.size == @line.size and @bin_for.count(it => it is not none) == @bins.bags.sum()
+  claim every who, place in @aisle.places {
+    if @bin_for[who] is not none {
+      @line[who].bag is not none and place is not :at_gate and not is_carrying(place)
+    }
   }
 
   // Nobody overtakes. Of two people who are on their way to their seats, the one who came through
@@ -141,7 +154,7 @@ pub fn board(line: [Passenger], watch: fn(Boarding)) -> Boarding {
   claim result.bins.bags.sum() == min(bag_count(line), 120)
   claim result.bins.bags.sum() + result.bags_with_no_bin == bag_count(line)
 
-  var boarding = Boarding { line, aisle: Aisle(line.size) }
+  var boarding = Boarding { line, aisle: Aisle(line.size), bin_for: List.filled(line.size, none) }
   while not boarding.is_over() {
     invariant is_in_step(boarding.aisle, line, 0)
     decreases boarding.work_left()
@@ -240,6 +253,7 @@ fn Boarding.take_turn(edit self, who: Size, spot: Spot) {
     :carrying if is_at_row => @start_hunting(who, spot)
     :carrying if @early_bin(spot.cell, seat) is some(bin) => {
       @bins.stow(bin)
+      @bin_for[who] = bin
       @aisle.put(who, lifting(@line[who], spot.cell))
     }
     :stowing | :walking if is_at_row => @go_in(who, spot)
@@ -270,6 +284,7 @@ fn Boarding.start_hunting(edit self, who: Size, spot: Spot) {
 
   find = @bins.hunt(@line[who].seat)
   if find.bin is some(bin) { @bins.stow(bin) } else { @bags_with_no_bin += 1 }
+  @bin_for[who] = find.bin
   if find.full_bins == 0 {
     @aisle.put(who, lifting(@line[who], spot.cell))
   } else {

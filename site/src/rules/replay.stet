@@ -1,7 +1,7 @@
 // A recording of one flight's boarding, which can be looked at from any moment.
 import ./aisle { Spot, cell_count }
 import ./bag_check { check_bags }
-import ./bins { Bags, Bins }
+import ./bins { Bags, Bin, bin_count }
 import ./boarding { Boarding }
 import ./cabin { Seat }
 import ./gate { Called }
@@ -10,13 +10,19 @@ import ./painting { Group }
 import ./study { Study }
 
 // Whoever has been admitted and isn't in the aisle is in their seat.
-type Frame { admitted: Size, in_aisle: List<(Size, Spot)>, bags: List<Bags> }
+type Frame { admitted: Size, in_aisle: List<(Size, Spot)> }
   claim every (who, _) in @in_aisle { who < @admitted }
   claim every later in 0..@in_aisle.size {
     every earlier in 0..later { @in_aisle[earlier].1.cell < @in_aisle[later].1.cell }
   }
 
-pub type Replay { line: List<Called>, is_in_family: List<Bool>, frames: List<Frame> }
+pub type Replay {
+  line: List<Called>,
+  is_in_family: List<Bool>,
+  // The bin that each person's bag ends in. It's none if they have no bag, or the crew takes it.
+  bin_for: List<Bin?>,
+  frames: List<Frame>,
+}
   claim every frame in @frames { frame.admitted <= @line.size }
 
   // It ends with everyone seated.
@@ -28,6 +34,18 @@ pub type Replay { line: List<Called>, is_in_family: List<Bool>, frames: List<Fra
     @is_in_family[who]
       == (@line.count(other => other.passenger.party == called.passenger.party) > 1)
   }
+
+  // Only those who brought a bag aboard hold one, or have a bin. The first 120 bags have one.
+  claim every frame in @frames { holds_only_own_bags(frame, @line) }
+  claim @bin_for.size == @line.size
+  claim @bin_for.count(it => it is not none) == min(bags_among(@line), 120)
+  claim every who, bin in @bin_for { bin is none or @line[who].passenger.bag is not none }
+
+spec fn holds_only_own_bags(frame: Frame, line: [Called]) -> Bool {
+  every (who, spot) in frame.in_aisle {
+    if is_holding_bag(spot) { line[who].passenger.bag is not none }
+  }
+}
 
 // Boards one of a study's flights again, just as the study did.
 pub fn Replay.new(study: Study, flight: Int) -> Replay {
@@ -48,21 +66,21 @@ pub fn Replay.new(study: Study, flight: Int) -> Replay {
 fn record(line: [Called]) -> Replay {
   proved require load.has_no_seat_twice(line.map(it => it.passenger))
 
-  var frames: List<Frame> = [Frame { admitted: 0, in_aisle: [], bags: Bins().bags }]
+  var frames: List<Frame> = [Frame { admitted: 0, in_aisle: [] }]
   passengers = line.map(it => it.passenger)
-  _ = boarding.board(passengers, now => {
+  ended = boarding.board(passengers, now => {
     invariant not frames.is_empty() and every frame in frames { frame.admitted <= line.size }
 
     frames.push(frame_of(now))
   })
 
   is_in_family = passengers.map(one => passengers.count(other => other.party == one.party) > 1)
-  Replay { line, is_in_family, frames }
+  Replay { line, is_in_family, bin_for: ended.bin_for, frames }
 }
 
 fn frame_of(now: Boarding) -> Frame {
   // A frame has everyone who is in the aisle, just as they are, and nobody else.
-  claim result.admitted == now.admitted and result.bags == now.bins.bags
+  claim result.admitted == now.admitted
   claim every (who, spot) in result.in_aisle { now.aisle.places.get(who) == :in_aisle(spot) }
   claim every who, place in now.aisle.places {
     if place is :in_aisle(spot) { result.in_aisle.has((who, spot)) }
@@ -79,7 +97,7 @@ fn frame_of(now: Boarding) -> Frame {
     if now.aisle.occupant(cell) is some(occupant) { in_aisle.push(occupant) }
   }
 
-  Frame { admitted: now.admitted, in_aisle, bags: now.bins.bags }
+  Frame { admitted: now.admitted, in_aisle }
 }
 
 pub fn Replay.last_tick(self) -> Int { @frames.size - 1 }
@@ -96,6 +114,7 @@ pub data Person {
 pub data Scene {
   // Everyone who has come through the gate.
   people: List<Person>,
+  // How many bags have been lifted into each bin.
   bags: List<Bags>,
   // A bag counts as checked from when its owner's scan begins.
   bags_checked: Int,
@@ -157,15 +176,40 @@ pub fn Replay.scene_at(self, tick: Size) -> Scene {
     }
 
     people[who].spot = spot
-    people[who].has_bag_in_hand = spot.task is :carrying | :hunting | :stowing
+    people[who].has_bag_in_hand = is_holding_bag(spot)
   }
 
   Scene {
     people,
-    bags: frame.bags,
+    bags: @bags_in_bins(people),
     bags_checked: @line[..frame.admitted].count(it => it.passenger.tagging is not none),
     seated: frame.admitted - frame.in_aisle.size,
     expected: @line.size,
     calling: @line.get(frame.admitted)?.group,
   }
+}
+
+fn Replay.bags_in_bins(self, people: [Person]) -> List<Bags> {
+  proved require people.size <= @line.size
+  proved require every who, person in people {
+    if person.has_bag_in_hand { @line[who].passenger.bag is not none }
+  }
+
+  var bags = List<Bags>.filled(bin_count, 0)
+  for who, person in people {
+    // The bags so far that are out of sight are among those that get no bin.
+    invariant 0
+      <= bags_among(@line[..who]) - people[..who].count(it => it.has_bag_in_hand) - bags.sum()
+      <= bags_among(@line[..who]) - @bin_for[..who].count(it => it is not none)
+
+    if not person.has_bag_in_hand and @bin_for[who] is some(bin) { bags[bin] += 1 }
+  }
+
+  prove @bin_for[people.size..].count(it => it is not none) <= bags_among(@line[people.size..])
+  bags
+}
+
+// Someone with no ticks of their lift left has finished it, and is only waiting to move on.
+fn is_holding_bag(spot: Spot) -> Bool {
+  spot.task is :carrying | :hunting or (spot.task == :stowing and spot.ticks_left > 0)
 }

@@ -38,7 +38,7 @@ test "at every tick, a replay shows the boarding that its study timed" (
   _ = boarding.board(line, now => {
     tick += 1
     scene = replay.scene_at(tick)
-    expect places_in(scene) == now.aisle.places and scene.bags == now.bins.bags
+    expect places_in(scene) == now.aisle.places
     expect scene.seated == now.aisle.places.count(place => place is :seated(_))
     expect scene.bags_checked == line[..now.admitted].count(it => it.tagging is not none)
   })
@@ -69,7 +69,8 @@ test "a scene shows who is doing what, and the bags that are up" {
     Spot { cell: 10, task: :walking, ticks_left: 0 },
   ]
   expect scene.people.map(it => it.is_in_family) == [false, true, true]
-  expect scene.bags[0] == 1 and scene.calling is none
+  expect scene.calling is none
+  expect [40, 50, 51].map(tick => two_groups().scene_at(tick).bags[0]) == [0, 0, 1]
   expect two_groups().scene_at(55).seated == 1
 }
 

@@ -182,9 +182,8 @@ test "bags are drawn in the hands of those who have them, and in the bins that t
   tab.type("Time", "900")
   scene = Replay(study_of(:back_to_front), flight_ranked(10)).scene_at(900)
   for person in scene.people {
-    is_laden = person.spot?.task is some(:carrying | :hunting | :stowing)
     drawn = css(".lane:first-child [data-seat='{seat_name(person.seat)}'] .bag")
-    expect tab.count(drawn) == if is_laden { 1 } else { 0 }
+    expect tab.count(drawn) == if person.has_bag_in_hand { 1 } else { 0 }
   }
 
   // Each pair of bins is centered on the middle of its three rows, and the first is on A's side.
