@@ -5,6 +5,8 @@ import ../views/plan_header { plan_names }
 
 with test_tabs
 
+const damaged = "That link's plan is damaged or cut short."
+
 fn link_to(name: Str, digits: Str) -> Text { "/?name={name}&groups={digits}" }
 
 // The address, within the site, of a link to the open plan.
@@ -36,7 +38,7 @@ test "a damaged link adds nothing, and says so" {
   for ending in ["", "22", "7", "x"] {
     tab.visit(link_to("Odd", "2".repeat(179) + ending))
     expect plan_names(tab).size == 4
-    expect tab.has_text(css(".toasts"), "That link's plan is damaged or cut short.")
+    expect tab.has_text(css(".toasts"), damaged)
   }
 }
 
@@ -86,7 +88,7 @@ test "a link with a bad rule adds nothing, and says so" {
     each("limit=121", "limit=-1", "limit=7.5", "limit=", "check=0", "check=17", "check=x", "check=")
   tab = open_tab("/?{rule}&groups={"1".repeat(180)}")
   expect plan_names(tab).size == 4 and tab.value("Plan name") == "Back to front"
-  expect tab.has_text(css(".toasts"), "That link's plan is damaged or cut short.")
+  expect tab.has_text(css(".toasts"), damaged)
 }
 
 test "a link that's cut short never opens with another rule" {
@@ -120,5 +122,25 @@ test "a link opens a plan that's already here only if it lines up the same way t
 test "a link with a bad order adds nothing, and says so" {
   tab = open_tab("/?order={each("", "ro", "rows", "1")}&groups={"2".repeat(180)}")
   expect plan_names(tab).size == 4 and tab.value("Plan name") == "Back to front"
-  expect tab.has_text(css(".toasts"), "That link's plan is damaged or cut short.")
+  expect tab.has_text(css(".toasts"), damaged)
+}
+
+test "a link with part of a plan but no painting changes nothing, and says so" {
+  tab = open_tab("/")
+  tab.click("Open Outside in")
+  before = tab.stored(:local, "workspace")
+  tab.visit(
+    each(
+      "/?name=Alternate%20rows&order=row",
+      "/?name=Alt",
+      "/?name=One%20group&limit=9&check=2&gro",
+      "/?limit=90",
+    )
+  )
+  expect tab.has_text(css(".toasts"), damaged) and tab.stored(:local, "workspace") == before
+}
+
+test "an address with no part of a plan gets no message" {
+  tab = open_tab(each("/", "/?", "/?utm_source=mail", "/?nickname=Al#name=Al"))
+  expect not tab.has_text(css("body"), damaged) and tab.stored(:local, "workspace") is none
 }
