@@ -1,4 +1,4 @@
-import test_tabs { BrowserTab, css, open_tab }
+import test_tabs { BrowserTab, css, open_blank_tab, open_tab }
 import ../app { groups_shown }
 import ../views/bag_rule_form { rule_shown, set_limit, toggle_mark }
 import ../views/plan_header { plan_names }
@@ -138,6 +138,29 @@ test "a link with part of a plan but no painting changes nothing, and says so" {
     )
   )
   expect tab.has_text(css(".toasts"), damaged) and tab.stored(:local, "workspace") == before
+}
+
+// The link is the page's own, so this covers any part that's added to links later.
+test "every cut of a copied link, and each of its parts but the painting alone, is reported" {
+  set_time_limit(2m)
+  mine = open_tab("/")
+  mine.type("Plan name", "Zoë & co")
+  mine.click("Line up by row")
+  set_limit(mine, "90")
+  for group in [1, 2] { toggle_mark(mine, group) }
+  link = copy_link_in(mine)
+  mine.close()
+
+  // The cuts run from the end of the first part's name to the painting's first digit.
+  parts = link[2..].split('&').list()
+  var broken: List<Text> = parts[..parts.size - 1].map(part => "/?utm_source=mail&{part}")
+  for end in "/?name".size..=link.size - 179 { broken.push(link[..end]) }
+
+  theirs = open_blank_tab(browser: "friend")
+  for address in broken {
+    theirs.visit(address)
+    expect theirs.has_text(css(".toasts"), damaged) and theirs.stored(:local, "workspace") is none
+  }
 }
 
 test "an address with no part of a plan gets no message" {
