@@ -161,6 +161,8 @@ page, lists them.
   changes a plan, and never undo that tab's work.
 - A name or a bag limit is saved on Enter, or when its field or the page is left.
 - Tabs share the open plan, so opening one opens it in every tab.
+- A link with any part of a plan, but not a whole painting, is reported as damaged and changes
+  nothing. An address with no part of a plan opens the page as usual.
 - A link carries no passenger settings, so whoever opens it may see other times.
 - A browser that's killed may lose the last minute's changes.
 - If the saved plans can't be read, the page says so and shows the four that it starts with. The

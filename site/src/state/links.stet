@@ -55,10 +55,13 @@ table is_by_row_from(order: Text?) -> Bool? {
   else        => none
 }
 
+const link_parts: List<Text> = ["name", "order", "limit", "check", "groups"]
+
 task open_link {
-  digits = router.query("groups") else return
+  if link_parts.all(part => router.query(part) is none) { return }
+
   linked = (
-    Painting.from_digits(digits),
+    Painting.from_digits(router.query("groups") else ""),
     rule_from(router.query("limit"), router.query("check")),
     is_by_row_from(router.query("order")),
   )
