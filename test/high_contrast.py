@@ -34,7 +34,7 @@ READ_PICTURE = """async (png, selector) => {
     }
 
     const colors = [...counts.keys()].sort((a, b) => counts.get(b) - counts.get(a));
-    return [[element.textContent || element.ariaLabel || element.classList[0], colors]];
+    return [[element.ariaLabel || element.textContent || element.classList[0], colors]];
   });
 }"""
 
@@ -45,6 +45,20 @@ READ_STYLE = """(selector, property) => {
   canvas.fillRect(0, 0, 1, 1);
   const [red, green, blue] = canvas.getImageData(0, 0, 1, 1).data;
   return red << 16 | green << 8 | blue;
+}"""
+
+# The classes that give a part of the page, outside the drawings, a color that means something.
+# Each gets a hidden probe that has its color.
+ADD_PROBES = """() => {
+  const classes = [...document.querySelectorAll("body :not(svg *)")].flatMap(it => [...it.classList]);
+  const names = [...new Set(classes)].filter(name => /^(group|shade|task)-/.test(name));
+  for (const className of names) {
+    const probe = Object.assign(document.createElement("i"), {className, hidden: true});
+    probe.style.cssText = "forced-color-adjust: none; color: var(--task, var(--seat))";
+    document.body.append(probe);
+  }
+
+  return names;
 }"""
 
 # Moves the replay to the first tick at which there's a match.
@@ -104,10 +118,10 @@ class Tab:
         self.wait_for(selector)
         self.run("selector => document.querySelector(selector).click()", selector)
 
-    def set_colors(self, theme, is_forced):
+    def force_colors(self, theme):
         self.call("Emulation.setEmulatedMedia", features=[
             {"name": "prefers-color-scheme", "value": theme},
-            {"name": "forced-colors", "value": "active" if is_forced else "none"},
+            {"name": "forced-colors", "value": "active"},
         ])
 
     def look_at(self, *selectors):
@@ -170,17 +184,43 @@ def faults_in_replay_key(tab):
             yield f"the mark for “{label}” doesn't match the replay"
 
 
+def faults_anywhere(tab):
+    """All text can be read, nothing is left blank, and whatever has a color code keeps it."""
+    leaves = "body :not(svg, svg *, :has(*), :disabled, :disabled *)"
+    coded = tab.run(ADD_PROBES)
+    texts, shapes, *marks = tab.look_at(
+        f"{leaves}:not(:empty)", f"{leaves}:empty", *(f".{name}:not(svg *)" for name in coded)
+    )
+    assert texts and coded
+
+    yield from (f"“{name}” can't be read" for name, colors in texts if not is_readable(colors))
+    page = tab.run(READ_STYLE, "html", "backgroundColor")
+    yield from (f"“{name}” is blank" for name, colors in shapes if colors == [page])
+    for code, marked in zip(coded, marks):
+        own = tab.run(READ_STYLE, f"body > i.{code}", "color")
+        yield from (f"“{name}” has lost its color" for name, colors in marked if own not in colors)
+
+
 def faults_in_page(tab, address, theme):
-    tab.set_colors(theme, is_forced=True)
+    tab.force_colors(theme)
     tab.call("Page.navigate", url=address)
     tab.wait_for(".bar")
     yield from faults_in_plans(tab)
     yield from faults_in_bar(tab)
+    yield from faults_anywhere(tab)
 
     tab.click("[role=tab]:last-child")
     tab.wait_for(".lane")
     tab.run(SEEK, ".full")
+    yield from faults_anywhere(tab)
     yield from faults_in_replay_key(tab)
+
+    # A damaged link brings up a message, and then the menu and the help are opened.
+    tab.call("Page.navigate", url=f"{address}?groups=1")
+    tab.wait_for(".bar")
+    for button in (".plans header button", ".help-button"):
+        tab.click(button)
+        yield from faults_anywhere(tab)
 
 
 class QuietHandler(http.server.SimpleHTTPRequestHandler):
@@ -221,7 +261,7 @@ def main():
             chromium.terminate()
             chromium.wait()
 
-    sys.exit("\n".join(faults) or None)
+    sys.exit("\n".join(dict.fromkeys(faults)) or None)
 
 
 main()
