@@ -127,6 +127,8 @@ Moving the passengers on by a tick is proved never to do so.
   tested seat by seat, over 200 flights each of many crowds, paintings and bag rules.
 - **A replay:** that what it shows at each time on its clock is what happened at that time.
 - **The controls:** which seats a drag chooses, reading a bag limit, Undo and links.
+- **High contrast:** test/high_contrast.py reads pictures of the page from Chromium, which emulates
+  forced colors. It needs Python 3.10 or later, and `stet test --scripts` runs it.
 
 The tests compare whole flights with four slow, plain models: of the line by row, the bags that are
 checked, the boarding and the blame. Small boardings were also worked out by hand. Page tests read
@@ -164,6 +166,8 @@ page, lists them.
 - A link with any part of a plan, but not a whole painting, is reported as damaged and changes
   nothing. An address with no part of a plan opens the page as usual.
 - A link carries no passenger settings, so whoever opens it may see other times.
+- With forced colors on, the drawings keep their own colors, and so do their keys, the bars, the
+  group swatches and "Calling group". The open plan is highlighted in the list.
 - A browser that's killed may lose the last minute's changes.
 - If the saved plans can't be read, the page says so and shows the four that it starts with. The
   browser keeps the old text, under "workspace.unread".

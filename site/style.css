@@ -39,6 +39,16 @@
 .key li { margin: 0; }
 .key li::before { content: ""; display: inline-block; width: 0.7em; height: 0.7em; margin-inline-end: 0.4em; border-radius: 50%; background: var(--task); }
 
+/* High contrast leaves the drawings' colors alone, so whatever has to match them keeps its own. */
+.key li::before, .bar, .swatch, .calling { forced-color-adjust: none; }
+
+@media (forced-colors: active) {
+  .swatch { border-color: var(--seat); }
+
+  /* White on this blue falls just short of the contrast that text needs. */
+  :is(.swatch, .calling).group-2 { --seat-text: #000; }
+}
+
 html, body { background: var(--page); }
 h2 { margin: 0; font-size: 1rem; }
 

@@ -1,6 +1,6 @@
 header { display: flex; flex-wrap: wrap; align-items: center; gap: 0.2rem 0.9rem; padding: 0.45rem 0.9rem; border-top: 1px solid var(--border); }
 h3 { flex: 1; margin: 0; overflow: hidden; font-size: 0.95rem; text-overflow: ellipsis; white-space: nowrap; }
-progress { width: 12rem; }
+progress { width: 12rem; forced-color-adjust: none; }
 .seated, .checked { min-width: 7.5rem; font-size: 0.875rem; font-variant-numeric: tabular-nums; text-align: end; }
 .badge { justify-content: center; min-width: 7.25rem; }
 .calling { background: var(--seat); color: var(--seat-text); }

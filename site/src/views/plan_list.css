@@ -26,6 +26,14 @@ ul { display: grid; gap: 0.25rem; margin: 0; padding: 0; list-style: none; }
 .thumbnail { flex: none; width: 4.5rem; height: auto; border-radius: 4px; }
 .thumbnail path { fill: var(--seat); }
 
+/* In high contrast, the open plan and the menu's current item are highlighted, and all of their
+   text has to take the highlight's color. */
+@media (forced-colors: active) {
+  .plan[aria-current="true"] { border-color: Highlight; background: Highlight; color: HighlightText; }
+  .plan-time, .plan-time b, .pattern small { color: inherit; }
+  .thumbnail { background: Canvas; }
+}
+
 @media (max-width: 1100px) {
   ul { grid-template-columns: repeat(auto-fill, minmax(min(13rem, 48%), 1fr)); }
   .thumbnail { width: 2.6rem; }
