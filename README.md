@@ -26,16 +26,12 @@ It's written in Stet, whose pages are experimental. It has been tried only in Ch
 
 ## Lining up by row
 
-**A question for the owner:** where should a family that sits across two rows stand? Strict row
-order would put strangers between its members, and the brief says that families board together. So
-it stays together, and stands between the two rows: after everyone else in the rear one, and before
-everyone else in the front one. Its members in the rear row go first. The line still runs from back
-to front, but within those two rows the family doesn't keep the place that it reached the gate in.
-
 Each plan has a switch, *Line up by row*, which is off in a new plan. With it off, parties board
 within their group in the order that they reached the gate. With it on, each group lines up from row
 30 to row 1, and those who have the same row keep the order that they'd have with it off.
 
+- A family that sits across two rows stays together, and stands between them: after everyone else
+  in the rear row, and before everyone else in the front one. Its members in the rear row go first.
 - Groups are still called in order, and lining up takes no time. Nobody's group, seat or walking
   speed changes, nor the bag that they bring.
 - The bag rule takes the line in its new order, so other people's bags may be the ones checked.
