@@ -1,5 +1,5 @@
 import test_tabs { BrowserTab, becomes_true, css, open_tab, wait }
-import ./rules/cabin { seat }
+import ./testing/flights { seat }
 import ./views/figures { open_with_results }
 
 with test_tabs

@@ -1,15 +1,9 @@
+import ../testing/flights { arriving, rule_of, seat }
 import ./bag_rule { BagLimit }
-import ./cabin { seat, seat_name }
-import ./gate { arriving }
+import ./cabin { seat_name }
 import ./load { Crowd }
 import ./painting { Group, Painting }
 import ./patterns { Pattern }
-
-pub fn rule_of(limit: BagLimit? = none, marked: List<Group> = []) -> BagRule {
-  var rule = BagRule { limit }
-  for group in marked { rule = rule.with_mark(group, true) }
-  rule
-}
 
 // Each word is a party, with "b" for someone who has a bag and "-" for someone who has none. In the
 // answer, "c" is someone whose bag was checked.

@@ -1,4 +1,4 @@
-import ./cabin { seat }
+import ../testing/flights { seat }
 
 fn with_full(full: [Bin]) -> Bins {
   Bins { bags: List.filled_by(bin_count, bin => if full.has(bin) { 6 } else { 5 }) }

@@ -1,11 +1,7 @@
-import ./cabin { seat }
+import ../testing/flights { ticks_spent, ticks_to_board, traveler }
 import ./gate { plain_by_row }
 import ./load { Crowd, Ticks }
 import ./patterns { Pattern }
-
-pub fn traveler(name: Str, pace: Ticks = 2, bag: Ticks? = none) -> Passenger {
-  Passenger { seat: seat(name), party: seat(name), pace, bag }
-}
 
 pub fn line_for(
   crowd: Crowd,
@@ -15,23 +11,6 @@ pub fn line_for(
 ) -> List<Passenger> {
   line = gate.line_up(load.passengers(crowd, flight), pattern.painting()).map(it => it.passenger)
   if is_by_row { plain_by_row(line, pattern.painting()) } else { line }
-}
-
-pub fn ticks_to_board(line: [Passenger]) -> Int {
-  var ticks = 0
-  _ = board(line, _ => ticks += 1)
-  ticks
-}
-
-// How many ticks the last person in the line spends at the given spots, apart from waiting.
-pub fn ticks_spent(line: [Passenger], is_counted: fn(Spot) -> Bool) -> Int {
-  var ticks = 0
-  _ = board(line, boarding => {
-    :in_aisle(spot) = boarding.aisle.places[line.size - 1] else return
-    if spot.ticks_left > 0 and is_counted(spot) { ticks += 1 }
-  })
-
-  ticks
 }
 
 // What one person does from the gate to their seat, as (task, cell), leaving out the walking.

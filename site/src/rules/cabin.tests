@@ -1,11 +1,4 @@
-// Lets a test write a seat as it's printed on a boarding pass.
-pub fn seat(name: Str) -> Seat {
-  for candidate in 0..seat_count {
-    if seat_name(candidate) == name { return candidate }
-  }
-
-  panic("there's no seat {name}")
-}
+import ../testing/flights { seat }
 
 test "seats are named from 1A to 30F" {
   expect seat_name(0) == "1A" and seat_name(8) == "2C" and seat_name(179) == "30F"

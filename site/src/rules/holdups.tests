@@ -1,38 +1,39 @@
+import ../testing/flights { seat, traveler }
 import ./aisle { Place, Spot }
-import ./boarding { board, line_for, traveler }
-import ./cabin { seat }
+import ./boarding { board, line_for }
 import ./load { Crowd }
 import ./patterns { Pattern }
 
-fn cost_of(name: Str, line: [Passenger]) -> Cost {
+// What the real ledger charges each seat.
+fn ledger_costs(line: [Passenger]) -> List<Cost> {
   var ledger = Ledger()
-  _ = board(line, boarding => ledger.note(boarding.aisle, line))
-  ledger.by_seat[seat(name)]
+  _ = board(line, now => ledger.note(now.aisle, line))
+  ledger.by_seat
 }
 
 test "someone who boards alone holds nobody up" {
-  expect cost_of("5A", [traveler("5A", bag: 30)]) == Cost {}
+  expect ledger_costs([traveler("5A", bag: 30)])[seat("5A")] == Cost {}
 }
 
 test "a whole queue is charged to the person at its head" {
   // 1C lifts from tick 31 and sits from 51 to 55. The others are stuck from ticks 35 and 39.
   line = [traveler("1C", bag: 20), traveler("20C"), traveler("10C")]
-  expect cost_of("1C", line) == Cost { people: 2, ticks: [16 + 12, 0, 4 + 4, 0] }
-  expect cost_of("20C", line) == Cost {}
+  expect ledger_costs(line)[seat("1C")] == Cost { people: 2, ticks: [16 + 12, 0, 4 + 4, 0] }
+  expect ledger_costs(line)[seat("20C")] == Cost {}
 }
 
 test "a shuffle is charged to the person going in, for those who stand and those who wait" {
   // 30A shuffles from tick 103 to 143, and 30F is stuck behind from tick 105.
   line = [traveler("30B"), traveler("30C"), traveler("30A"), traveler("30F")]
-  expect cost_of("30A", line) == Cost { people: 3, ticks: [0, 0, 0, 40 + 40 + 38] }
+  expect ledger_costs(line)[seat("30A")] == Cost { people: 3, ticks: [0, 0, 0, 40 + 40 + 38] }
 }
 
 test "a wait for room to shuffle, and the queue behind it, are charged to whoever has that room" {
   // 3C lifts from tick 49 and sits from 109 to 113. From tick 49, 1A needs the cells beside rows 2
   // and 3, though the first of them is empty. 20C is stuck behind from tick 53.
   line = [traveler("1B"), traveler("1C"), traveler("3C", bag: 60), traveler("1A"), traveler("20C")]
-  expect cost_of("3C", line) == Cost { people: 2, ticks: [60 + 56, 0, 4 + 4, 0] }
-  expect cost_of("1A", line) == Cost { people: 3, ticks: [0, 0, 0, 3 * 40] }
+  expect ledger_costs(line)[seat("3C")] == Cost { people: 2, ticks: [60 + 56, 0, 4 + 4, 0] }
+  expect ledger_costs(line)[seat("1A")] == Cost { people: 3, ticks: [0, 0, 0, 3 * 40] }
 }
 
 test "a hunt is told apart from the lifting that follows it" {
@@ -40,11 +41,12 @@ test "a hunt is told apart from the lifting that follows it" {
   line = ahead + [traveler("1C", bag: 10), traveler("9C")]
 
   // 9C has queued right behind 1C, and so waits while one bin is opened, and for all the rest.
-  expect cost_of("1C", line) == Cost { people: 1, ticks: [10, 4, 4, 0] }
+  expect ledger_costs(line)[seat("1C")] == Cost { people: 1, ticks: [10, 4, 4, 0] }
 }
 
 test "walking slowly holds nobody up" {
-  expect cost_of("30C", [traveler("30C", pace: 4), traveler("10C", pace: 2)]) == Cost {}
+  line = [traveler("30C", pace: 4), traveler("10C", pace: 2)]
+  expect ledger_costs(line)[seat("30C")] == Cost {}
 }
 
 test "the wait behind someone whose bag is being tagged is charged to no seat" {
@@ -101,12 +103,6 @@ pub fn plain_costs(line: [Passenger]) -> List<Cost> {
 
   for (culprit, _) in pairs { costs[culprit].people += 1 }
   costs
-}
-
-fn ledger_costs(line: [Passenger]) -> List<Cost> {
-  var ledger = Ledger()
-  _ = board(line, now => ledger.note(now.aisle, line))
-  ledger.by_seat
 }
 
 test "on a full flight, each seat is charged what the plain model says" {

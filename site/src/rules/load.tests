@@ -1,3 +1,4 @@
+import ../testing/flights { is_by_chance }
 import ./cabin { column_of }
 
 fn party_of(load: [Passenger], passenger: Passenger) -> List<Passenger> {
@@ -12,12 +13,6 @@ fn lifts_slowly(passenger: Passenger) -> Bool { passenger.bag is some(lift) and 
 
 fn is_next_to(a: Seat, b: Seat) -> Bool {
   (row_of(a) - row_of(b)).abs() + (column_of(a) - column_of(b)).abs() == 1
-}
-
-// Says whether a count is within four standard deviations of what chance would give.
-pub fn is_by_chance(count: Int, tries: Int, odds: F64) -> Bool {
-  tries >= 1000
-    and (F64(count) - F64(tries) * odds).abs() <= 4.0 * (F64(tries) * odds * (1.0 - odds)).sqrt()
 }
 
 test "a flight has the share of seats that was asked for" {

@@ -1,4 +1,4 @@
-import ./cabin { seat }
+import ../testing/flights { seat }
 
 fn groups(pattern: Pattern, names: [Str]) -> List<Group> {
   names.map(name => pattern.painting().group_of(seat(name)))

@@ -1,8 +1,8 @@
+import ../testing/flights { seat, traveler }
 import ./aisle { Place }
 import ./bag_check { plain_check }
 import ./bag_rule { BagRule }
-import ./boarding { line_for, traveler }
-import ./cabin { seat }
+import ./boarding { line_for }
 import ./load { Crowd, Passenger, TaggingSeconds }
 import ./patterns { Pattern }
 import ./study { Trial }

@@ -1,4 +1,5 @@
-import ./cabin { seat, seat_name }
+import ../testing/flights { seat }
+import ./cabin { seat_name }
 
 fn dragged(tool: Tool, path: Str, is_mirrored: Bool = false) -> Text {
   stops = path.words().list().map(seat)

@@ -1,11 +1,8 @@
+import ../testing/flights { study_of, ticks_to_board, traveler }
 import ./bag_check { plain_check }
-import ./boarding { line_for, ticks_to_board, traveler }
+import ./boarding { line_for }
 import ./holdups { plain_costs }
 import ./patterns { Pattern }
-
-fn study_of(pattern: Pattern, crowd: Crowd = Crowd {}) -> Study {
-  Study(Trial { crowd, flights: 20 }, pattern.painting(), BagRule {})
-}
 
 fn fly_with_no_rule(passengers: [Passenger], painting: Painting) -> Outcome {
   fly(passengers, painting, false, BagRule {}, 5)

@@ -1,9 +1,8 @@
 import test_tabs { BrowserTab, css, open_tab, wait }
-import ../rules/bag_check { rule_of }
-import ../rules/bag_rule { BagRule }
 import ../rules/load { Crowd }
 import ../rules/patterns { Pattern }
 import ../rules/study { Trial }
+import ../testing/flights { rule_of, study_of }
 import ./bag_rule_form { set_limit, toggle_mark }
 import ./painter { at_seat }
 
@@ -15,15 +14,6 @@ pub fn open_with_results() -> BrowserTab {
   tab.click("20 flights")
   wait(1s)
   tab
-}
-
-pub fn study_of(
-  pattern: Pattern,
-  crowd: Crowd = Crowd {},
-  rule: BagRule = BagRule {},
-  is_by_row: Bool = false,
-) -> Study {
-  Study(Trial { crowd, flights: 20 }, pattern.painting(), rule, is_by_row: is_by_row)
 }
 
 // The whole seconds that the flight of this rank took, where the fastest is 1.

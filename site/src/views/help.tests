@@ -1,12 +1,13 @@
 // Every number that "How it works" gives is measured here, on the simulation itself.
 import test_tabs { css, open_tab }
 import ../rules/bag_rule { parse_limit }
-import ../rules/boarding { board, ticks_spent, traveler }
+import ../rules/boarding { board }
 import ../rules/cabin { row_of }
 import ../rules/gate
 import ../rules/load { Crowd, Passenger, ticks_per_second }
 import ../rules/patterns { Pattern }
 import ../rules/study { Trial }
+import ../testing/flights { ticks_spent, traveler }
 
 with test_tabs
 

@@ -1,10 +1,10 @@
 import test_tabs { BrowserTab, css, open_tab, role, wait }
 import ../rules/bag_rule { BagRule }
-import ../rules/cabin { seat }
 import ../rules/load { Crowd }
 import ../rules/patterns { Pattern }
 import ../rules/study { Study, Trial }
-import ./figures { open_with_results, study_of }
+import ../testing/flights { seat, study_of }
+import ./figures { open_with_results }
 
 with test_tabs
 

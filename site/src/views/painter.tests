@@ -1,6 +1,6 @@
 import test_tabs { BrowserTab, css, open_blank_tab, open_tab }
 import ../app { groups_shown }
-import ../rules/cabin { seat }
+import ../testing/flights { seat }
 
 with test_tabs
 

@@ -1,7 +1,8 @@
 import test_tabs { BrowserTab, css, role, wait }
 import ../rules/patterns { Pattern }
+import ../testing/flights { study_of }
 import ./bag_rule_form { set_limit }
-import ./figures { bags_on_flights, open_with_results, seconds_at, study_of, written }
+import ./figures { bags_on_flights, open_with_results, seconds_at, written }
 
 with test_tabs
 

@@ -4,8 +4,9 @@ import ../rules/cabin { seat_name }
 import ../rules/load { Crowd, Passenger }
 import ../rules/patterns { Pattern }
 import ../rules/replay { Replay }
+import ../testing/flights { study_of }
 import ./bag_rule_form { toggle_mark }
-import ./figures { open_with_results, seconds_at, study_of, written }
+import ./figures { open_with_results, seconds_at, written }
 
 with test_tabs
 
