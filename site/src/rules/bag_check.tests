@@ -1,4 +1,5 @@
 import ../testing/flights { arriving, rule_of, seat }
+import ../testing/plain_gate { plain_check }
 import ./bag_rule { BagLimit }
 import ./cabin { seat_name }
 import ./load { Crowd }
@@ -75,33 +76,6 @@ test "a limit takes the line in its order by row, if it has one" {
     kept = check_bags(line, rule_of(limit: 2), 5).filter(it => it.passenger.bag is not none)
     expect kept.map(it => seat_name(it.passenger.seat)).join(" ") == keepers
   }
-}
-
-// A slow model, written from "How it works". It asks of each person in turn whether their party
-// may keep its bags, and finds that party's group from the painting.
-pub fn plain_check(
-  line: [Passenger],
-  painting: Painting,
-  rule: BagRule,
-  tagging: TaggingSeconds,
-) -> List<Passenger> {
-  var passed = List<Passenger>()
-  for person in line {
-    party = line.filter(other => other.party == person.party)
-    group = party.map(member => painting.group_of(member.seat)).sorted()[0]
-    aboard = passed.count(other => other.party != person.party and other.bag is not none)
-    theirs = party.count(member => member.bag is not none)
-    may_keep = not rule.marks[group - 1] and aboard + theirs <= (rule.limit else 180)
-    passed.push(
-      if may_keep or person.bag is none {
-        person
-      } else {
-        Passenger { ..person, bag: none, tagging }
-      }
-    )
-  }
-
-  passed
 }
 
 test "on any flight, the bags that are checked are those that the plain model checks" (

@@ -1,17 +1,10 @@
-import ../testing/flights { ticks_spent, ticks_to_board, traveler }
-import ./gate { plain_by_row }
-import ./load { Crowd, Ticks }
+import ../testing/flights { line_for, ticks_spent, ticks_to_board, traveler }
+import ../testing/plain_boarding { Cabin }
+import ../testing/plain_gate { plain_line }
+import ./bag_rule { BagRule }
+import ./load { Crowd, TaggingSeconds }
 import ./patterns { Pattern }
-
-pub fn line_for(
-  crowd: Crowd,
-  flight: Int,
-  pattern: Pattern,
-  is_by_row: Bool = false,
-) -> List<Passenger> {
-  line = gate.line_up(load.passengers(crowd, flight), pattern.painting()).map(it => it.passenger)
-  if is_by_row { plain_by_row(line, pattern.painting()) } else { line }
-}
+import ./study { Trial }
 
 // What one person does from the gate to their seat, as (task, cell), leaving out the walking.
 fn stops(line: [Passenger], who: Size) -> List<(Task, Cell)> {
@@ -130,4 +123,42 @@ fn can_follow(before: Place, after: Place) -> Bool {
     :in_aisle(from) => to.cell == from.cell or to.cell == from.cell + 1
     :seated(_) => to.task == :standing
   }
+}
+
+fn expect_to_match_the_model(line: [Passenger]) {
+  var model = Cabin(line)
+  _ = board(line, now => {
+    expect model.places.any(place => place is not :seated(_))
+    model.tick()
+    expect now.aisle.places == model.places
+    expect now.bins.bags.map(count => Int(count)) == model.bags
+    expect now.bags_with_no_bin == model.with_crew
+  })
+}
+
+test "a full flight, with more bags than fit, boards tick for tick as the model does" {
+  crowd = Crowd { seats_sold: 100, with_bags: 90 }
+  expect_to_match_the_model(line_for(crowd, 1, each(Pattern.all)))
+}
+
+test "any flight boards tick for tick as the model does" (
+  crowd: Crowd,
+  flight: u8,
+  pattern: Pattern,
+) {
+  set_time_limit(2m)
+  expect_to_match_the_model(line_for(crowd, flight, pattern))
+}
+
+test "so does any flight on which bags have been checked, lined up by row or not" (
+  crowd: Crowd,
+  flight: u8,
+  pattern: Pattern,
+  rule: BagRule,
+  tagging: TaggingSeconds,
+  is_by_row: Bool,
+) {
+  set_time_limit(2m)
+  line = plain_line(Trial { crowd, tagging }, flight, pattern.painting(), rule, is_by_row)
+  expect_to_match_the_model(line)
 }

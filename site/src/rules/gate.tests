@@ -1,4 +1,5 @@
 import ../testing/flights { arriving, is_by_chance, seat, traveler }
+import ../testing/plain_gate { plain_by_row }
 import ./cabin { column_of, row_of, seat_name }
 import ./load { Crowd }
 import ./patterns { Pattern }
@@ -56,29 +57,6 @@ test "by row, a family that sits across two rows stands between them, rear row f
 test "by row, a family still goes with its earliest group, and stays together however it's spread" {
   expect by_row("9B 5F+6E+6F 7A 2A", painting: Pattern.outside_in.painting()) == "7A 6F 6E 5F 2A 9B"
   expect by_row("15A 1A+30A 29A") == "30A 1A 29A 15A"
-}
-
-// A slow model, written from "How it works". It takes the line as it is with the switch off, and
-// walks each group's posts from the back. There's one for each row, and one between each two rows.
-pub fn plain_by_row(line: [Passenger], painting: Painting) -> List<Passenger> {
-  var at_posts = List<Passenger>()
-  parties = line.chunks_by(it => it.party)
-  for group in 1..=6 {
-    called = parties.filter(party => party.map(it => painting.group_of(it.seat)).min() == group)
-    for row in reverse 0..30 {
-      for party in called {
-        if party.all(it => it.seat / 6 == row) { at_posts.extend(party) }
-      }
-
-      for party in called {
-        here = party.filter(it => it.seat / 6 == row)
-        ahead = party.filter(it => it.seat / 6 == row - 1)
-        if not here.is_empty() and not ahead.is_empty() { at_posts.append(here + ahead) }
-      }
-    }
-  }
-
-  at_posts
 }
 
 test "on any flight, the line by row is the plain model's, and no group's rows ever go back up" (

@@ -1,8 +1,8 @@
 import ../testing/flights { seat, traveler }
+import ../testing/plain_boarding { Cabin }
+import ../testing/plain_gate { plain_line }
 import ./aisle { Place }
-import ./bag_check { plain_check }
 import ./bag_rule { BagRule }
-import ./boarding { line_for }
 import ./load { Crowd, Passenger, TaggingSeconds }
 import ./patterns { Pattern }
 import ./study { Trial }
@@ -29,11 +29,10 @@ test "at every tick, a replay shows the boarding that its study timed" (
   is_by_row: Bool,
 ) {
   set_time_limit(2m)
-  study =
-    Study(Trial { crowd, flights: 2, tagging }, pattern.painting(), rule, is_by_row: is_by_row)
+  trial = Trial { crowd, flights: 2, tagging }
+  study = Study(trial, pattern.painting(), rule, is_by_row: is_by_row)
   replay = Replay(study, 2)
-  called = line_for(crowd, 2, pattern, is_by_row: is_by_row)
-  line = plain_check(called, pattern.painting(), rule, tagging)
+  line = plain_line(trial, 2, pattern.painting(), rule, is_by_row)
   var tick = 0
   _ = boarding.board(line, now => {
     tick += 1
@@ -78,4 +77,27 @@ test "a replay stays at its end, with everyone seated" {
   scene = two_groups().scene_at(9999)
   expect scene.seated == 3 and scene.people.all(it => it.spot is none)
   expect scene.people.map(it => it.seat) == ["1C", "2C", "2D"].map(seat)
+}
+
+fn expect_bags_where_the_model_has_them(crowd: Crowd, pattern: Pattern, rule: BagRule) {
+  trial = Trial { crowd, flights: 1 }
+  replay = Replay(Study(trial, pattern.painting(), rule), 1)
+  var model = Cabin(plain_line(trial, 1, pattern.painting(), rule, is_by_row: false))
+  for tick in 0..=replay.last_tick() {
+    scene = replay.scene_at(tick)
+    expect scene.bags.map(count => Int(count)) == model.lifted
+    for who, person in scene.people { expect person.has_bag_in_hand == model.in_hand.has(who) }
+    model.tick()
+  }
+}
+
+test "with more bags than fit, a replay has each where the model does, at every tick" {
+  set_time_limit(2m)
+  crowd = Crowd { seats_sold: 100, with_bags: 90 }
+  expect_bags_where_the_model_has_them(crowd, each(Pattern.all), BagRule {})
+}
+
+test "so does a replay of any flight" (crowd: Crowd, pattern: Pattern, rule: BagRule) {
+  set_time_limit(2m)
+  expect_bags_where_the_model_has_them(crowd, pattern, rule)
 }

@@ -1,7 +1,6 @@
-import ../testing/flights { study_of, ticks_to_board, traveler }
-import ./bag_check { plain_check }
-import ./boarding { line_for }
-import ./holdups { plain_costs }
+import ../testing/flights { line_for, study_of, ticks_to_board, traveler }
+import ../testing/plain_blame { plain_costs }
+import ../testing/plain_gate { plain_line }
 import ./patterns { Pattern }
 
 fn fly_with_no_rule(passengers: [Passenger], painting: Painting) -> Outcome {
@@ -97,13 +96,13 @@ test "a study under a bag rule boards, charges and tallies the line that the pla
   is_by_row: Bool,
 ) {
   set_time_limit(2m)
-  study =
-    Study(Trial { crowd, flights: 1, tagging }, pattern.painting(), rule, is_by_row: is_by_row)
-  called = line_for(crowd, 1, pattern, is_by_row: is_by_row)
-  line = plain_check(called, pattern.painting(), rule, tagging)
+  trial = Trial { crowd, flights: 1, tagging }
+  study = Study(trial, pattern.painting(), rule, is_by_row: is_by_row)
+  line = plain_line(trial, 1, pattern.painting(), rule, is_by_row)
   expect study.ticks == [ticks_to_board(line)] and study.costs == plain_costs(line)
 
-  (brought, aboard) = (called.count(it => it.bag is not none), line.count(it => it.bag is not none))
+  brought = load.passengers(crowd, 1).count(it => it.bag is not none)
+  aboard = line.count(it => it.bag is not none)
   expect study.bags == [
     BagTally {
       in_bins: min(aboard, 120),

@@ -3,6 +3,7 @@ import ../rules/aisle { Spot }
 import ../rules/bag_rule { BagLimit, BagRule }
 import ../rules/boarding { board }
 import ../rules/cabin { Seat, seat_count, seat_name }
+import ../rules/gate
 import ../rules/load { Crowd, Passenger, Ticks }
 import ../rules/painting { Group }
 import ../rules/patterns { Pattern }
@@ -30,6 +31,11 @@ pub fn arriving(parties: Str) -> List<Passenger> {
   }
 
   people
+}
+
+// The line that the real gate gives a flight, when it isn't lined up by row.
+pub fn line_for(crowd: Crowd, flight: Int, pattern: Pattern) -> List<Passenger> {
+  gate.line_up(load.passengers(crowd, flight), pattern.painting()).map(it => it.passenger)
 }
 
 pub fn rule_of(limit: BagLimit? = none, marked: List<Group> = []) -> BagRule {

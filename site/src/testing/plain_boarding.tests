@@ -1,16 +1,10 @@
 // A slow model of boarding, written from "How it works". The proofs say what may happen in a tick.
 // This says just what does, including which bin is chosen and how long each task takes. It has its
 // own numbers and no index of cells or seats, and mustn't come to share code with the real one.
-import ./aisle { Place, Spot, Task }
-import ./bag_check { plain_check }
-import ./bag_rule { BagRule }
-import ./boarding { board, line_for }
-import ./load { Crowd, Passenger, TaggingSeconds }
-import ./patterns { Pattern }
-import ./replay { Replay }
-import ./study { Study, Trial }
+import ../rules/aisle { Place, Spot, Task }
+import ../rules/load { Passenger }
 
-data Cabin {
+pub data Cabin {
   line: List<Passenger>,
   places: List<Place>,
   // The spaces that are taken in each bin, and the bags that have been lifted into it.
@@ -21,7 +15,7 @@ data Cabin {
   with_crew: Int = 0,
 }
 
-fn Cabin.new(line: [Passenger]) -> Cabin {
+pub fn Cabin.new(line: [Passenger]) -> Cabin {
   Cabin { line, places: List.filled(line.size, Place.at_gate) }
 }
 
@@ -33,7 +27,7 @@ fn Cabin.is_free(self, cell: Int) -> Bool {
   not @places.any(place => place is :in_aisle(spot) and spot.cell == cell)
 }
 
-fn Cabin.tick(edit self) {
+pub fn Cabin.tick(edit self) {
   var turns = List<(Int, Spot)>()
   for who, place in @places {
     if place is :in_aisle(spot) { turns.push((who, spot)) }
@@ -107,64 +101,4 @@ fn Cabin.go_in(edit self, seat: Int, cell: Int) -> Place? {
   ticks = 4 + 2 * steps.size + 16 * neighbors.size
   for i, neighbor in neighbors { @places[neighbor] = at(cell + 1 + i, :standing, ticks) }
   at(cell, if neighbors.is_empty() { :sitting } else { :shuffling }, ticks)
-}
-
-fn expect_to_match_the_model(line: [Passenger]) {
-  var model = Cabin(line)
-  _ = board(line, now => {
-    expect model.places.any(place => place is not :seated(_))
-    model.tick()
-    expect now.aisle.places == model.places
-    expect now.bins.bags.map(count => Int(count)) == model.bags
-    expect now.bags_with_no_bin == model.with_crew
-  })
-}
-
-test "a full flight, with more bags than fit, boards tick for tick as the model does" {
-  crowd = Crowd { seats_sold: 100, with_bags: 90 }
-  expect_to_match_the_model(line_for(crowd, 1, each(Pattern.all)))
-}
-
-test "any flight boards tick for tick as the model does" (
-  crowd: Crowd,
-  flight: u8,
-  pattern: Pattern,
-) {
-  set_time_limit(2m)
-  expect_to_match_the_model(line_for(crowd, flight, pattern))
-}
-
-test "so does any flight on which bags have been checked, lined up by row or not" (
-  crowd: Crowd,
-  flight: u8,
-  pattern: Pattern,
-  rule: BagRule,
-  tagging: TaggingSeconds,
-  is_by_row: Bool,
-) {
-  set_time_limit(2m)
-  line = line_for(crowd, flight, pattern, is_by_row: is_by_row)
-  expect_to_match_the_model(plain_check(line, pattern.painting(), rule, tagging))
-}
-
-fn expect_bags_where_the_model_has_them(crowd: Crowd, pattern: Pattern, rule: BagRule) {
-  replay = Replay(Study(Trial { crowd, flights: 1 }, pattern.painting(), rule), 1)
-  var model = Cabin(plain_check(line_for(crowd, 1, pattern), pattern.painting(), rule, 5))
-  for tick in 0..=replay.last_tick() {
-    scene = replay.scene_at(tick)
-    expect scene.bags.map(count => Int(count)) == model.lifted
-    for who, person in scene.people { expect person.has_bag_in_hand == model.in_hand.has(who) }
-    model.tick()
-  }
-}
-
-test "with more bags than fit, a replay has each where the model does, at every tick" {
-  set_time_limit(2m)
-  crowd = Crowd { seats_sold: 100, with_bags: 90 }
-  expect_bags_where_the_model_has_them(crowd, each(Pattern.all), BagRule {})
-}
-
-test "so does a replay of any flight" (crowd: Crowd, pattern: Pattern, rule: BagRule) {
-  set_time_limit(2m)
-  expect_bags_where_the_model_has_them(crowd, pattern, rule)
 }
