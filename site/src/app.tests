@@ -1,14 +1,7 @@
 import test_tabs { BrowserTab, becomes_true, css, open_tab, wait }
-import ./testing/flights { seat }
-import ./views/figures { open_with_results }
+import ./testing/page { badges, figures, groups_shown, open_with_results }
 
 with test_tabs
-
-// The groups that these seats show, as one word.
-pub fn groups_shown(tab: BrowserTab, names: Str) -> Text {
-  all = tab.texts(css("#painter .seat"))
-  names.words().list().map(name => all[seat(name)]).join("")
-}
 
 test "opening a plan shows its painting, and it's still open after a reload" {
   tab = open_tab("/")
@@ -57,9 +50,9 @@ test "a flight with nobody on it takes no time, and can still be watched" {
   crowd = `{"seats_sold": 0, "with_bags": 0, "in_families": 0}`
   tab.store(:local, "trial", "\{\"crowd\": {crowd}, \"flights\": 20}")
   wait(1s)
-  expect tab.texts(css(".figures dd")) == ["0:00", "0:00", "0:00", "0", "0.0", "0.0"]
+  expect figures(tab) == ["0:00", "0:00", "0:00", "0", "0.0", "0.0"]
   tab.click("Watch it board")
-  expect tab.texts(css(".lane .badge")) == ["Done in 0:00", "Done in 0:00"]
+  expect badges(tab) == ["Done in 0:00", "Done in 0:00"]
 }
 
 test "watching can begin before the first results are in" {

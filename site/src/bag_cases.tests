@@ -2,28 +2,14 @@
 import json
 import test_tabs { BrowserTab, css, open_tab, wait }
 import ./rules/patterns { Pattern }
-import ./state/links { copy_link_in }
-import ./views/bag_rule_form { rule_shown, set_limit, toggle_mark }
-import ./views/plan_header { plan_names }
+import ./testing/page {
+  badges, copy_link_in, go_to_first_flight, plan_names, rule_shown, set_limit, skip_to_end,
+  times_and_bags, times_and_bags_of, toggle_mark, watch_alone,
+}
 
 with test_tabs
 
 const usual_back_to_front = "26:12 28:24 0.0 2.7"
-
-// A plan's typical time, slow time, bags checked and bags with no bin, from its row in the table.
-pub fn row_for(tab: BrowserTab, name: Str) -> Text {
-  wait(1s)
-  rows = tab.texts(css(".standings tbody tr > *")).chunks(7).list().map(row => row.map(it => it))
-  row = rows.first_where(cells => cells[0] == name) else panic("that plan has no row")
-  [1, 2, 4, 5].map(at => row[at]).join(" ")
-}
-
-// The same four for the open plan, which its figures and its row have to agree on.
-pub fn shown(tab: BrowserTab) -> Text {
-  row = row_for(tab, tab.value("Plan name"))
-  expect [0, 1, 4, 5].map(at => tab.texts(css(".figures dd"))[at]).join(" ") == row
-  row
-}
 
 fn save_as_before_bag_rules(tab: BrowserTab) {
   plans = [Pattern.back_to_front, :outside_in].map(pattern => {
@@ -45,8 +31,8 @@ test "with no bag rule, on a first visit or with older plans, the times are as t
   set_time_limit(2m)
   tab = open_tab("/")
   if each(false, true) { save_as_before_bag_rules(tab) }
-  expect shown(tab) == usual_back_to_front and rule_shown(tab) == ("", [])
-  expect row_for(tab, "Outside in") == "16:12 17:36 0.0 2.7"
+  expect times_and_bags(tab) == usual_back_to_front and rule_shown(tab) == ("", [])
+  expect times_and_bags_of(tab, "Outside in") == "16:12 17:36 0.0 2.7"
 }
 
 test "settings from before bag rules are kept, with 5 seconds of tagging" {
@@ -65,13 +51,13 @@ test "a limit and the tagging time change just the plan that has the limit" {
   tab = open_tab("/")
   tab.click("Open Outside in")
   set_limit(tab, "0")
-  expect shown(tab) == "19:13 19:45 121.2 0.0"
+  expect times_and_bags(tab) == "19:13 19:45 121.2 0.0"
   set_limit(tab, "100")
-  expect shown(tab) == "15:16 16:23 21.2 0.0"
-    and row_for(tab, "Back to front") == usual_back_to_front
+  expect times_and_bags(tab) == "15:16 16:23 21.2 0.0"
+    and times_and_bags_of(tab, "Back to front") == usual_back_to_front
   tab.type("Tagging a bag", "10")
-  expect shown(tab) == "16:51 18:17 21.2 0.0"
-    and row_for(tab, "Back to front") == usual_back_to_front
+  expect times_and_bags(tab) == "16:51 18:17 21.2 0.0"
+    and times_and_bags_of(tab, "Back to front") == usual_back_to_front
 }
 
 test "on a full flight, a limit of 120 finds every bag a bin, and marking the last group doesn't" {
@@ -79,12 +65,12 @@ test "on a full flight, a limit of 120 finds every bag a bin, and marking the la
   tab = open_tab("/")
   tab.type("Seats sold", "100")
   tab.type("Bring a bag", "85")
-  expect shown(tab) == "36:58 39:44 0.0 33.5"
+  expect times_and_bags(tab) == "36:58 39:44 0.0 33.5"
   set_limit(tab, "120")
-  expect shown(tab) == "30:26 32:51 33.5 0.0"
+  expect times_and_bags(tab) == "30:26 32:51 33.5 0.0"
   set_limit(tab, "")
   toggle_mark(tab, 6)
-  expect shown(tab) == "31:32 33:56 25.5 8.1"
+  expect times_and_bags(tab) == "31:32 33:56 25.5 8.1"
 }
 
 fn with_limit_and_mark() -> BrowserTab {
@@ -97,19 +83,17 @@ fn with_limit_and_mark() -> BrowserTab {
 test "a limit and a mark together give the same flight in the download and the replay" {
   set_time_limit(3m)
   tab = with_limit_and_mark()
-  expect shown(tab) == "23:39 24:52 31.3 0.0"
+  expect times_and_bags(tab) == "23:39 24:52 31.3 0.0"
 
   tab.click("Download CSV")
   cells = tab.downloads()[0].text().lines()[1].split(',').list()
   expect [0, 1, 5, 6].map(at => cells[at]) == ["1", "1422", "36", "0"]
   expect [2, 7, 8].map(at => cells[at]) == ["902", "0", "6"]
 
-  tab.set_frame_rate(1)
-  tab.click("Watch it board")
-  tab.type(css(".rival select"), "No other plan")
-  while tab.is_enabled("Previous flight") { tab.click("Previous flight") }
-  tab.type("Time", tab.attribute("Time", "max") else panic("the slider has no end"))
-  expect tab.texts(css(".lane .badge")) == ["Done in 23:42"]
+  watch_alone(tab)
+  go_to_first_flight(tab)
+  skip_to_end(tab)
+  expect badges(tab) == ["Done in 23:42"]
   expect tab.texts(css(".lane .checked")) == ["36 bags checked"]
   expect tab.count(css(".bin .bag")) == 90
 }
@@ -122,8 +106,8 @@ test "a link to that plan adds it once to another browser, beside the plan with 
 
   theirs = open_tab(link, browser: "friend")
   expect plan_names(theirs).size == 5 and rule_shown(theirs) == ("90", [1])
-  expect shown(theirs) == "23:39 24:52 31.3 0.0"
-    and row_for(theirs, "Back to front") == usual_back_to_front
+  expect times_and_bags(theirs) == "23:39 24:52 31.3 0.0"
+    and times_and_bags_of(theirs, "Back to front") == usual_back_to_front
   theirs.visit(link)
   expect plan_names(theirs).size == 5
 }

@@ -1,11 +1,11 @@
 // The owner's worked cases for lining up by row, read back from the page at its usual 100 flights.
 import json
 import test_tabs { BrowserTab, css, open_tab }
-import ./bag_cases { row_for, shown }
 import ./rules/patterns { Pattern }
-import ./state/links { copy_link_in }
-import ./views/bag_rule_form { set_limit }
-import ./views/plan_header { plan_names }
+import ./testing/page {
+  add_plan, badges, copy_link_in, go_to_first_flight, plan_names, set_limit, skip_to_end,
+  times_and_bags, times_and_bags_of, watch_alone,
+}
 
 with test_tabs
 
@@ -39,7 +39,8 @@ test "on a first visit or with older plans, every switch is off and the times ar
   set_time_limit(2m)
   tab = open_tab("/")
   if each(false, true) { save_as_before_the_switch(tab) }
-  expect shown(tab) == "26:12 28:24 0.0 2.7" and row_for(tab, "Outside in") == "16:12 17:36 0.0 2.7"
+  expect times_and_bags(tab) == "26:12 28:24 0.0 2.7"
+    and times_and_bags_of(tab, "Outside in") == "16:12 17:36 0.0 2.7"
   expect plans_by_row(tab) == []
 }
 
@@ -51,13 +52,12 @@ fn with_no_families() -> BrowserTab {
 
 fn with_alternate_rows() -> BrowserTab {
   tab = with_no_families()
-  tab.click("New plan")
-  tab.click(css("[role=menuitem]", showing: "Alternate rows"))
+  add_plan(tab, "Alternate rows")
   tab
 }
 
 // The open plan's typical and slow times.
-fn times(tab: BrowserTab) -> Text { shown(tab).words().list()[..2].join(" ") }
+fn times(tab: BrowserTab) -> Text { times_and_bags(tab).words().list()[..2].join(" ") }
 
 // One plan's seconds for every flight, where the first plan is in column 1.
 fn downloaded(tab: BrowserTab, column: Int) -> List<Text> {
@@ -74,12 +74,10 @@ test "the switch speeds up alternate rows, in the download and the replay too, u
   tab.click("Download CSV")
   expect downloaded(tab, 5)[0] == "619"
 
-  tab.set_frame_rate(1)
-  tab.click("Watch it board")
-  tab.type(css(".rival select"), "No other plan")
-  while tab.is_enabled("Previous flight") { tab.click("Previous flight") }
-  tab.type("Time", tab.attribute("Time", "max") else panic("the slider has no end"))
-  expect tab.texts(css(".lane .badge")) == ["Done in 10:19"]
+  watch_alone(tab)
+  go_to_first_flight(tab)
+  skip_to_end(tab)
+  expect badges(tab) == ["Done in 10:19"]
 
   tab.click("Paint the groups")
   tab.click("Undo")
@@ -109,7 +107,7 @@ test "it works together with a bag limit" {
   tab = with_alternate_rows()
   tab.click(switch)
   set_limit(tab, "100")
-  expect shown(tab) == "10:53 11:30 21.4 0.0"
+  expect times_and_bags(tab) == "10:53 11:30 21.4 0.0"
 }
 
 test "a link with the switch on adds its plan once to another browser, beside the one with it off" {

@@ -1,20 +1,13 @@
 import test_tabs { BrowserTab, css, open_blank_tab, open_tab }
-import ../app { groups_shown }
-import ../views/bag_rule_form { rule_shown, set_limit, toggle_mark }
-import ../views/plan_header { plan_names }
+import ../testing/page {
+  copy_link_in, groups_shown, plan_names, rule_shown, set_limit, toggle_mark,
+}
 
 with test_tabs
 
 const damaged = "That link's plan is damaged or cut short."
 
 fn link_to(name: Str, digits: Str) -> Text { "/?name={name}&groups={digits}" }
-
-// The address, within the site, of a link to the open plan.
-pub fn copy_link_in(tab: BrowserTab) -> Text {
-  tab.click("Copy a link to this plan")
-  (_, some(query)) = (tab.copied() else "").cut('?') else panic("the link has no query")
-  "/?{query}"
-}
 
 test "a copied link opens the same plan in someone else's browser, once" {
   mine = open_tab("/")

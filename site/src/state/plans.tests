@@ -1,10 +1,7 @@
 import json
 import random
 import test_tabs { BrowserTab, css, open_tab }
-import ../app { groups_shown }
-import ../views/bag_rule_form { set_limit, toggle_mark }
-import ../views/painter { at_seat }
-import ../views/plan_header { plan_names }
+import ../testing/page { at_seat, groups_shown, plan_names, set_limit, set_name, toggle_mark }
 
 with test_tabs
 
@@ -166,10 +163,7 @@ fn change_something(tab: BrowserTab, edit rng: random.Rng) {
     2 => tab.click("Line up by row")
     3 => toggle_mark(tab, rng.between(1, 6))
     4 => set_limit(tab, "{rng.below(121)}")
-    5 => {
-      tab.type("Plan name", "{rng.below(100)}")
-      tab.press("enter")
-    }
+    5 => set_name(tab, "{rng.below(100)}")
     6..=9 => tab.press_in(css("#seat-0"), "{rng.between(1, 6)}")
     else => tab.press_in(css("#seat-{rng.below(180)}"), "enter")
   }

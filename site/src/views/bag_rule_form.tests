@@ -1,21 +1,9 @@
 import json
 import test_tabs { BrowserTab, css, open_tab }
 import ../rules/workspace { Workspace }
+import ../testing/page { add_plan, rule_shown, set_limit, toggle_mark }
 
 with test_tabs
-
-pub fn set_limit(tab: BrowserTab, entry: Str) {
-  tab.type("Bag limit", entry)
-  tab.press("enter")
-}
-
-pub fn toggle_mark(tab: BrowserTab, group: Int) { tab.click("Group {group} checks bags") }
-
-// The limit that the field shows, and the groups that are ticked.
-pub fn rule_shown(tab: BrowserTab) -> (Text, List<Int>) {
-  marked = [1, 2, 3, 4, 5, 6].filter(group => tab.is_checked("Group {group} checks bags"))
-  (tab.value("Bag limit"), marked)
-}
 
 const refusal = "Enter a whole number from 0 to 120, or leave it empty for no limit."
 
@@ -37,8 +25,7 @@ test "a new plan has no rule, whatever the open one has" {
   tab = open_tab("/")
   set_limit(tab, "90")
   toggle_mark(tab, 2)
-  tab.click("New plan")
-  tab.click(css("[role=menuitem]", showing: "Front to back"))
+  add_plan(tab, "Front to back")
   expect rule_shown(tab) == ("", [])
 }
 

@@ -2,31 +2,11 @@ import test_tabs { BrowserTab, css, open_tab, wait }
 import ../rules/load { Crowd }
 import ../rules/patterns { Pattern }
 import ../rules/study { Trial }
+import ../testing/arithmetic { bags_on_flights, seconds_at, written }
 import ../testing/flights { rule_of, study_of }
-import ./bag_rule_form { set_limit, toggle_mark }
-import ./painter { at_seat }
+import ../testing/page { at_seat, figures, open_with_results, set_limit, toggle_mark }
 
 with test_tabs
-
-// Opens the page with a trial of 20 flights, and waits for its results.
-pub fn open_with_results() -> BrowserTab {
-  tab = open_tab("/")
-  tab.click("20 flights")
-  wait(1s)
-  tab
-}
-
-// The whole seconds that the flight of this rank took, where the fastest is 1.
-pub fn seconds_at(study: Study, rank: Int) -> Int { (study.ticks.sorted()[rank - 1] + 1) / 2 }
-
-pub fn written(seconds: Int) -> Text { "{seconds / 60}:{seconds % 60 / 10}{seconds % 10}" }
-
-// How many bags are brought to each of the twenty flights.
-pub fn bags_on_flights() -> List<Int> {
-  List.filled_by(20, i => load.passengers(Crowd {}, i + 1).count(it => it.bag is not none))
-}
-
-fn figures(tab: BrowserTab) -> List<Text> { tab.texts(css(".figures dd")) }
 
 test "the figures are the open plan's, and it's measured against the best of the others" {
   tab = open_with_results()

@@ -4,7 +4,7 @@ import ../rules/load { Crowd }
 import ../rules/patterns { Pattern }
 import ../rules/study { Study, Trial }
 import ../testing/flights { seat, study_of }
-import ./figures { open_with_results }
+import ../testing/page { figures, open_with_results }
 
 with test_tabs
 
@@ -45,7 +45,7 @@ test "with a hundred flights, the averages are over all hundred" {
 
   minutes = (F64(study.costs.sum(it => it.ticks[0])) / 12000.0).to_fixed(1)
   expect tab.texts(css(".causes li"))[0] == "Lifting bags {minutes}"
-  expect tab.texts(css(".figures dd"))[3] == "{(study.early_boarders + 50) / 100}"
+  expect figures(tab)[3] == "{(study.early_boarders + 50) / 100}"
 }
 
 test "the seat that held up the most people is darkest, and is named first" {

@@ -1,10 +1,7 @@
 import test_tabs { BrowserTab, css, open_blank_tab, open_tab }
-import ../app { groups_shown }
-import ../testing/flights { seat }
+import ../testing/page { add_plan, at_seat, groups_shown }
 
 with test_tabs
-
-pub fn at_seat(name: Str) -> Text { css("#seat-{seat(name)}") }
 
 fn blank_plan() -> BrowserTab {
   tab = open_tab("/")
@@ -194,8 +191,7 @@ test "lining up by row belongs to its own plan, and is saved and duplicated with
   tab.click("Open Back to front")
   tab.click("Duplicate plan")
   expect tab.value("Plan name") == "Back to front 2" and tab.is_checked("Line up by row")
-  tab.click("New plan")
-  tab.click(css("[role=menuitem]", showing: "Front to back"))
+  add_plan(tab, "Front to back")
   expect not tab.is_checked("Line up by row")
 }
 

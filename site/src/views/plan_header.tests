@@ -1,19 +1,11 @@
 import test_tabs { BrowserTab, css, open_tab }
-import ../app { groups_shown }
+import ../testing/page { add_plan, groups_shown, plan_names, set_name }
 
 with test_tabs
 
-pub fn plan_names(tab: BrowserTab) -> List<Text> { tab.texts(css(".plan-name")) }
-
-fn rename(tab: BrowserTab, name: Str) {
-  tab.type("Plan name", name)
-  tab.press("enter")
-}
-
 test "a new plan starts from a pattern, and is opened" {
   tab = open_tab("/")
-  tab.click("New plan")
-  tab.click(css("[role=menuitem]", showing: "Front to back"))
+  add_plan(tab, "Front to back")
   expect tab.value("Plan name") == "Front to back" and plan_names(tab).size == 5
   expect groups_shown(tab, "1A 30A") == "16"
 }
@@ -32,11 +24,11 @@ test "copies are numbered, and stop at eight plans" {
 
 test "a plan can be renamed, but not to nothing or to another's name" {
   tab = open_tab("/")
-  rename(tab, "  Gate 12 ")
+  set_name(tab, "  Gate 12 ")
   expect plan_names(tab)[0] == "Gate 12" and tab.value("Plan name") == "Gate 12"
-  rename(tab, " ")
+  set_name(tab, " ")
   expect plan_names(tab)[0] == "Gate 12" and tab.value("Plan name") == "Gate 12"
-  rename(tab, "One group")
+  set_name(tab, "One group")
   expect plan_names(tab)[0] == "One group 2"
   tab.click("Undo")
   expect tab.value("Plan name") == "Gate 12"
@@ -44,7 +36,7 @@ test "a plan can be renamed, but not to nothing or to another's name" {
 
 test "the name's field keeps the focus after Enter" {
   tab = open_tab("/")
-  rename(tab, "Gate 12")
+  set_name(tab, "Gate 12")
   expect tab.is_focused("Plan name")
 }
 
@@ -62,7 +54,7 @@ test "a name that was typed, with no Enter, is still there after a reload" {
   tab.reload()
   expect plan_names(tab)[0] == "Tail first"
 
-  rename(tab, "Gate 12")
+  set_name(tab, "Gate 12")
   tab.type("Plan name", "Tail first")
   tab.reload()
   expect plan_names(tab)[0] == "Tail first"

@@ -1,8 +1,8 @@
 import test_tabs { BrowserTab, css, role, wait }
 import ../rules/patterns { Pattern }
+import ../testing/arithmetic { bags_on_flights, seconds_at, written }
 import ../testing/flights { study_of }
-import ./bag_rule_form { set_limit }
-import ./figures { bags_on_flights, open_with_results, seconds_at, written }
+import ../testing/page { open_with_results, set_limit, set_name }
 
 with test_tabs
 
@@ -87,8 +87,7 @@ test "a plan leaves the table as soon as it's deleted" {
 
 test "the download has each flight's seconds under each plan's name" {
   tab = open_with_results()
-  tab.type("Plan name", "Tail, then nose")
-  tab.press("enter")
+  set_name(tab, "Tail, then nose")
   tab.click("Download CSV")
 
   lines = tab.downloads()[0].text().lines()
@@ -119,8 +118,7 @@ test "after the seconds, the download has two counts of bags for each plan in tu
 // Without this mark, Excel reads the file in the computer's own encoding.
 test "the download says that it's UTF-8, so a name keeps its accents" {
   tab = open_with_results()
-  tab.type("Plan name", "Zürich")
-  tab.press("enter")
+  set_name(tab, "Zürich")
   tab.click("Download CSV")
   expect tab.downloads()[0].body.starts_with("\u{feff}Flight,Zürich (seconds),")
 }

@@ -4,9 +4,9 @@ import ../rules/cabin { seat_name }
 import ../rules/load { Crowd, Passenger }
 import ../rules/patterns { Pattern }
 import ../rules/replay { Replay }
+import ../testing/arithmetic { seconds_at, written }
 import ../testing/flights { study_of }
-import ./bag_rule_form { toggle_mark }
-import ./figures { open_with_results, seconds_at, written }
+import ../testing/page { badges, open_with_results, skip_to_end, toggle_mark, watch_alone }
 
 with test_tabs
 
@@ -17,12 +17,7 @@ fn watching() -> BrowserTab {
   tab
 }
 
-fn skip_to_end(tab: BrowserTab) {
-  tab.type("Time", tab.attribute("Time", "max") else panic("the slider has no end"))
-}
-
 fn clock_shown(tab: BrowserTab) -> Text { tab.texts(css(".clock"))[0] }
-fn badges(tab: BrowserTab) -> List<Text> { tab.texts(css(".lane .badge")) }
 
 fn done_in(pattern: Pattern, flight: Int) -> Text {
   "Done in {written((study_of(pattern).ticks[flight - 1] + 1) / 2)}"
@@ -208,9 +203,7 @@ test "a bag goes from its owner's hand to its bin as the lift ends" {
   tab = open_tab("/")
   tab.type("Travel as a family", "0")
   wait(1s)
-  tab.set_frame_rate(1)
-  tab.click("Watch it board")
-  tab.type(css(".rival select"), "No other plan")
+  watch_alone(tab)
   expect tab.is_visible("Flight 24 of 100")
 
   expect bags_at(tab, 48) == (12, 0) and bags_at(tab, 50) == (11, 1)
