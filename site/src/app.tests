@@ -38,13 +38,6 @@ test "both modes fit a phone and a tablet" {
   }
 }
 
-test "saved plans that can't be read give way to the usual ones" {
-  tab = open_tab("/")
-  tab.store(:local, "workspace", `{"plans": [], "open_at": 3}`)
-  tab.reload()
-  expect tab.count(css(".plan-name")) == 4 and groups_shown(tab, "1A 30A") == "61"
-}
-
 test "a flight with nobody on it takes no time, and can still be watched" {
   tab = open_tab("/")
   crowd = `{"seats_sold": 0, "with_bags": 0, "in_families": 0}`

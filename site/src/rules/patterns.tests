@@ -1,4 +1,8 @@
 import ../testing/flights { seat }
+import ./bag_rule { BagRule }
+import ./clock
+import ./load { Crowd }
+import ./study { Study, Trial }
 
 fn groups(pattern: Pattern, names: [Str]) -> List<Group> {
   names.map(name => pattern.painting().group_of(seat(name)))
@@ -17,4 +21,20 @@ test "painting changes just the given seats" {
   painting = Pattern.one_group.painting().painted([seat("3A"), seat("30F")], 4)
   expect painting.group_of(seat("3A")) == 4 and painting.group_of(seat("30F")) == 4
   expect painting.seats_in(4) == 2 and painting.seats_in(1) == 178
+}
+
+const starting_patterns: List<Pattern> = [:back_to_front, :outside_in, :pyramid, :one_group]
+
+fn starting_studies(trial: Trial) -> List<Study> {
+  starting_patterns.map(pattern => Study(trial, pattern.painting(), BagRule {}))
+}
+
+test "the starting plans take their known times, with families and without" {
+  set_time_limit(2m)
+  expect starting_studies(Trial { flights: 500 }).map(it => clock.time(it.typical_ticks()))
+    == ["26:21", "16:13", "16:45", "19:27"]
+
+  alone = starting_studies(Trial { crowd: Crowd { in_families: 0 }, flights: 100 })
+  expect alone.map(it => "{clock.time(it.typical_ticks())} {clock.time(it.slow_ticks())}")
+    == ["26:19 28:32", "15:03 16:29", "14:55 15:56", "18:41 20:42"]
 }

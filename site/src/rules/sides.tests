@@ -1,7 +1,6 @@
 // Nothing but the painting and chance makes one side of the aisle hold up more than the other.
 import ./bag_rule { BagRule }
 import ./cabin { Seat, column_of, depth, opposite, row_count, row_of, seat_at, seat_count }
-import ./clock
 import ./holdups { Cost }
 import ./load { Crowd }
 import ./painting { Group, Painting }
@@ -68,23 +67,7 @@ test "under any painting that's the same on both sides, the sides differ only by
   }
 }
 
-const starting_patterns: List<Pattern> = [:back_to_front, :outside_in, :pyramid, :one_group]
-
-fn starting_studies(trial: Trial) -> List<Study> {
-  starting_patterns.map(pattern => Study(trial, pattern.painting(), BagRule {}))
-}
-
-test "the starting plans take the times that the owner gives, with families and without" {
-  set_time_limit(2m)
-  expect starting_studies(Trial { flights: 500 }).map(it => clock.time(it.typical_ticks()))
-    == ["26:21", "16:13", "16:45", "19:27"]
-
-  alone = starting_studies(Trial { crowd: Crowd { in_families: 0 }, flights: 100 })
-  expect alone.map(it => "{clock.time(it.typical_ticks())} {clock.time(it.slow_ticks())}")
-    == ["26:19 28:32", "15:03 16:29", "14:55 15:56", "18:41 20:42"]
-}
-
-// The times above would be the same if these flights were mirrored, but the map wouldn't.
+// A pattern's times would be the same if these flights were mirrored, but its map wouldn't.
 test "flights with no families aren't mirrored" {
   study = Study(Trial { crowd: Crowd { in_families: 0 } }, Pattern.pyramid.painting(), BagRule {})
   expect study.costs[..6].map(it => it.people) == [1103, 998, 675, 612, 1043, 1064]

@@ -7,7 +7,8 @@ fn fly_with_no_rule(passengers: [Passenger], painting: Painting) -> Outcome {
   fly(passengers, painting, false, BagRule {}, 5)
 }
 
-// What each seat cost on each of a trial's flights.
+// What each seat cost on each of a trial's flights. It's for sides.tests, and isn't in testing/
+// because `fly` is private.
 pub fn costs_by_flight(
   trial: Trial,
   painting: Painting,

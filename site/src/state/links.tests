@@ -1,6 +1,7 @@
 import test_tabs { BrowserTab, css, open_blank_tab, open_tab }
 import ../testing/page {
-  copy_link_in, groups_shown, plan_names, rule_shown, set_limit, toggle_mark,
+  copy_link_in, groups_shown, plan_names, plans_by_row, rule_shown, set_limit, times_and_bags,
+  times_and_bags_of, toggle_mark,
 }
 
 with test_tabs
@@ -76,6 +77,22 @@ test "a link opens a plan that's already here only if its rule matches too" {
   expect plan_names(tab).size == 7 and rule_shown(tab) == ("", [])
 }
 
+test "a link with a bag rule adds its plan to another browser once, beside the one with no rule" {
+  set_time_limit(2m)
+  mine = open_tab("/")
+  set_limit(mine, "90")
+  toggle_mark(mine, 1)
+  link = copy_link_in(mine)
+  mine.close()
+
+  theirs = open_tab(link, browser: "friend")
+  expect plan_names(theirs).size == 5 and rule_shown(theirs) == ("90", [1])
+  expect times_and_bags(theirs) == "23:39 24:52 31.3 0.0"
+    and times_and_bags_of(theirs, "Back to front") == "26:12 28:24 0.0 2.7"
+  theirs.visit(link)
+  expect plan_names(theirs).size == 5
+}
+
 test "a link with a bad rule adds nothing, and says so" {
   rule =
     each("limit=121", "limit=-1", "limit=7.5", "limit=", "check=0", "check=17", "check=x", "check=")
@@ -110,6 +127,21 @@ test "a link opens a plan that's already here only if it lines up the same way t
   expect plan_names(tab).size == 5 and not tab.is_checked("Line up by row")
   tab.visit(link.replace("&limit=9", ""))
   expect plan_names(tab).size == 6 and tab.is_checked("Line up by row")
+}
+
+test "a link that goes by row adds its plan to another browser once, beside the one that doesn't" {
+  set_time_limit(2m)
+  mine = open_tab("/")
+  mine.click("Open Outside in")
+  mine.click("Line up by row")
+  link = copy_link_in(mine)
+  mine.close()
+
+  theirs = open_tab(link, browser: "friend")
+  expect plan_names(theirs).size == 5 and plans_by_row(theirs) == ["Outside in 2"]
+  theirs.click("Open Outside in")
+  theirs.visit(link)
+  expect plan_names(theirs).size == 5 and theirs.value("Plan name") == "Outside in 2"
 }
 
 test "a link with a bad order adds nothing, and says so" {

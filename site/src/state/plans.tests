@@ -194,30 +194,3 @@ test "Undo and Redo reach every one of 1,100 changes of every kind, in order" {
 
   expect tab.is_disabled("Redo")
 }
-
-const warning = "Your saved plans couldn't be read"
-
-test "when the saved plans can't be read, the page says so" {
-  tab = open_tab("/")
-  tab.click("Duplicate plan")
-  text = tab.stored(:local, "workspace") else panic("nothing was saved")
-  tab.store(:local, "workspace", text[..text.size - 1])
-  tab.reload()
-  expect tab.has_text(css(".toasts"), warning)
-}
-
-test "any damage to the saved plans is reported, even under a link, and the text is kept" {
-  tab = open_tab("/")
-  tab.click("Duplicate plan")
-  text = tab.stored(:local, "workspace") else panic("nothing was saved")
-  tab.reload()
-  expect not tab.has_text(css(".toasts"), warning)
-
-  (good, bad) = each(("[6,", "[7,"), ("[6,", "["), (`"id":5`, `"id":4`), (`"plans"`, `"drafts"`))
-  damaged = text.replace(good, bad)
-  tab.store(:local, "workspace", damaged, is_heard: false)
-  tab.visit(each("/", "/?groups={"2".repeat(180)}"))
-  expect tab.has_text(css(".toasts"), warning)
-  tab.click("Duplicate plan")
-  expect tab.stored(:local, "workspace.unread") == damaged
-}

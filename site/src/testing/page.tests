@@ -50,6 +50,17 @@ pub fn rule_shown(tab: BrowserTab) -> (Text, List<Int>) {
   (tab.value("Bag limit"), marked)
 }
 
+// The names of the plans that line up by row. It opens each plan in turn.
+pub fn plans_by_row(tab: BrowserTab) -> List<Text> {
+  var names = List<Text>()
+  for name in plan_names(tab) {
+    tab.click("Open {name}")
+    if tab.is_checked("Line up by row") { names.push(name) }
+  }
+
+  names
+}
+
 pub fn figures(tab: BrowserTab) -> List<Text> { tab.texts(css(".figures dd")) }
 
 // A plan's typical time, slow time, bags checked and bags with no bin, from its row in the table.

@@ -1,7 +1,10 @@
 import json
 import test_tabs { BrowserTab, css, open_tab }
 import ../rules/workspace { Workspace }
-import ../testing/page { add_plan, rule_shown, set_limit, toggle_mark }
+import ../testing/page {
+  add_plan, badges, go_to_first_flight, rule_shown, set_limit, skip_to_end, times_and_bags,
+  times_and_bags_of, toggle_mark, watch_alone,
+}
 
 with test_tabs
 
@@ -129,4 +132,53 @@ test "a tab that was asleep keeps the part of the rule that another tab set" {
   tab.show()
   toggle_mark(tab, 3)
   expect rule_shown(tab) == ("50", [3])
+}
+
+// The figures from here on are for the page's usual 100 flights.
+
+test "a limit and the tagging time change just the plan that has the limit" {
+  set_time_limit(2m)
+  tab = open_tab("/")
+  tab.click("Open Outside in")
+  set_limit(tab, "0")
+  expect times_and_bags(tab) == "19:13 19:45 121.2 0.0"
+  set_limit(tab, "100")
+  expect times_and_bags(tab) == "15:16 16:23 21.2 0.0"
+    and times_and_bags_of(tab, "Back to front") == "26:12 28:24 0.0 2.7"
+  tab.type("Tagging a bag", "10")
+  expect times_and_bags(tab) == "16:51 18:17 21.2 0.0"
+    and times_and_bags_of(tab, "Back to front") == "26:12 28:24 0.0 2.7"
+}
+
+test "on a full flight, a limit of 120 finds every bag a bin, and marking the last group doesn't" {
+  set_time_limit(2m)
+  tab = open_tab("/")
+  tab.type("Seats sold", "100")
+  tab.type("Bring a bag", "85")
+  expect times_and_bags(tab) == "36:58 39:44 0.0 33.5"
+  set_limit(tab, "120")
+  expect times_and_bags(tab) == "30:26 32:51 33.5 0.0"
+  set_limit(tab, "")
+  toggle_mark(tab, 6)
+  expect times_and_bags(tab) == "31:32 33:56 25.5 8.1"
+}
+
+test "a limit and a mark together give the same flight in the download and the replay" {
+  set_time_limit(3m)
+  tab = open_tab("/")
+  set_limit(tab, "90")
+  toggle_mark(tab, 1)
+  expect times_and_bags(tab) == "23:39 24:52 31.3 0.0"
+
+  tab.click("Download CSV")
+  cells = tab.downloads()[0].text().lines()[1].split(',').list()
+  expect [0, 1, 5, 6].map(at => cells[at]) == ["1", "1422", "36", "0"]
+  expect [2, 7, 8].map(at => cells[at]) == ["902", "0", "6"]
+
+  watch_alone(tab)
+  go_to_first_flight(tab)
+  skip_to_end(tab)
+  expect badges(tab) == ["Done in 23:42"]
+  expect tab.texts(css(".lane .checked")) == ["36 bags checked"]
+  expect tab.count(css(".bin .bag")) == 90
 }

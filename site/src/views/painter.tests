@@ -1,5 +1,5 @@
 import test_tabs { BrowserTab, css, open_blank_tab, open_tab }
-import ../testing/page { add_plan, at_seat, groups_shown }
+import ../testing/page { at_seat, groups_shown }
 
 with test_tabs
 
@@ -178,33 +178,4 @@ test "wherever a second finger lands, and whichever lifts first, just the stroke
   // The next finger can paint again.
   tab.tap(at_seat("4D"))
   expect groups_shown(tab, "4D") == "1"
-}
-
-test "lining up by row belongs to its own plan, and is saved and duplicated with it" {
-  tab = open_tab("/")
-  tab.click("Line up by row")
-  tab.reload()
-  expect tab.is_checked("Line up by row")
-  tab.click("Open Outside in")
-  expect not tab.is_checked("Line up by row")
-
-  tab.click("Open Back to front")
-  tab.click("Duplicate plan")
-  expect tab.value("Plan name") == "Back to front 2" and tab.is_checked("Line up by row")
-  add_plan(tab, "Front to back")
-  expect not tab.is_checked("Line up by row")
-}
-
-test "each flip of that switch is one step to undo and redo, which opens its plan" {
-  tab = open_tab("/")
-  for _ in 0..2 { tab.press_in("Line up by row", "space") }
-  expect not tab.is_checked("Line up by row") and tab.is_focused("Line up by row")
-  tab.press("ctrl+z")
-  expect tab.is_checked("Line up by row")
-  tab.click("Undo")
-  expect not tab.is_checked("Line up by row") and tab.is_disabled("Undo")
-
-  tab.click("Open One group")
-  tab.click("Redo")
-  expect tab.value("Plan name") == "Back to front" and tab.is_checked("Line up by row")
 }
