@@ -150,7 +150,7 @@ test "any flight boards tick for tick as the model does" (
   expect_to_match_the_model(line_for(crowd, flight, pattern))
 }
 
-test "so does any flight on which bags have been checked, lined up by row or not" (
+test "a flight with checked bags boards tick for tick as the model does, lined up by row or not" (
   crowd: Crowd,
   flight: u8,
   pattern: Pattern,

@@ -91,13 +91,17 @@ fn expect_bags_where_the_model_has_them(crowd: Crowd, pattern: Pattern, rule: Ba
   }
 }
 
-test "with more bags than fit, a replay has each where the model does, at every tick" {
+test "with more bags than fit, a replay has each bag where the model does, at every tick" {
   set_time_limit(2m)
   crowd = Crowd { seats_sold: 100, with_bags: 90 }
   expect_bags_where_the_model_has_them(crowd, each(Pattern.all), BagRule {})
 }
 
-test "so does a replay of any flight" (crowd: Crowd, pattern: Pattern, rule: BagRule) {
+test "a replay of any flight has each bag where the model does, at every tick" (
+  crowd: Crowd,
+  pattern: Pattern,
+  rule: BagRule,
+) {
   set_time_limit(2m)
   expect_bags_where_the_model_has_them(crowd, pattern, rule)
 }

@@ -36,7 +36,7 @@ test "a damaged link adds nothing, and says so" {
   }
 }
 
-test "with no room for a linked plan, it waits for a reload" {
+test "a linked plan that there's no room for waits for a reload" {
   tab = open_tab("/")
   for _ in 0..4 { tab.click("Duplicate plan") }
   tab.visit(link_to("Late", "6".repeat(180)))

@@ -10,7 +10,7 @@ with test_tabs
 
 const refusal = "Enter a whole number from 0 to 120, or leave it empty for no limit."
 
-test "a rule belongs to its own plan, and is saved and duplicated with it" {
+test "a bag rule belongs to its own plan, and is saved and duplicated with it" {
   tab = open_tab("/")
   expect rule_shown(tab) == ("", [])
   set_limit(tab, "90")
@@ -24,7 +24,7 @@ test "a rule belongs to its own plan, and is saved and duplicated with it" {
   expect rule_shown(tab) == ("", [])
 }
 
-test "a new plan has no rule, whatever the open one has" {
+test "a new plan has no bag rule, whatever the open one has" {
   tab = open_tab("/")
   set_limit(tab, "90")
   toggle_mark(tab, 2)
@@ -40,7 +40,7 @@ test "a mark shows on the group where it's picked for painting" {
   expect tab.attribute("Group 4", "data-tip") == "Group 4 has 30 seats, and checks its bags"
 }
 
-test "anything but a whole number from 0 to 120 is refused, and the old limit stays" {
+test "a bag limit that isn't a whole number from 0 to 120 is refused, and the old one stays" {
   tab = open_tab("/")
   set_limit(tab, "100")
   expect not tab.has_text(css(".toasts"), refusal)
@@ -50,7 +50,7 @@ test "anything but a whole number from 0 to 120 is refused, and the old limit st
   expect tab.value("Bag limit") == "" and tab.is_disabled("Undo")
 }
 
-test "the field shows the limit that was kept, and keeps the focus" {
+test "the bag limit's field shows the limit that was kept, and keeps the focus" {
   tab = open_tab("/")
   for (entry, kept) in [("0", "0"), ("120", "120"), (" 07 ", "7"), ("7", "7"), (" ", "")] {
     set_limit(tab, entry)
@@ -60,7 +60,7 @@ test "the field shows the limit that was kept, and keeps the focus" {
   expect not tab.has_text(css(".toasts"), refusal)
 }
 
-test "emptying the field removes the limit, and Undo brings it back" {
+test "emptying the bag limit's field removes the limit, and Undo brings it back" {
   tab = open_tab("/")
   set_limit(tab, "100")
   tab.type("Bag limit", "")
@@ -72,7 +72,7 @@ test "emptying the field removes the limit, and Undo brings it back" {
   expect tab.value("Bag limit") == ""
 }
 
-test "each change to a rule is one step to undo and redo, which opens its plan" {
+test "each change to a bag rule is one step to undo and redo, which opens its plan" {
   tab = open_tab("/")
   set_limit(tab, "100")
   toggle_mark(tab, 2)

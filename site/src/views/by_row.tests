@@ -21,7 +21,7 @@ test "lining up by row belongs to its own plan, and is saved and duplicated with
   expect not tab.is_checked("Line up by row")
 }
 
-test "each flip of that switch is one step to undo and redo, which opens its plan" {
+test "turning lining up by row on or off is one step to undo and redo, which opens its plan" {
   tab = open_tab("/")
   for _ in 0..2 { tab.press_in("Line up by row", "space") }
   expect not tab.is_checked("Line up by row") and tab.is_focused("Line up by row")
@@ -57,7 +57,7 @@ fn downloaded(tab: BrowserTab, column: Int) -> List<Text> {
   tab.downloads()[0].text().lines()[1..].map(line => "{line.split(',').list()[column]}")
 }
 
-test "the switch speeds up alternate rows, in the download and the replay too, until it's undone" {
+test "lining up by row speeds up alternate rows, in the download and the replay too, until Undo" {
   set_time_limit(3m)
   tab = with_alternate_rows()
   expect times(tab) == "14:47 16:11"
@@ -77,7 +77,7 @@ test "the switch speeds up alternate rows, in the download and the replay too, u
   expect not tab.is_checked("Line up by row") and times(tab) == "14:47 16:11"
 }
 
-test "it slows outside in, and makes back to front the same as one group" {
+test "lining up by row slows outside in, and makes back to front the same as one group" {
   set_time_limit(3m)
   tab = with_no_families()
   tab.click("Open Outside in")
@@ -95,7 +95,7 @@ test "it slows outside in, and makes back to front the same as one group" {
   expect downloaded(tab, 1).size == 100 and downloaded(tab, 1) == downloaded(tab, 4)
 }
 
-test "it works together with a bag limit" {
+test "alternate rows, lined up by row and under a bag limit, gives its known figures" {
   set_time_limit(2m)
   tab = with_alternate_rows()
   tab.click("Line up by row")

@@ -104,7 +104,7 @@ test "the clock runs at the chosen speed, and stops for Pause" {
   expect clock_shown(tab) == "2:00"
 }
 
-test "it stops when the last passenger sits, and can be replayed" {
+test "a replay stops when the last passenger sits, and can be played again" {
   tab = watching()
   last = (tab.attribute("Time", "max") else "").to_int() else panic("the slider has no end")
   tab.type("Time", "{last - 5}")
