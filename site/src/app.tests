@@ -1,5 +1,8 @@
 import test_tabs { BrowserTab, becomes_true, css, open_tab, wait }
-import ./testing/page { badges, figures, groups_shown, open_with_results }
+import ./testing/page {
+  badges, copy_link_in, figures, groups_shown, open_with_results, plan_names, set_limit,
+  skip_to_end, times_and_bags, toggle_mark,
+}
 
 with test_tabs
 
@@ -141,4 +144,40 @@ test "everything that has a tooltip can take the keyboard's focus" {
   tab.click(each("Paint the groups", "Watch it board"))
   expect tab.count(css("[data-tip]")) > 0
   expect tab.texts(css("[data-tip]:not(button, input, [tabindex='0'], .seat[tabindex])")) == []
+}
+
+test "a copy that goes by row and checks bags is timed, shared and raced against its original" {
+  set_time_limit(3m)
+  tab = open_tab("/")
+  tab.click("Open Reverse pyramid")
+  tab.click("Duplicate plan")
+  tab.click("Line up by row")
+  set_limit(tab, "100")
+  toggle_mark(tab, 5)
+  expect times_and_bags(tab) == "19:50 21:00 21.3 0.0"
+
+  query = "?name=Reverse%20pyramid%202&order=row&limit=100&check=5&groups=345543"
+  expect copy_link_in(tab).starts_with("/{query}")
+  expect tab.has_text(css(".toasts"), "Copied a link to “Reverse pyramid 2”.")
+
+  tab.set_frame_rate(1)
+  tab.click("Watch it board")
+  tab.type(css(".rival select"), "Reverse pyramid")
+  expect tab.is_visible("Flight 61 of 100")
+  skip_to_end(tab)
+  expect badges(tab) == ["Done in 19:50", "Done in 15:35"]
+  expect tab.texts(css(".lane .checked")) == ["21 bags checked", "0 bags checked"]
+}
+
+test "the only plan has no rival, in its figures or in its replay" {
+  set_time_limit(2m)
+  tab = open_tab("/")
+  for _ in 0..3 { tab.click("Delete plan") }
+  wait(1s)
+  expect plan_names(tab) == ["One group"]
+  expect figures(tab) == ["19:01", "20:52", "0", "0.0", "2.7"]
+
+  tab.set_frame_rate(1)
+  tab.click("Watch it board")
+  expect tab.count(css(".aircraft")) == 1 and tab.texts(css(".rival option")) == ["No other plan"]
 }

@@ -27,6 +27,18 @@ test "a link to a painting that's already here just opens it" {
   expect plan_names(tab).size == 4 and tab.value("Plan name") == "One group"
 }
 
+test "a linked plan gets a name that fits, and keeps it when another link names it otherwise" {
+  tab = open_tab("/?groups={"2".repeat(180)}")
+  tab.visit(link_to("%20", "3".repeat(180)))
+  tab.visit(link_to("abcde".repeat(9), "4".repeat(180)))
+  added: List<Text> = ["Shared plan", "Untitled", "abcde".repeat(8)]
+  expect plan_names(tab)[4..] == added
+
+  tab.visit(link_to("Other", "2".repeat(180)))
+  expect plan_names(tab)[4..] == added and tab.value("Plan name") == "Shared plan"
+  expect tab.has_text(css(".toasts"), "You already have that plan, as “Shared plan”.")
+}
+
 test "a damaged link adds nothing, and says so" {
   tab = open_tab("/")
   for ending in ["", "22", "7", "x"] {

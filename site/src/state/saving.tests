@@ -3,7 +3,8 @@ import json
 import test_tabs { BrowserTab, css, open_tab }
 import ../rules/patterns { Pattern }
 import ../testing/page {
-  groups_shown, plan_names, plans_by_row, rule_shown, times_and_bags, times_and_bags_of,
+  groups_shown, plan_names, plans_by_row, rule_shown, set_limit, times_and_bags, times_and_bags_of,
+  toggle_mark,
 }
 
 with test_tabs
@@ -49,6 +50,19 @@ test "the starting plans, and plans saved with parts missing, check no bags and 
   expect times_and_bags(tab) == "26:12 28:24 0.0 2.7"
   expect times_and_bags_of(tab, "Outside in") == "16:12 17:36 0.0 2.7"
   expect rule_shown(tab) == ("", []) and plans_by_row(tab) == []
+}
+
+test "a plan is saved with its painting, bag rule and order beside its name" {
+  tab = open_tab("/")
+  for _ in 0..3 { tab.click("Delete plan") }
+  tab.click("Line up by row")
+  set_limit(tab, "90")
+  toggle_mark(tab, 2)
+
+  painting = "\"painting\":\{\"groups\":[1{",1".repeat(179)}]}"
+  rule = `"bag_rule":{"limit":90,"marks":[false,true,false,false,false,false]}`
+  plan = "\{\"id\":4,\"name\":\"One group\",{painting},{rule},\"is_by_row\":true}"
+  expect tab.stored(:local, "workspace") == "\{\"plans\":[{plan}],\"open_at\":0}"
 }
 
 test "settings that were saved with no time for tagging are kept, and get 5 seconds" {

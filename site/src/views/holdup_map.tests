@@ -4,7 +4,7 @@ import ../rules/load { Crowd }
 import ../rules/patterns { Pattern }
 import ../rules/study { Study, Trial }
 import ../testing/flights { seat, study_of }
-import ../testing/page { figures, open_with_results }
+import ../testing/page { at_seat, figures, open_with_results }
 
 with test_tabs
 
@@ -122,4 +122,18 @@ test "the keyboard can read any seat's tooltip" {
   // The whole cabin is one stop for Tab.
   tab.press("tab")
   expect tab.is_focused("Download CSV")
+}
+
+test "calling one side of the aisle after the other gives its known figures and worst seats" {
+  set_time_limit(2m)
+  (first, last, expected) =
+    each(("1D", "30F", "19:02 20:44 8 6A 7A 4A"), ("1A", "30C", "19:23 20:41 9 8E 3F 7A"))
+
+  tab = open_tab("/")
+  tab.click("Open One group")
+  tab.click("Group 2")
+  tab.drag(at_seat(first), at_seat(last))
+  wait(1s)
+  times_and_early_boarders = [0, 1, 3].map(at => figures(tab)[at])
+  expect (times_and_early_boarders + tab.texts(css(".worst b"))).join(" ") == expected
 }

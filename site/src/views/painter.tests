@@ -51,6 +51,18 @@ test "the brush paints just what it passes, on both sides if it's mirrored" {
   expect groups_shown(tab, "10A 11B 12C 10F 11E 12D 10C 12A") == "44444411"
 }
 
+test "keys choose the group and the tool, and turn Mirror on and off" {
+  tab = open_tab("/")
+  tab.click("Open One group")
+  for key in ["2", "b", "m"] { tab.press(key) }
+  tab.drag(at_seat("10A"), at_seat("12C"))
+  expect tab.texts(css(".swatch small"))[..3] == ["172", "8", "0"]
+
+  for key in ["3", "r", "m"] { tab.press(key) }
+  tab.drag(at_seat("20A"), at_seat("22C"))
+  expect tab.texts(css(".swatch small"))[..3] == ["163", "8", "9"]
+}
+
 test "Escape abandons a stroke" {
   tab = blank_plan()
   begin_drag(tab, "3A", "5A")

@@ -116,6 +116,25 @@ test "a replay stops when the last passenger sits, and can be played again" {
   expect badges(tab) == ["Calling group 1", "Calling group 1"]
 }
 
+test "a replay calls the last group until the gate closes, and then says when it was done" {
+  set_time_limit(2m)
+  tab = open_tab("/")
+  wait(1s)
+  watch_alone(tab)
+  expect tab.is_visible("Flight 56 of 100")
+
+  for (tick, time, badge, seated) in [
+    (2834, "23:37", "Calling group 6", 147), (2836, "23:38", "Gate closed", 148),
+  ] {
+    tab.type("Time", "{tick}")
+    expect clock_shown(tab) == time and badges(tab) == [badge]
+    expect tab.texts(css(".seated")) == ["{seated} of 162 seated"]
+  }
+
+  skip_to_end(tab)
+  expect badges(tab) == ["Done in 26:12"]
+}
+
 fn position(tab: BrowserTab, name: Str) -> Text? {
   tab.attribute(css(".lane:first-child [data-seat='{name}']"), "style")
 }
