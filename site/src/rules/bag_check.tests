@@ -52,7 +52,7 @@ test "a limit counts bags and not people, and may be met exactly" {
 test "a family's bags go by the group that it boards with" {
   painting = Painting.by(it => if it == seat("5A") { 2 } else { 5 })
   family = ["5A", "5B"].map(name => Passenger { seat: seat(name), party: 0, pace: 2, bag: 10 })
-  line = gate.line_up(family, painting)
+  line = gate.line_up(family, painting, is_by_row: false)
   expect letters(check_bags(line, rule_of(marked: [5]), 5)) == "bb"
   expect letters(check_bags(line, rule_of(marked: [2]), 5)) == "cc"
 }
@@ -65,14 +65,14 @@ test "a marked group's bags don't count toward the limit" {
     bag: 10,
   })
 
-  line = gate.line_up(people, Pattern.outside_in.painting())
+  line = gate.line_up(people, Pattern.outside_in.painting(), is_by_row: false)
   expect letters(check_bags(line, rule_of(limit: 1, marked: [1]), 5)) == "cbc"
 }
 
 test "a limit takes the line in its order by row, if it has one" {
   people = arriving("3A 17C 30F 17A 9D").map(it => Passenger { ..it, bag: 10 })
   for (is_by_row, keepers) in [(false, "3A 17C"), (true, "30F 17C")] {
-    line = gate.line_up(people, Pattern.one_group.painting(), is_by_row: is_by_row)
+    line = gate.line_up(people, Pattern.one_group.painting(), is_by_row)
     kept = check_bags(line, rule_of(limit: 2), 5).filter(it => it.passenger.bag is not none)
     expect kept.map(it => seat_name(it.passenger.seat)).join(" ") == keepers
   }
@@ -86,7 +86,7 @@ test "on any flight, the bags that are checked are those that the plain model ch
   tagging: TaggingSeconds,
   is_by_row: Bool,
 ) {
-  line = gate.line_up(load.passengers(crowd, flight), pattern.painting(), is_by_row: is_by_row)
+  line = gate.line_up(load.passengers(crowd, flight), pattern.painting(), is_by_row)
   expect check_bags(line, rule, tagging).map(it => it.passenger)
     == plain_check(line.map(it => it.passenger), pattern.painting(), rule, tagging)
 }

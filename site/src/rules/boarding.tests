@@ -4,6 +4,7 @@ import ../testing/plain_gate { plain_line }
 import ./bag_rule { BagRule }
 import ./load { Crowd, TaggingSeconds }
 import ./patterns { Pattern }
+import ./strategy { Strategy }
 import ./study { Trial }
 
 // What one person does from the gate to their seat, as (task, cell), leaving out the walking.
@@ -159,6 +160,6 @@ test "a flight with checked bags boards tick for tick as the model does, lined u
   is_by_row: Bool,
 ) {
   set_time_limit(2m)
-  line = plain_line(Trial { crowd, tagging }, flight, pattern.painting(), rule, is_by_row)
-  expect_to_match_the_model(line)
+  strategy = Strategy { painting: pattern.painting(), bag_rule: rule, is_by_row }
+  expect_to_match_the_model(plain_line(Trial { crowd, tagging }, flight, strategy))
 }

@@ -1,4 +1,5 @@
 // The studies of several plans, side by side.
+import ./strategy { Strategy }
 import ./study { Study, Trial }
 import ./workspace { Plan }
 
@@ -14,42 +15,28 @@ pub fn Comparison.add(edit self, plan_id: Int, study: Study) {
   @studies[plan_id] = study
 }
 
-// A study that needn't be run again, since it's of just this trial, painting, bag rule and switch.
-pub fn Comparison.find(self, trial: Trial, plan: Plan) -> Study? {
-  claim if result is some(study) {
-    study.trial == trial
-      and study.painting == plan.painting
-      and study.bag_rule == plan.bag_rule
-      and study.is_by_row == plan.is_by_row
-  }
+// A study that needn't be run again, since it's of just this trial and strategy.
+pub fn Comparison.find(self, trial: Trial, strategy: Strategy) -> Study? {
+  claim if result is some(study) { study.trial == trial and study.strategy == strategy }
 
   for _, study in @studies {
-    if study.trial == trial and is_study_of(study, plan) { return study }
+    if study.trial == trial and study.strategy == strategy { return study }
   }
 
   none
 }
 
 pub fn Comparison.is_up_to_date(self, trial: Trial, plans: [Plan]) -> Bool {
-  // Figures pass as current just when every plan's are for its painting, its bag rule, its
-  // switch and the chosen settings.
+  // Figures pass as current just when every plan's are for its strategy and the chosen settings.
   claim result
     == (@trial == trial and every plan in plans {
       @studies.get(plan.id) is some(study)
         and study.trial == trial
-        and study.painting == plan.painting
-        and study.bag_rule == plan.bag_rule
-        and study.is_by_row == plan.is_by_row
+        and study.strategy == plan.strategy
     })
 
   @trial == trial
-    and plans.all(plan => @studies.get(plan.id) is some(study) and is_study_of(study, plan))
-}
-
-fn is_study_of(study: Study, plan: Plan) -> Bool {
-  study.painting == plan.painting
-    and study.bag_rule == plan.bag_rule
-    and study.is_by_row == plan.is_by_row
+    and plans.all(plan => @studies.get(plan.id) is some(study) and study.strategy == plan.strategy)
 }
 
 // The plan that has the shortest typical time, apart from this one, and that time.

@@ -8,11 +8,7 @@ import ./painting { Group, Painting, group_count }
 // A passenger in the line, with the group that they board in.
 pub data Called { passenger: Passenger, group: Group }
 
-pub fn line_up(
-  passengers: [Passenger],
-  painting: Painting,
-  is_by_row: Bool = false,
-) -> List<Called> {
+pub fn line_up(passengers: [Passenger], painting: Painting, is_by_row: Bool) -> List<Called> {
   // A plan changes the order of the line, but not who's in it, their bags or their speeds.
   claim is_permutation(result.map(it => it.passenger), passengers)
   claim if has_no_seat_twice(passengers) { has_no_seat_twice(result.map(it => it.passenger)) }
@@ -107,7 +103,7 @@ pub fn line_up(
 pub proof fn by_row_only_reorders(passengers: [Passenger], painting: Painting) {
   claim is_permutation(
     line_up(passengers, painting, is_by_row: true),
-    line_up(passengers, painting),
+    line_up(passengers, painting, is_by_row: false),
   )
 }
 

@@ -12,24 +12,24 @@ fn announced(line: [Called]) -> List<Text> {
 
 test "groups board in order, and within a group people keep the order they came in" {
   people = [in_party(0, "1C"), in_party(3, "2A"), in_party(1, "3B"), in_party(2, "4F")]
-  line = line_up(people, Pattern.outside_in.painting())
+  line = line_up(people, Pattern.outside_in.painting(), is_by_row: false)
   expect announced(line) == ["4F in 1", "2A in 1", "3B in 2", "1C in 3"]
 }
 
 test "a family boards together with its earliest group, window seat first" {
   family = [in_party(1, "5C"), in_party(1, "5B"), in_party(1, "5A")]
   strangers = [in_party(0, "9A"), in_party(2, "8A"), in_party(3, "7B")]
-  line = line_up(family[..] + strangers, Pattern.outside_in.painting())
+  line = line_up(family[..] + strangers, Pattern.outside_in.painting(), is_by_row: false)
   expect announced(line) == ["9A in 1", "5A in 1", "5B in 1", "5C in 1", "8A in 1", "7B in 2"]
 }
 
 test "an empty seat's color calls nobody early" {
-  line = line_up([in_party(0, "5C"), in_party(0, "5B")], Pattern.outside_in.painting())
+  line = line_up(arriving("5C+5B"), Pattern.outside_in.painting(), is_by_row: false)
   expect announced(line) == ["5B in 2", "5C in 2"]
 }
 
 test "an empty flight has an empty line" {
-  expect line_up([], Pattern.one_group.painting()).is_empty()
+  expect line_up([], Pattern.one_group.painting(), is_by_row: false).is_empty()
 }
 
 fn by_row(parties: Str, painting: Painting = Pattern.one_group.painting()) -> Text {
@@ -66,7 +66,8 @@ test "on any flight, the line by row is the plain model's, and no group's rows e
 ) {
   painting = Painting.by(it => groups[it % 7])
   people = load.passengers(crowd, flight)
-  (off, on) = (line_up(people, painting), line_up(people, painting, is_by_row: true))
+  (off, on) =
+    (line_up(people, painting, is_by_row: false), line_up(people, painting, is_by_row: true))
   expect on.map(it => it.passenger) == plain_by_row(off.map(it => it.passenger), painting)
   expect on.map(it => (it.group, -row_of(it.passenger.seat))).is_sorted()
   expect on.sorted_by(it => it.passenger.seat) == off.sorted_by(it => it.passenger.seat)
@@ -80,7 +81,11 @@ fn arrivals() -> List<Arrival> {
   var all = List<Arrival>()
   for flight in 1..=300 {
     var parties = List<Arrival>()
-    for called in line_up(load.passengers(Crowd {}, flight), Pattern.one_group.painting()) {
+    for called in line_up(
+      load.passengers(Crowd {}, flight),
+      Pattern.one_group.painting(),
+      is_by_row: false,
+    ) {
       if parties.last()?.leader.party == called.passenger.party {
         parties[parties.size - 1].size += 1
       } else {

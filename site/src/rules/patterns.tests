@@ -1,7 +1,7 @@
 import ../testing/flights { seat }
-import ./bag_rule { BagRule }
 import ./clock
 import ./load { Crowd }
+import ./strategy { Strategy }
 import ./study { Study, Trial }
 
 fn groups(pattern: Pattern, names: [Str]) -> List<Group> {
@@ -26,7 +26,7 @@ test "painting changes just the given seats" {
 const starting_patterns: List<Pattern> = [:back_to_front, :outside_in, :pyramid, :one_group]
 
 fn starting_studies(trial: Trial) -> List<Study> {
-  starting_patterns.map(pattern => Study(trial, pattern.painting(), BagRule {}))
+  starting_patterns.map(pattern => Study(trial, Strategy.only(pattern.painting())))
 }
 
 test "the starting plans take their known times, with families and without" {

@@ -51,16 +51,15 @@ spec fn holds_only_own_bags(frame: Frame, line: [Called]) -> Bool {
 pub fn Replay.new(study: Study, flight: Int) -> Replay {
   // It shows the line that the study boarded for that flight, and it boards that line and no other.
   spec booked = load.passengers(study.trial.crowd, flight)
-  spec called = gate.line_up(booked, study.painting, is_by_row: study.is_by_row)
-  claim result.line == check_bags(called, study.bag_rule, study.trial.tagging)
+  spec called = gate.line_up(booked, study.strategy.painting, study.strategy.is_by_row)
+  spec passed = check_bags(called, study.strategy.bag_rule, study.trial.tagging)
+  claim result.line == passed
   claim boarding.board.calls.size == 1
-  claim before boarding.board(boarded, _) {
-    boarded == check_bags(called, study.bag_rule, study.trial.tagging).map(it => it.passenger)
-  }
+  claim before boarding.board(boarded, _) { boarded == passed.map(it => it.passenger) }
 
   passengers = load.passengers(study.trial.crowd, flight)
-  line = gate.line_up(passengers, study.painting, is_by_row: study.is_by_row)
-  record(check_bags(line, study.bag_rule, study.trial.tagging))
+  line = gate.line_up(passengers, study.strategy.painting, study.strategy.is_by_row)
+  record(check_bags(line, study.strategy.bag_rule, study.trial.tagging))
 }
 
 fn record(line: [Called]) -> Replay {

@@ -5,11 +5,13 @@ import ./aisle { Place }
 import ./bag_rule { BagRule }
 import ./load { Crowd, Passenger, TaggingSeconds }
 import ./patterns { Pattern }
+import ./strategy { Strategy }
 import ./study { Trial }
 
 test "a replay takes just as long as the study's flight did" (pattern: Pattern, rule: BagRule) {
   set_time_limit(2m)
-  study = Study(Trial { flights: 3 }, pattern.painting(), rule)
+  strategy = Strategy { painting: pattern.painting(), bag_rule: rule, is_by_row: false }
+  study = Study(Trial { flights: 3 }, strategy)
   expect [1, 2, 3].map(flight => Replay(study, flight).last_tick()) == study.ticks
 }
 
@@ -30,9 +32,10 @@ test "at every tick, a replay shows the boarding that its study timed" (
 ) {
   set_time_limit(2m)
   trial = Trial { crowd, flights: 2, tagging }
-  study = Study(trial, pattern.painting(), rule, is_by_row: is_by_row)
+  strategy = Strategy { painting: pattern.painting(), bag_rule: rule, is_by_row }
+  study = Study(trial, strategy)
   replay = Replay(study, 2)
-  line = plain_line(trial, 2, pattern.painting(), rule, is_by_row)
+  line = plain_line(trial, 2, strategy)
   var tick = 0
   _ = boarding.board(line, now => {
     tick += 1
@@ -81,8 +84,9 @@ test "a replay stays at its end, with everyone seated" {
 
 fn expect_bags_where_the_model_has_them(crowd: Crowd, pattern: Pattern, rule: BagRule) {
   trial = Trial { crowd, flights: 1 }
-  replay = Replay(Study(trial, pattern.painting(), rule), 1)
-  var model = Cabin(plain_line(trial, 1, pattern.painting(), rule, is_by_row: false))
+  strategy = Strategy { painting: pattern.painting(), bag_rule: rule, is_by_row: false }
+  replay = Replay(Study(trial, strategy), 1)
+  var model = Cabin(plain_line(trial, 1, strategy))
   for tick in 0..=replay.last_tick() {
     scene = replay.scene_at(tick)
     expect scene.bags.map(count => Int(count)) == model.lifted

@@ -5,6 +5,7 @@ import ./holdups { Cost }
 import ./load { Crowd }
 import ./painting { Group, Painting }
 import ./patterns { Pattern }
+import ./strategy { Strategy }
 import ./study { Study, Trial, costs_by_flight }
 
 // How many people these seats hold up, on average.
@@ -17,7 +18,7 @@ test "outside in, mirror-image seats hold up as many people, to within one" {
   set_time_limit(2m)
   (in_families, is_by_row) = each((30, true), (100, false))
   trial = Trial { crowd: Crowd { in_families }, flights: 500 }
-  study = Study(trial, Pattern.outside_in.painting(), BagRule {}, is_by_row: is_by_row)
+  study = Study(trial, Strategy { ..Strategy.only(Pattern.outside_in.painting()), is_by_row })
 
   // These are F in rows 1, 3 and so on and A in rows 2, 4 and so on, and then the other windows.
   zig = held_up(study, seat => column_of(seat) == if row_of(seat) % 2 == 0 { 5 } else { 0 })
@@ -59,7 +60,8 @@ test "under any painting that's the same on both sides, the sides differ only by
 ) {
   set_time_limit(3m)
   painting = Painting.by(seat => groups[(3 * row_of(seat) + depth(seat)) % 7])
-  flights = costs_by_flight(Trial { crowd, flights: 200 }, painting, rule, is_by_row)
+  strategy = Strategy { painting, bag_rule: rule, is_by_row }
+  flights = costs_by_flight(Trial { crowd, flights: 200 }, strategy)
   sets = sets_of_seats()
   expect sets.filter(seats => not is_level(flights, seats, cost => cost.people)) == []
   for cause in 0..4 {
@@ -69,6 +71,7 @@ test "under any painting that's the same on both sides, the sides differ only by
 
 // A pattern's times would be the same if these flights were mirrored, but its map wouldn't.
 test "flights with no families aren't mirrored" {
-  study = Study(Trial { crowd: Crowd { in_families: 0 } }, Pattern.pyramid.painting(), BagRule {})
+  study =
+    Study(Trial { crowd: Crowd { in_families: 0 } }, Strategy.only(Pattern.pyramid.painting()))
   expect study.costs[..6].map(it => it.people) == [1103, 998, 675, 612, 1043, 1064]
 }

@@ -1,13 +1,12 @@
 // Boards many flights under one plan, and sums up how they went.
 import json { Json }
 import ./bag_check { check_bags }
-import ./bag_rule { BagRule }
 import ./boarding
 import ./cabin { seat_count }
 import ./gate
 import ./holdups { Cause, Cost, Ledger }
 import ./load { Crowd, Passenger, TaggingSeconds, has_no_seat_twice, ticks_per_minute }
-import ./painting { Painting }
+import ./strategy { Strategy }
 
 pub type FlightCount = Int where 1 <= it <= 500
 
@@ -20,9 +19,7 @@ pub data BagTally { in_bins: Int, checked: Int, with_no_bin: Int }
 
 pub type Study {
   pub readonly trial: Trial,
-  pub readonly painting: Painting,
-  pub readonly bag_rule: BagRule,
-  pub readonly is_by_row: Bool,
+  pub readonly strategy: Strategy,
   // How long each flight took to board.
   pub readonly ticks: List<Int>,
   pub readonly bags: List<BagTally>,
@@ -35,54 +32,42 @@ pub type Study {
   claim @ticks.size == @trial.flights
   claim every i, ticks in @ticks {
     passengers = load.passengers(@trial.crowd, i + 1)
-    ticks == fly(passengers, @painting, @is_by_row, @bag_rule, @trial.tagging).ticks
+    ticks == fly(passengers, @strategy, @trial.tagging).ticks
   }
 
   // So is each tally of bags.
   claim @bags.size == @trial.flights
   claim every i, bags in @bags {
     passengers = load.passengers(@trial.crowd, i + 1)
-    bags == fly(passengers, @painting, @is_by_row, @bag_rule, @trial.tagging).bags
+    bags == fly(passengers, @strategy, @trial.tagging).bags
   }
 
-pub fn Study.new(
-  trial: Trial,
-  painting: Painting,
-  rule: BagRule,
-  is_by_row: Bool = false,
-) -> Study {
-  claim result.trial == trial and result.painting == painting and result.bag_rule == rule
-  claim result.is_by_row == is_by_row
+pub fn Study.new(trial: Trial, strategy: Strategy) -> Study {
+  claim result.trial == trial and result.strategy == strategy
 
   var ticks = List<Int>(), bags = List<BagTally>()
   var costs = List.filled(seat_count, Cost {}), early_boarders = 0
   for i in 0..trial.flights {
-    outcome = fly(load.passengers(trial.crowd, i + 1), painting, is_by_row, rule, trial.tagging)
+    outcome = fly(load.passengers(trial.crowd, i + 1), strategy, trial.tagging)
     ticks.push(outcome.ticks)
     bags.push(outcome.bags)
     for seat, cost in outcome.costs { costs[seat].add(cost) }
     early_boarders += outcome.early_boarders
   }
 
-  Study { trial, painting, bag_rule: rule, is_by_row, ticks, bags, costs, early_boarders }
+  Study { trial, strategy, ticks, bags, costs, early_boarders }
 }
 
 data Outcome { ticks: Int, bags: BagTally, costs: List<Cost>, early_boarders: Int }
 
-fn fly(
-  passengers: [Passenger],
-  painting: Painting,
-  is_by_row: Bool,
-  rule: BagRule,
-  tagging: TaggingSeconds,
-) -> Outcome {
+fn fly(passengers: [Passenger], strategy: Strategy, tagging: TaggingSeconds) -> Outcome {
   proved require has_no_seat_twice(passengers) and passengers.all(it => it.tagging is none)
 
   // Those who are boarded are just those who were lined up, in that order.
-  spec in_order = gate.line_up(passengers, painting, is_by_row: is_by_row)
+  spec in_order = gate.line_up(passengers, strategy.painting, strategy.is_by_row)
   claim boarding.board.calls.size == 1
   claim before boarding.board(boarded, _) {
-    boarded == check_bags(in_order, rule, tagging).map(it => it.passenger)
+    boarded == check_bags(in_order, strategy.bag_rule, tagging).map(it => it.passenger)
   }
 
   // Every bag that's brought ends in just one place, and has no bin only if all 120 spaces are
@@ -93,12 +78,12 @@ fn fly(
     and if result.bags.with_no_bin > 0 { result.bags.in_bins == 120 }
 
   // Under a limit, no more bags than that board, and none is left without a bin.
-  claim if rule.limit is some(limit) {
+  claim if strategy.bag_rule.limit is some(limit) {
     result.bags.in_bins <= limit and result.bags.with_no_bin == 0
   }
 
-  lined_up = gate.line_up(passengers, painting, is_by_row: is_by_row)
-  called = check_bags(lined_up, rule, tagging)
+  lined_up = gate.line_up(passengers, strategy.painting, strategy.is_by_row)
+  called = check_bags(lined_up, strategy.bag_rule, tagging)
   line = called.map(it => it.passenger)
   prove load.bag_count(lined_up.map(it => it.passenger)) == load.bag_count(passengers)
 
@@ -114,7 +99,7 @@ fn fly(
     with_no_bin: ended.bags_with_no_bin,
   }
 
-  early_boarders = called.count(it => it.group < painting.group_of(it.passenger.seat))
+  early_boarders = called.count(it => it.group < strategy.painting.group_of(it.passenger.seat))
   Outcome { ticks, bags, costs: ledger.by_seat, early_boarders }
 }
 

@@ -1,22 +1,19 @@
 import ../testing/flights { line_for, study_of, ticks_to_board, traveler }
 import ../testing/plain_blame { plain_costs }
 import ../testing/plain_gate { plain_line }
+import ./bag_rule { BagRule }
+import ./painting { Painting }
 import ./patterns { Pattern }
 
 fn fly_with_no_rule(passengers: [Passenger], painting: Painting) -> Outcome {
-  fly(passengers, painting, false, BagRule {}, 5)
+  fly(passengers, Strategy.only(painting), 5)
 }
 
 // What each seat cost on each of a trial's flights. It's for sides.tests, and isn't in testing/
 // because `fly` is private.
-pub fn costs_by_flight(
-  trial: Trial,
-  painting: Painting,
-  rule: BagRule,
-  is_by_row: Bool,
-) -> List<List<Cost>> {
+pub fn costs_by_flight(trial: Trial, strategy: Strategy) -> List<List<Cost>> {
   List.filled_by(trial.flights, i => {
-    fly(load.passengers(trial.crowd, i + 1), painting, is_by_row, rule, trial.tagging).costs
+    fly(load.passengers(trial.crowd, i + 1), strategy, trial.tagging).costs
   })
 }
 
@@ -68,7 +65,7 @@ test "only those whom a family pulls ahead count as boarding early" {
 
 test "a study's costs are the sum of its flights' costs" {
   painting = Pattern.back_to_front.painting()
-  study = Study(Trial { flights: 2 }, painting, BagRule {})
+  study = Study(Trial { flights: 2 }, Strategy.only(painting))
   first = fly_with_no_rule(load.passengers(Crowd {}, 1), painting)
   second = fly_with_no_rule(load.passengers(Crowd {}, 2), painting)
   expect study.ticks == [first.ticks, second.ticks]
@@ -81,7 +78,7 @@ test "a study's costs are the sum of its flights' costs" {
 
 test "a study charges each seat, cause by cause, what the plain model does for its flights" {
   crowd = Crowd { seats_sold: 95, with_bags: 85, in_families: 50 }
-  study = Study(Trial { crowd, flights: 3 }, Pattern.pyramid.painting(), BagRule {})
+  study = Study(Trial { crowd, flights: 3 }, Strategy.only(Pattern.pyramid.painting()))
   flights = [1, 2, 3].map(flight => plain_costs(line_for(crowd, flight, :pyramid)))
   for seat, cost in study.costs {
     expect cost.people == flights.sum(costs => costs[seat].people)
@@ -98,8 +95,9 @@ test "a study under a bag rule boards, charges and tallies the line that the pla
 ) {
   set_time_limit(2m)
   trial = Trial { crowd, flights: 1, tagging }
-  study = Study(trial, pattern.painting(), rule, is_by_row: is_by_row)
-  line = plain_line(trial, 1, pattern.painting(), rule, is_by_row)
+  strategy = Strategy { painting: pattern.painting(), bag_rule: rule, is_by_row }
+  study = Study(trial, strategy)
+  line = plain_line(trial, 1, strategy)
   expect study.ticks == [ticks_to_board(line)] and study.costs == plain_costs(line)
 
   brought = load.passengers(crowd, 1).count(it => it.bag is not none)

@@ -5,20 +5,38 @@ import ./bag_rule { BagLimit, BagRule }
 import ./cabin { Seat }
 import ./painting { Group, Painting }
 import ./patterns { Pattern }
+import ./strategy { Strategy }
 
 pub const max_plans = 8
 pub const max_name_length = 40
 
-pub data Plan {
-  key id: Int,
+pub data Plan { key id: Int, name: Text, strategy: Strategy }
+
+// The form that a plan is saved in. The defaults are for plans that were saved without those parts.
+data SavedPlan {
+  id: Int,
   name: Text,
   painting: Painting,
   bag_rule: BagRule = BagRule {},
-  // Says whether each group lines up from the back row to the front.
   is_by_row: Bool = false,
 }
 
-pub Plan is Json
+pub Plan is StandIn {
+  fn stand_in(self) -> SavedPlan {
+    Strategy { painting, bag_rule, is_by_row } = @strategy
+    SavedPlan { id: @id, name: @name, painting, bag_rule, is_by_row }
+  }
+
+  fn from_stand_in(take saved: SavedPlan) -> Plan? {
+    SavedPlan { id, name, painting, bag_rule, is_by_row } = take saved
+    Plan { id, name, strategy: Strategy { painting, bag_rule, is_by_row } }
+  }
+}
+
+// Nothing about a plan is lost on its way to its saved form and back.
+pub proof fn saved_form_keeps_a_plan(plan: Plan) {
+  claim Plan.from_stand_in(plan.stand_in()) == plan
+}
 
 // There's always an open plan.
 pub type Workspace { pub readonly plans: List<Plan>, open_at: Size }
@@ -41,7 +59,7 @@ pub fn Workspace.new() -> Workspace {
 }
 
 fn plan_from(id: Int, pattern: Pattern) -> Plan {
-  Plan { id, name: pattern.title, painting: pattern.painting() }
+  Plan { id, name: pattern.title, strategy: Strategy.only(pattern.painting()) }
 }
 
 pub fn Workspace.open_plan(self) -> Plan { @plans[@open_at] }
@@ -59,14 +77,20 @@ pub fn Workspace.paint(edit self, id: Int, seats: [Seat], group: Group) {
   claim every i, before in old @plans {
     @plans[i]
       == if before.id == id {
-        Plan { ..before, painting: before.painting.painted(seats, group) }
+        Plan {
+          ..before,
+          strategy: Strategy {
+            ..before.strategy,
+            painting: before.strategy.painting.painted(seats, group),
+          },
+        }
       } else {
         before
       }
   }
 
   at = @plans.find_where(plan => plan.id == id) else return
-  @plans[at].painting = @plans[at].painting.painted(seats, group)
+  @plans[at].strategy.painting = @plans[at].strategy.painting.painted(seats, group)
 }
 
 pub fn Workspace.set_bag_limit(edit self, id: Int, limit: BagLimit?) {
@@ -75,14 +99,20 @@ pub fn Workspace.set_bag_limit(edit self, id: Int, limit: BagLimit?) {
   claim every i, before in old @plans {
     @plans[i]
       == if before.id == id {
-        Plan { ..before, bag_rule: BagRule { ..before.bag_rule, limit } }
+        Plan {
+          ..before,
+          strategy: Strategy {
+            ..before.strategy,
+            bag_rule: BagRule { ..before.strategy.bag_rule, limit },
+          },
+        }
       } else {
         before
       }
   }
 
   at = @plans.find_where(plan => plan.id == id) else return
-  @plans[at].bag_rule.limit = limit
+  @plans[at].strategy.bag_rule.limit = limit
 }
 
 pub fn Workspace.set_mark(edit self, id: Int, group: Group, is_marked: Bool) {
@@ -91,50 +121,57 @@ pub fn Workspace.set_mark(edit self, id: Int, group: Group, is_marked: Bool) {
   claim every i, before in old @plans {
     @plans[i]
       == if before.id == id {
-        Plan { ..before, bag_rule: before.bag_rule.with_mark(group, is_marked) }
+        Plan {
+          ..before,
+          strategy: Strategy {
+            ..before.strategy,
+            bag_rule: before.strategy.bag_rule.with_mark(group, is_marked),
+          },
+        }
       } else {
         before
       }
   }
 
   at = @plans.find_where(plan => plan.id == id) else return
-  @plans[at].bag_rule = @plans[at].bag_rule.with_mark(group, is_marked)
+  @plans[at].strategy.bag_rule = @plans[at].strategy.bag_rule.with_mark(group, is_marked)
 }
 
 pub fn Workspace.set_by_row(edit self, id: Int, is_by_row: Bool) {
   // It sets just that plan's switch, and changes nothing else.
   claim @open_at == old @open_at and @plans.size == old @plans.size
   claim every i, before in old @plans {
-    @plans[i] == if before.id == id { Plan { ..before, is_by_row } } else { before }
+    @plans[i]
+      == if before.id == id {
+        Plan { ..before, strategy: Strategy { ..before.strategy, is_by_row } }
+      } else {
+        before
+      }
   }
 
   at = @plans.find_where(plan => plan.id == id) else return
-  @plans[at].is_by_row = is_by_row
+  @plans[at].strategy.is_by_row = is_by_row
 }
 
 pub fn Workspace.is_full(self) -> Bool { @plans.size == max_plans }
 
 // Adds a plan and opens it, unless there's no room.
-pub fn Workspace.add(edit self, name: Str, painting: Painting, bag_rule: BagRule, is_by_row: Bool) {
+pub fn Workspace.add(edit self, name: Str, strategy: Strategy) {
   // No plan is lost or changed to make room.
   claim @plans.size == min(old @plans.size + 1, max_plans)
   claim every i, before in old @plans { @plans[i] == before }
-  claim if old @plans.size < max_plans {
-    @open_plan().painting == painting
-      and @open_plan().bag_rule == bag_rule
-      and @open_plan().is_by_row == is_by_row
-  }
+  claim if old @plans.size < max_plans { @open_plan().strategy == strategy }
 
   if @is_full() { return }
 
   id = @plans[@plans.size - 1].id + 1
   free_name = @free_name(tidy(name) else "Untitled", id)
-  @plans.push(Plan { id, name: free_name, painting, bag_rule, is_by_row })
+  @plans.push(Plan { id, name: free_name, strategy })
   @open_at = @plans.size - 1
 }
 
 pub fn Workspace.rename(edit self, id: Int, name: Str) {
-  // It changes no painting, bag rule or switch, and no other plan's name.
+  // It changes no strategy, and no other plan's name.
   claim @open_at == old @open_at and @plans.size == old @plans.size
   claim every i, before in old @plans {
     @plans[i] == if before.id == id { Plan { ..before, name: @plans[i].name } } else { before }

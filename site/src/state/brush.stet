@@ -14,9 +14,9 @@ var drag: Drag? = none
 
 // The open plan as it would be if the stroke ended now.
 pub live painting = if @drag is some(drag) and drag.plan_id == plans.open_plan.id {
-  plans.open_plan.painting.painted(drag.stroke.seats(@is_mirrored), @group)
+  plans.open_plan.strategy.painting.painted(drag.stroke.seats(@is_mirrored), @group)
 } else {
-  plans.open_plan.painting
+  plans.open_plan.strategy.painting
 }
 
 pub fn choose_group(chosen: Group) { @group = chosen }

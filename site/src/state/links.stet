@@ -1,10 +1,10 @@
-// Shares a plan as a link that holds its whole painting, its bag rule and whether it lines up by
-// row, and opens such links.
+// Shares a plan as a link that holds its name and its whole strategy, and opens such links.
 import browser
 import router
 import widgets/toasts
 import ../rules/bag_rule { BagRule, parse_limit }
 import ../rules/painting { Group, Painting, group_count }
+import ../rules/strategy { Strategy }
 import ../rules/workspace { Plan, max_plans }
 import ./plans
 
@@ -14,9 +14,10 @@ pub action copy_link(plan: Plan) {
   here = window.location.origin + window.location.pathname
 
   // The painting goes last, so that a link that's cut short can't pass for one with other rules.
+  Strategy { painting, bag_rule, is_by_row } = plan.strategy
   name = plan.name.percent_encode()
-  order = if plan.is_by_row { "&order=row" } else { "" }
-  link = "{here}?name={name}{order}{query_for(plan.bag_rule)}&groups={plan.painting.digits()}"
+  order = if is_by_row { "&order=row" } else { "" }
+  link = "{here}?name={name}{order}{query_for(bag_rule)}&groups={painting.digits()}"
   if await Clipboard.write(link) {
     toasts.show("Copied a link to “{plan.name}”.", kind: :success)
   } else {
@@ -55,25 +56,26 @@ table is_by_row_from(order: Text?) -> Bool? {
   else        => none
 }
 
+// It's none if any part of the address is damaged, or it has no painting.
+fn linked_strategy() -> Strategy? {
+  Strategy {
+    painting: try Painting.from_digits(try router.query("groups")),
+    bag_rule: try rule_from(router.query("limit"), router.query("check")),
+    is_by_row: try is_by_row_from(router.query("order")),
+  }
+}
+
 const link_parts: List<Text> = ["name", "order", "limit", "check", "groups"]
 
 task open_link {
   if link_parts.all(part => router.query(part) is none) { return }
 
-  linked = (
-    Painting.from_digits(router.query("groups") else ""),
-    rule_from(router.query("limit"), router.query("check")),
-    is_by_row_from(router.query("order")),
-  )
-
-  (some(painting), some(rule), some(is_by_row)) = linked else {
+  strategy = linked_strategy() else {
     toasts.show("That link's plan is damaged or cut short.", kind: :error, duration: 0s)
     return
   }
 
-  if plans.all.first_where(
-    plan => plan.painting == painting and plan.bag_rule == rule and plan.is_by_row == is_by_row
-  ) is some(known) {
+  if plans.all.first_where(plan => plan.strategy == strategy) is some(known) {
     plans.open(known.id)
     toasts.show("You already have that plan, as “{known.name}”.")
   } else if plans.is_full {
@@ -82,7 +84,7 @@ task open_link {
     toasts.show("You have {max_plans} plans. {advice}", kind: :warning, duration: 0s)
     return
   } else {
-    plans.add(router.query("name") else "Shared plan", painting, rule, is_by_row: is_by_row)
+    plans.add(router.query("name") else "Shared plan", strategy)
   }
 
   router.replace("?")

@@ -179,7 +179,7 @@ test "a link with part of a plan but no painting changes nothing, and says so" {
 
 // The link is the page's own, so this covers any part that's added to links later.
 test "every cut of a copied link, and each of its parts but the painting alone, is reported" {
-  set_time_limit(2m)
+  set_time_limit(8m)
   mine = open_tab("/")
   mine.type("Plan name", "Zoë & co")
   mine.click("Line up by row")

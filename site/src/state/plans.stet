@@ -2,9 +2,10 @@
 import storage
 import extra/undo
 import widgets/toasts
-import ../rules/bag_rule { BagLimit, BagRule }
+import ../rules/bag_rule { BagLimit }
 import ../rules/cabin { Seat }
-import ../rules/painting { Group, Painting }
+import ../rules/painting { Group }
+import ../rules/strategy { Strategy }
 import ../rules/workspace { Plan, Workspace }
 
 // It forgets no step, since Undo is the only way to get a deleted plan back.
@@ -31,10 +32,7 @@ task report_unreadable {
 
 pub fn open(id: Int) { @saved.change(it => it.open(id)) }
 
-pub fn add(name: Str, painting: Painting, rule: BagRule, is_by_row: Bool = false) {
-  change(it => it.add(name, painting, rule, is_by_row))
-}
-
+pub fn add(name: Str, strategy: Strategy) { change(it => it.add(name, strategy)) }
 pub fn rename(id: Int, name: Str) { change(it => it.rename(id, name)) }
 pub fn remove(id: Int) { change(it => it.remove(id)) }
 pub fn paint(id: Int, seats: [Seat], group: Group) { change(it => it.paint(id, seats, group)) }

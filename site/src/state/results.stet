@@ -3,8 +3,8 @@ import storage
 import worker
 import ../rules/comparison { Comparison }
 import ../rules/load { Crowd, TaggingSeconds }
+import ../rules/strategy { Strategy }
 import ../rules/study { FlightCount, Study, Trial }
-import ../rules/workspace { Plan }
 import ./plans
 
 live saved = storage.slot("trial", Trial {})
@@ -29,15 +29,15 @@ task compare {
   wanted = copy @trial
   to_try = copy plans.all
   known = copy @comparison
-  studies =
-    await all_of(to_try, plan => { known.find(wanted, plan) else await run_study(wanted, plan) })
+  studies = await all_of(to_try, plan => {
+    known.find(wanted, plan.strategy) else await run_study(wanted, plan.strategy)
+  })
 
   var fresh = Comparison(wanted)
   for i, plan in to_try { fresh.add(plan.id, studies[i]) }
   @comparison = fresh
 }
 
-fn run_study(wanted: Trial, plan: Plan) -> Study {
-  (await worker.run(() => Study(wanted, plan.painting, plan.bag_rule, is_by_row: plan.is_by_row)))
-    else Study(wanted, plan.painting, plan.bag_rule, is_by_row: plan.is_by_row)
+fn run_study(wanted: Trial, strategy: Strategy) -> Study {
+  (await worker.run(() => Study(wanted, strategy))) else Study(wanted, strategy)
 }

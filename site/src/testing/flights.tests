@@ -7,6 +7,7 @@ import ../rules/gate
 import ../rules/load { Crowd, Passenger, Ticks }
 import ../rules/painting { Group }
 import ../rules/patterns { Pattern }
+import ../rules/strategy { Strategy }
 import ../rules/study { Study, Trial }
 
 // Lets a test write a seat as it's printed on a boarding pass.
@@ -35,7 +36,8 @@ pub fn arriving(parties: Str) -> List<Passenger> {
 
 // The line that the real gate gives a flight, when it isn't lined up by row.
 pub fn line_for(crowd: Crowd, flight: Int, pattern: Pattern) -> List<Passenger> {
-  gate.line_up(load.passengers(crowd, flight), pattern.painting()).map(it => it.passenger)
+  people = load.passengers(crowd, flight)
+  gate.line_up(people, pattern.painting(), is_by_row: false).map(it => it.passenger)
 }
 
 pub fn rule_of(limit: BagLimit? = none, marked: List<Group> = []) -> BagRule {
@@ -51,7 +53,8 @@ pub fn study_of(
   rule: BagRule = BagRule {},
   is_by_row: Bool = false,
 ) -> Study {
-  Study(Trial { crowd, flights: 20 }, pattern.painting(), rule, is_by_row: is_by_row)
+  strategy = Strategy { painting: pattern.painting(), bag_rule: rule, is_by_row }
+  Study(Trial { crowd, flights: 20 }, strategy)
 }
 
 pub fn ticks_to_board(line: [Passenger]) -> Int {

@@ -4,6 +4,7 @@ import ../rules/bag_rule { BagRule }
 import ../rules/gate
 import ../rules/load { Passenger, TaggingSeconds }
 import ../rules/painting { Painting }
+import ../rules/strategy { Strategy }
 import ../rules/study { Trial }
 
 // Takes a line whose groups are in the order that they reached the gate, and walks each group's
@@ -58,14 +59,10 @@ pub fn plain_check(
 
 // The line that both models give one of a trial's flights. They start from the real gate's line,
 // which has the groups in order, and each group in the order that it reached the gate.
-pub fn plain_line(
-  trial: Trial,
-  flight: Int,
-  painting: Painting,
-  rule: BagRule,
-  is_by_row: Bool,
-) -> List<Passenger> {
-  called = gate.line_up(load.passengers(trial.crowd, flight), painting).map(it => it.passenger)
+pub fn plain_line(trial: Trial, flight: Int, strategy: Strategy) -> List<Passenger> {
+  Strategy { painting, bag_rule, is_by_row } = strategy
+  people = load.passengers(trial.crowd, flight)
+  called = gate.line_up(people, painting, is_by_row: false).map(it => it.passenger)
   line = if is_by_row { plain_by_row(called, painting) } else { called }
-  plain_check(line, painting, rule, trial.tagging)
+  plain_check(line, painting, bag_rule, trial.tagging)
 }

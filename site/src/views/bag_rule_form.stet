@@ -17,7 +17,7 @@ pub view BagRuleForm(plan: Plan) {
           <input
             type="checkbox"
             aria-label="Group {group} checks bags"
-            checked={plan.bag_rule.is_marked(group)}
+            checked={plan.strategy.bag_rule.is_marked(group)}
             on.change={plans.set_mark(plan.id, group, checked)}
           />
           "{group}"
@@ -30,7 +30,7 @@ pub view BagRuleForm(plan: Plan) {
 view LimitField(plan: Plan) {
   // What has been typed and not yet saved. Otherwise the field shows the plan's limit.
   var draft: Text? = none
-  live saved: Text = if plan.bag_rule.limit is some(limit) { "{limit}" } else { "" }
+  live saved: Text = if plan.strategy.bag_rule.limit is some(limit) { "{limit}" } else { "" }
 
   fn save() {
     typed = @draft.take() else return

@@ -1,6 +1,7 @@
 import test_tabs { BrowserTab, css, open_tab, wait }
 import ../rules/load { Crowd }
 import ../rules/patterns { Pattern }
+import ../rules/strategy { Strategy }
 import ../rules/study { Trial }
 import ../testing/arithmetic { bags_on_flights, seconds_at, written }
 import ../testing/flights { rule_of, study_of }
@@ -63,8 +64,8 @@ test "tagging takes from 0 to 20 seconds, is shared by every plan, and is rememb
   tab.reload()
   wait(1s)
   expected = [Pattern.back_to_front, :outside_in].map(pattern => {
-    study = Study(Trial { flights: 20, tagging }, pattern.painting(), rule_of(limit: 50))
-    written(seconds_at(study, 10))
+    strategy = Strategy { ..Strategy.only(pattern.painting()), bag_rule: rule_of(limit: 50) }
+    written(seconds_at(Study(Trial { flights: 20, tagging }, strategy), 10))
   })
 
   expect tab.is_visible("{tagging} s") and tab.texts(css(".plan-time b"))[..2] == expected

@@ -1,7 +1,7 @@
 import test_tabs { BrowserTab, css, open_tab, role, wait }
-import ../rules/bag_rule { BagRule }
 import ../rules/load { Crowd }
 import ../rules/patterns { Pattern }
+import ../rules/strategy { Strategy }
 import ../rules/study { Study, Trial }
 import ../testing/flights { seat, study_of }
 import ../testing/page { at_seat, figures, open_with_results }
@@ -40,7 +40,7 @@ test "with a hundred flights, the averages are over all hundred" {
   set_time_limit(2m)
   tab = open_tab("/")
   wait(1s)
-  study = Study(Trial { flights: 100 }, Pattern.back_to_front.painting(), BagRule {})
+  study = Study(Trial { flights: 100 }, Strategy.only(Pattern.back_to_front.painting()))
   expect labels(tab) == averaged(study.costs.map(it => it.people), 100.0)
 
   minutes = (F64(study.costs.sum(it => it.ticks[0])) / 12000.0).to_fixed(1)

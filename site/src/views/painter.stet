@@ -34,7 +34,7 @@ view RowSwitch() {
       type="checkbox"
       role="switch"
       data-tip="Each group boards from row {row_count} to row 1"
-      checked={plans.open_plan.is_by_row}
+      checked={plans.open_plan.strategy.is_by_row}
       on.change={plans.set_by_row(plans.open_plan.id, checked)}
     />
     "Line up by row"
@@ -45,7 +45,7 @@ view Swatches() {
   <div class="swatches" role="group" aria-label="Group to paint with">
     for group in 1..=group_count {
       seats = brush.painting.seats_in(group)
-      is_marked = plans.open_plan.bag_rule.is_marked(group)
+      is_marked = plans.open_plan.strategy.bag_rule.is_marked(group)
       <button
         class="plain swatch group-{group}"
         aria-label="Group {group}"

@@ -30,7 +30,7 @@ pub view PlanHeader() {
 
 fn duplicate() {
   plan = copy plans.open_plan
-  plans.add(plan.name, plan.painting, plan.bag_rule, is_by_row: plan.is_by_row)
+  plans.add(plan.name, plan.strategy)
 }
 
 fn delete(click: PointerEvent) {

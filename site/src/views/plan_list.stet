@@ -1,11 +1,11 @@
 // The list of plans, from which one is opened.
 import icons { Icon }
 import widgets/menus
-import ../rules/bag_rule { BagRule }
 import ../rules/cabin { column_count, column_of, is_on_left, row_count, row_of, seat_count }
 import ../rules/clock
 import ../rules/painting { Group, Painting, group_count }
 import ../rules/patterns { Pattern }
+import ../rules/strategy { Strategy }
 import ../state/plans
 import ../state/results
 
@@ -21,7 +21,7 @@ pub view PlanList() {
             aria-current={plan.id == plans.open_plan.id}
             on.click={plans.open(plan.id)}
           >
-            <Thumbnail painting={plan.painting}/>
+            <Thumbnail painting={plan.strategy.painting}/>
             <span class="plan-name">{plan.name}</span>
             <Times plan_id={plan.id}/>
           </button>
@@ -44,7 +44,7 @@ view NewPlanMenu() {
   <menus.Menu class="small" disabled={plans.is_full}>
     view label() { <Icon name={icons.plus}/>"New plan" }
     for pattern in Pattern.all {
-      <menus.MenuItem on.click={plans.add(pattern.title, pattern.painting(), BagRule {})}>
+      <menus.MenuItem on.click={plans.add(pattern.title, Strategy.only(pattern.painting()))}>
         <Thumbnail painting={pattern.painting()}/>
         <span class="pattern">{pattern.title}<small class="muted">{pattern.summary}</small></span>
       </menus.MenuItem>

@@ -81,7 +81,7 @@ pub view Player(entrants: List<Entrant>, flight: Int) {
     for i, entrant in entrants {
       <Lane
         name={entrant.name}
-        painting={entrant.study.painting}
+        painting={entrant.study.strategy.painting}
         replay={@replays[i]}
         tick={@tick}
       />

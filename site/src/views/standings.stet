@@ -91,7 +91,7 @@ view Cell(standing: Standing, field: Str) {
   study = results.comparison.studies.get(standing.id) else return
 
   match field {
-    "name" => <span class="named"><Thumbnail painting={plan.painting}/>{plan.name}</span>
+    "name" => <span class="named"><Thumbnail painting={plan.strategy.painting}/>{plan.name}</span>
     "typical" => <b>{clock.time(standing.typical)}</b>
     "slow" => "{clock.time(standing.slow)}"
     "wins" => if standing.wins is some(wins) {
