@@ -1,11 +1,10 @@
 // The plans that someone is working on.
 import json { Json }
 import unicode
-import ./bag_rule { BagLimit, BagRule }
-import ./cabin { Seat }
-import ./painting { Group, Painting }
+import ./bag_rule { BagRule }
+import ./painting { Painting }
 import ./patterns { Pattern }
-import ./strategy { Strategy }
+import ./strategy { Revision, Strategy }
 
 pub const max_plans = 8
 pub const max_name_length = 40
@@ -71,86 +70,16 @@ pub fn Workspace.open(edit self, id: Int) {
   @open_at = @plans.find_where(plan => plan.id == id) else return
 }
 
-pub fn Workspace.paint(edit self, id: Int, seats: [Seat], group: Group) {
-  // It paints just that plan, and changes nothing else.
+pub fn Workspace.revise(edit self, id: Int, revision: Revision) {
+  // It revises just that plan's strategy, and changes nothing else.
   claim @open_at == old @open_at and @plans.size == old @plans.size
   claim every i, before in old @plans {
-    @plans[i]
-      == if before.id == id {
-        Plan {
-          ..before,
-          strategy: Strategy {
-            ..before.strategy,
-            painting: before.strategy.painting.painted(seats, group),
-          },
-        }
-      } else {
-        before
-      }
+    revised = Plan { ..before, strategy: before.strategy.after(revision) }
+    @plans[i] == if before.id == id { revised } else { before }
   }
 
   at = @plans.find_where(plan => plan.id == id) else return
-  @plans[at].strategy.painting = @plans[at].strategy.painting.painted(seats, group)
-}
-
-pub fn Workspace.set_bag_limit(edit self, id: Int, limit: BagLimit?) {
-  // It sets just that plan's limit, and changes nothing else.
-  claim @open_at == old @open_at and @plans.size == old @plans.size
-  claim every i, before in old @plans {
-    @plans[i]
-      == if before.id == id {
-        Plan {
-          ..before,
-          strategy: Strategy {
-            ..before.strategy,
-            bag_rule: BagRule { ..before.strategy.bag_rule, limit },
-          },
-        }
-      } else {
-        before
-      }
-  }
-
-  at = @plans.find_where(plan => plan.id == id) else return
-  @plans[at].strategy.bag_rule.limit = limit
-}
-
-pub fn Workspace.set_mark(edit self, id: Int, group: Group, is_marked: Bool) {
-  // It sets just that plan's mark, and changes nothing else.
-  claim @open_at == old @open_at and @plans.size == old @plans.size
-  claim every i, before in old @plans {
-    @plans[i]
-      == if before.id == id {
-        Plan {
-          ..before,
-          strategy: Strategy {
-            ..before.strategy,
-            bag_rule: before.strategy.bag_rule.with_mark(group, is_marked),
-          },
-        }
-      } else {
-        before
-      }
-  }
-
-  at = @plans.find_where(plan => plan.id == id) else return
-  @plans[at].strategy.bag_rule = @plans[at].strategy.bag_rule.with_mark(group, is_marked)
-}
-
-pub fn Workspace.set_by_row(edit self, id: Int, is_by_row: Bool) {
-  // It sets just that plan's switch, and changes nothing else.
-  claim @open_at == old @open_at and @plans.size == old @plans.size
-  claim every i, before in old @plans {
-    @plans[i]
-      == if before.id == id {
-        Plan { ..before, strategy: Strategy { ..before.strategy, is_by_row } }
-      } else {
-        before
-      }
-  }
-
-  at = @plans.find_where(plan => plan.id == id) else return
-  @plans[at].strategy.is_by_row = is_by_row
+  @plans[at].strategy.revise(revision)
 }
 
 pub fn Workspace.is_full(self) -> Bool { @plans.size == max_plans }

@@ -24,7 +24,7 @@ pub fn choose_tool(chosen: Tool) { @tool = chosen }
 pub fn toggle_mirror() { @is_mirrored = not @is_mirrored }
 
 pub fn dab(seat: Seat) {
-  plans.paint(plans.open_plan.id, Stroke(@tool, seat).seats(@is_mirrored), @group)
+  plans.revise(plans.open_plan.id, :paint(Stroke(@tool, seat).seats(@is_mirrored), @group))
 }
 
 pub fn press(pointer: Int, seat: Seat) {
@@ -39,7 +39,7 @@ pub fn move(pointer: Int, seat: Seat) {
 
 pub fn release(pointer: Int) {
   if @drag is some(drag) and drag.pointer == pointer {
-    plans.paint(drag.plan_id, drag.stroke.seats(@is_mirrored), @group)
+    plans.revise(drag.plan_id, :paint(drag.stroke.seats(@is_mirrored), @group))
     cancel()
   }
 }

@@ -2,10 +2,7 @@
 import storage
 import extra/undo
 import widgets/toasts
-import ../rules/bag_rule { BagLimit }
-import ../rules/cabin { Seat }
-import ../rules/painting { Group }
-import ../rules/strategy { Strategy }
+import ../rules/strategy { Revision, Strategy }
 import ../rules/workspace { Plan, Workspace }
 
 // It forgets no step, since Undo is the only way to get a deleted plan back.
@@ -34,14 +31,8 @@ pub fn open(id: Int) { @saved.change(it => it.open(id)) }
 
 pub fn add(name: Str, strategy: Strategy) { change(it => it.add(name, strategy)) }
 pub fn rename(id: Int, name: Str) { change(it => it.rename(id, name)) }
+pub fn revise(id: Int, revision: Revision) { change(it => it.revise(id, revision)) }
 pub fn remove(id: Int) { change(it => it.remove(id)) }
-pub fn paint(id: Int, seats: [Seat], group: Group) { change(it => it.paint(id, seats, group)) }
-pub fn set_by_row(id: Int, is_by_row: Bool) { change(it => it.set_by_row(id, is_by_row)) }
-pub fn set_bag_limit(id: Int, limit: BagLimit?) { change(it => it.set_bag_limit(id, limit)) }
-
-pub fn set_mark(id: Int, group: Group, is_marked: Bool) {
-  change(it => it.set_mark(id, group, is_marked))
-}
 
 // Makes a change that can be undone. One that changes nothing isn't a step.
 fn change(make_change: pure fn(edit Workspace)) {

@@ -18,7 +18,7 @@ pub view BagRuleForm(plan: Plan) {
             type="checkbox"
             aria-label="Group {group} checks bags"
             checked={plan.strategy.bag_rule.is_marked(group)}
-            on.change={plans.set_mark(plan.id, group, checked)}
+            on.change={plans.revise(plan.id, :mark(group, checked))}
           />
           "{group}"
         </label>
@@ -40,7 +40,7 @@ view LimitField(plan: Plan) {
       advice = "Enter a whole number from 0 to {max_bag_limit}, or leave it empty for no limit."
       toasts.show("The bag limit wasn't changed. {advice}", kind: :error)
     } else {
-      plans.set_bag_limit(plan.id, limit)
+      plans.revise(plan.id, :bag_limit(limit))
     }
   }
 

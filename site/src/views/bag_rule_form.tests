@@ -126,7 +126,7 @@ test "a limit that's still being typed is kept when the plan is lined up by row"
 test "a tab that was asleep keeps the part of the rule that another tab set" {
   tab = open_tab("/")
   var theirs = Workspace()
-  theirs.set_bag_limit(1, 50)
+  theirs.revise(1, :bag_limit(50))
   tab.store(:local, "workspace", json.encode(theirs), is_heard: false)
   tab.hide()
   tab.show()

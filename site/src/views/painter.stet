@@ -35,7 +35,7 @@ view RowSwitch() {
       role="switch"
       data-tip="Each group boards from row {row_count} to row 1"
       checked={plans.open_plan.strategy.is_by_row}
-      on.change={plans.set_by_row(plans.open_plan.id, checked)}
+      on.change={plans.revise(plans.open_plan.id, :by_row(checked))}
     />
     "Line up by row"
   </label>
