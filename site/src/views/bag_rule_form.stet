@@ -6,6 +6,7 @@ import ../rules/bag_rule { max_bag_limit, parse_limit }
 import ../rules/painting { group_count }
 import ../rules/workspace { Plan }
 import ../state/plans
+import ./draft_field { DraftField }
 
 pub view BagRuleForm(plan: Plan) {
   <div class="bag-rule">
@@ -28,12 +29,9 @@ pub view BagRuleForm(plan: Plan) {
 }
 
 view LimitField(plan: Plan) {
-  // What has been typed and not yet saved. Otherwise the field shows the plan's limit.
-  var draft: Text? = none
   live saved: Text = if plan.strategy.bag_rule.limit is some(limit) { "{limit}" } else { "" }
 
-  fn save() {
-    typed = @draft.take() else return
+  fn save(typed: Str) {
     entry = unicode.trim(typed)
     limit = parse_limit(entry)
     if limit is none and not entry.is_empty() {
@@ -44,25 +42,17 @@ view LimitField(plan: Plan) {
     }
   }
 
-  // A field hears of no change when its page is hidden or closed.
-  task save_on_leaving {
-    loop {
-      await Window.wait_for(["visibilitychange", "pagehide"])
-      save()
-    }
-  }
-
   // A field of type "number" would report a mistake such as "1e" as empty, and so as no limit.
   <label class="limit">
     "Bag limit"
-    <input
+    <DraftField
+      class="limit-field"
       inputmode="numeric"
       autocomplete="off"
       placeholder="No limit"
-      value={@draft else @saved}
-      on.input={@draft = value}
-      on.change={save()}
-      on.blur={save()}
+      saved={@saved}
+      gives_way={false}
+      on.save={save(value)}
     />
   </label>
 }

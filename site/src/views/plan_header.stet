@@ -4,6 +4,7 @@ import widgets/toasts
 import ../rules/workspace { Plan, max_name_length }
 import ../state/links
 import ../state/plans
+import ./draft_field { DraftField }
 
 pub view PlanHeader() {
   <header class="plan-header">
@@ -41,35 +42,18 @@ fn delete(click: PointerEvent) {
 }
 
 view NameField(plan: Plan) {
-  var typed = plan.name
-
-  // A blank name is refused and a repeated one is numbered, so the field shows what was kept.
-  fn save() {
-    plans.rename(plan.id, @typed)
-    @typed = plans.open_plan.name
+  // Saving an unchanged name could undo a rename that this tab hasn't heard of.
+  fn save(name: Str) {
+    if name != plan.name { plans.rename(plan.id, name) }
   }
 
-  // Undo and other tabs rename it too.
-  task follow_name {
-    restart on plan.name
-
-    @typed = plan.name
-  }
-
-  // A field hears of no change when its page is hidden or closed.
-  task save_on_leaving {
-    loop {
-      await Window.wait_for(["visibilitychange", "pagehide"])
-      if @typed != plan.name { save() }
-    }
-  }
-
-  <input
+  <DraftField
     class="name"
     aria-label="Plan name"
     maxlength={max_name_length}
-    value={edit @typed}
-    on.change={save()}
+    saved={plan.name}
+    gives_way={true}
+    on.save={save(value)}
   />
 }
 
