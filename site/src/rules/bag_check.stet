@@ -21,18 +21,18 @@ pub fn check_bags(line: [Called], rule: BagRule, tagging: TaggingSeconds) -> Lis
   }
 
   // Each bag either boards or is checked.
-  claim bags_in_hand(result) + bags_checked(result) == bags_in_hand(line)
+  claim unchecked_bags(result) + checked_bags(result) == unchecked_bags(line)
 
   // No more bags board than the limit allows.
-  claim if rule.limit is some(limit) { bags_in_hand(result) <= limit }
+  claim if rule.limit is some(limit) { unchecked_bags(result) <= limit }
 
   // With no rule, nobody loses a bag.
   claim if rule == BagRule {} { result == line }
 
   var passed = List<Called>(), boarded = 0
   while passed.size < line.size {
-    invariant passed.size <= line.size and boarded == bags_in_hand(passed)
-    invariant boarded + bags_checked(passed) == bags_in_hand(line[..passed.size])
+    invariant passed.size <= line.size and boarded == unchecked_bags(passed)
+    invariant boarded + checked_bags(passed) == unchecked_bags(line[..passed.size])
     invariant if rule.limit is some(limit) { boarded <= limit }
     invariant if 0 < passed.size < line.size {
       line[passed.size - 1].passenger.party != line[passed.size].passenger.party
@@ -79,9 +79,9 @@ fn without_bag(called: Called, tagging: TaggingSeconds) -> Called {
   Called { ..called, passenger: Passenger { ..called.passenger, bag: none, tagging } }
 }
 
-spec fn bags_in_hand(line: [Called]) -> Int { line.count(it => it.passenger.bag is not none) }
+pub spec fn unchecked_bags(line: [Called]) -> Int { line.count(it => it.passenger.bag is not none) }
 
-spec fn bags_checked(line: [Called]) -> Int { line.count(it => it.passenger.tagging is not none) }
+spec fn checked_bags(line: [Called]) -> Int { line.count(it => it.passenger.tagging is not none) }
 
 spec fn is_checked(before: Called, after: Called, tagging: TaggingSeconds) -> Bool {
   before.passenger.bag is not none
@@ -104,7 +104,7 @@ spec fn follows_rule(
   rule: BagRule,
   tagging: TaggingSeconds,
 ) -> Bool {
-  would_board = bags_in_hand(after[..start]) + bags_in_hand(before[start..end])
+  would_board = unchecked_bags(after[..start]) + unchecked_bags(before[start..end])
   must_check =
     rule.marks[before[start].group - 1] or (rule.limit is some(limit) and would_board > limit)
   every who in start..end {

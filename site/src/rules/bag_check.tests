@@ -2,9 +2,11 @@ import ../testing/flights { arriving, rule_of, seat }
 import ../testing/plain_gate { plain_check }
 import ./bag_rule { BagLimit }
 import ./cabin { seat_name }
-import ./load { Crowd }
+import ./load { Bag, Crowd }
 import ./painting { Group, Painting }
 import ./patterns { Pattern }
+
+const light_bag = Bag { ticks_to_lift: 10 }
 
 // Each word is a party, with "b" for someone who has a bag and "-" for someone who has none. In the
 // answer, "c" is someone whose bag was checked.
@@ -16,7 +18,7 @@ fn under_limit(limit: BagLimit, parties: Str) -> Text {
         seat: line.size,
         party,
         pace: 2,
-        bag: if letter == 'b' { 10 } else { none },
+        bag: if letter == 'b' { light_bag } else { none },
       }
 
       line.push(Called { passenger, group: 1 })
@@ -51,7 +53,8 @@ test "a limit counts bags and not people, and may be met exactly" {
 
 test "a family's bags go by the group that it boards with" {
   painting = Painting.by(it => if it == seat("5A") { 2 } else { 5 })
-  family = ["5A", "5B"].map(name => Passenger { seat: seat(name), party: 0, pace: 2, bag: 10 })
+  family =
+    ["5A", "5B"].map(name => Passenger { seat: seat(name), party: 0, pace: 2, bag: light_bag })
   line = gate.line_up(family, painting, is_by_row: false)
   expect letters(check_bags(line, rule_of(marked: [5]), 5)) == "bb"
   expect letters(check_bags(line, rule_of(marked: [2]), 5)) == "cc"
@@ -62,7 +65,7 @@ test "a marked group's bags don't count toward the limit" {
     seat: seat(name),
     party: seat(name),
     pace: 2,
-    bag: 10,
+    bag: light_bag,
   })
 
   line = gate.line_up(people, Pattern.outside_in.painting(), is_by_row: false)
@@ -70,7 +73,7 @@ test "a marked group's bags don't count toward the limit" {
 }
 
 test "a limit takes the line in its order by row, if it has one" {
-  people = arriving("3A 17C 30F 17A 9D").map(it => Passenger { ..it, bag: 10 })
+  people = arriving("3A 17C 30F 17A 9D").map(it => Passenger { ..it, bag: light_bag })
   for (is_by_row, keepers) in [(false, "3A 17C"), (true, "30F 17C")] {
     line = gate.line_up(people, Pattern.one_group.painting(), is_by_row)
     kept = check_bags(line, rule_of(limit: 2), 5).filter(it => it.passenger.bag is not none)

@@ -7,31 +7,34 @@ pub const bin_count: Int = 2 * row_count / rows_per_bin
 
 // Bins 0 and 1 are over the first three rows, and the even ones are on the left.
 pub type Bin = Int where 0 <= it < bin_count
-pub type Bags = Int where 0 <= it <= bags_per_bin
 
-pub type Bins { pub readonly bags: List<Bags> } where bags.size == bin_count
+// How many of one bin's spaces are in use.
+pub type BinFill = Int where 0 <= it <= bags_per_bin
 
-pub fn Bins.new() -> Bins { Bins { bags: List.filled(bin_count, 0) } }
+// A space counts as taken from when it's chosen, which is before the bag is lifted into it.
+pub type Bins { pub readonly spaces_taken: List<BinFill> } where spaces_taken.size == bin_count
 
-pub fn Bins.has_room(self, bin: Bin) -> Bool { @bags[bin] < bags_per_bin }
+pub fn Bins.new() -> Bins { Bins { spaces_taken: List.filled(bin_count, 0) } }
 
-pub fn Bins.stow(edit self, bin: Bin) {
+pub fn Bins.has_room(self, bin: Bin) -> Bool { @spaces_taken[bin] < bags_per_bin }
+
+pub fn Bins.take_space(edit self, bin: Bin) {
   proved require @has_room(bin)
 
-  @bags[bin] += 1
+  @spaces_taken[bin] += 1
 }
 
-// Where a hunt ended, and how many full bins were opened on the way. With no bin, the aircraft is
-// out of space and the crew takes the bag.
+// Where a hunt ended, and how many full bins were opened on the way. There's no bin if the
+// aircraft is out of space.
 pub data Find { bin: Bin?, full_bins: Int } where 0 <= full_bins <= bin_count
 
 // Tries the bin over the seat, then the one across the aisle, and then further and further away.
 pub fn Bins.hunt(self, seat: Seat) -> Find {
-  // A bag is taken away only when every bin is full.
+  // A bag has no bin only when every bin is full.
   claim if result.bin is some(bin) {
     @has_room(bin)
   } else {
-    every bin: Bin { @bags[bin] == bags_per_bin }
+    every bin: Bin { @spaces_taken[bin] == bags_per_bin }
   }
 
   var nearest: Bin? = none

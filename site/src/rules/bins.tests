@@ -1,7 +1,7 @@
 import ../testing/flights { seat }
 
 fn with_full(full: [Bin]) -> Bins {
-  Bins { bags: List.filled_by(bin_count, bin => if full.has(bin) { 6 } else { 5 }) }
+  Bins { spaces_taken: List.filled_by(bin_count, bin => if full.has(bin) { 6 } else { 5 }) }
 }
 
 // Rows 7 to 9 are under bins 4 and 5.
@@ -14,7 +14,7 @@ test "a hunt goes overhead, across the aisle, toward the door and then aft" {
 }
 
 test "when every bin is full, the hunt opens them all and finds nothing" {
-  bins = Bins { bags: List.filled(bin_count, 6) }
+  bins = Bins { spaces_taken: List.filled(bin_count, 6) }
   expect bins.hunt(seat("1A")) == Find { bin: none, full_bins: 20 }
 }
 

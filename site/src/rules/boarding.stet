@@ -16,17 +16,17 @@ const ticks_to_sit = 4
 const ticks_to_pass_a_seat = 2
 const ticks_to_pass_a_person = 16
 
-// After opening this many full bins, a passenger leaves it to the crew to place the bag.
+// After opening this many full bins, a passenger stops hunting and hands the bag to the crew. It
+// still goes in the nearest bin that has room. It's a bag with no bin only if all of them are full.
 const most_bins_opened = 6
 
 pub type Boarding {
   pub readonly line: List<Passenger>,
   pub readonly aisle: Aisle,
-  // A space counts as taken from when it's chosen, which is before the bag is lifted into it.
   pub readonly bins: Bins = Bins(),
   // The bin that each person has chosen, if they have.
   pub readonly bin_for: List<Bin?>,
-  // How many bags the crew has taken, for want of a bin.
+  // How many bags have found every bin full.
   pub readonly bags_with_no_bin: Int = 0,
   // How many people have come through the gate.
   pub readonly admitted: Size = 0,
@@ -53,17 +53,18 @@ pub type Boarding {
   }
   claim nobody_stands_for_nothing(@aisle, @line)
 
-  // Each bag that has come aboard is in a bin, with the crew or still being carried. The crew takes
-  // none until every bin is full.
-  claim @bins.bags.sum() + @bags_with_no_bin + @aisle.places.count(is_carrying)
+  // Each bag that has come aboard has a space in a bin, has no bin or is still being carried. None
+  // goes without a bin until every bin is full.
+  claim @bins.spaces_taken.sum() + @bags_with_no_bin + @aisle.places.count(is_carrying)
     == bag_count(@line[..@admitted])
   claim @bags_with_no_bin >= 0
   claim if @bags_with_no_bin > 0 {
-    every bags in @bins.bags { bags == bags_per_bin }
+    every taken in @bins.spaces_taken { taken == bags_per_bin }
   }
 
   // Each space that's taken is for one person's bag.
-  claim @bin_for.size == @line.size and @bin_for.count(it => it is not none) == @bins.bags.sum()
+  claim @bin_for.size == @line.size
+    and @bin_for.count(it => it is not none) == @bins.spaces_taken.sum()
   claim every who, place in @aisle.places {
     if @bin_for[who] is not none {
       @line[who].bag is not none and place is not :at_gate and not is_carrying(place)
@@ -150,9 +151,9 @@ pub fn board(line: [Passenger], watch: fn(Boarding)) -> Boarding {
   claim result.aisle.places.size == line.size
   claim every who, passenger in line { result.aisle.places[who] == :seated(passenger.seat) }
 
-  // The bins take the first 120 bags, and the crew takes the rest.
-  claim result.bins.bags.sum() == min(bag_count(line), 120)
-  claim result.bins.bags.sum() + result.bags_with_no_bin == bag_count(line)
+  // The first 120 bags get a bin, and the rest have none.
+  claim result.bins.spaces_taken.sum() == min(bag_count(line), 120)
+  claim result.bins.spaces_taken.sum() + result.bags_with_no_bin == bag_count(line)
 
   var boarding = Boarding { line, aisle: Aisle(line.size), bin_for: List.filled(line.size, none) }
   while not boarding.is_over() {
@@ -252,7 +253,7 @@ fn Boarding.take_turn(edit self, who: Size, spot: Spot) {
     :hunting => @aisle.put(who, lifting(@line[who], spot.cell))
     :carrying if is_at_row => @start_hunting(who, spot)
     :carrying if @early_bin(spot.cell, seat) is some(bin) => {
-      @bins.stow(bin)
+      @bins.take_space(bin)
       @bin_for[who] = bin
       @aisle.put(who, lifting(@line[who], spot.cell))
     }
@@ -283,7 +284,7 @@ fn Boarding.start_hunting(edit self, who: Size, spot: Spot) {
   proved require @aisle.places.get(who) == :in_aisle(spot) and spot.task == :carrying
 
   find = @bins.hunt(@line[who].seat)
-  if find.bin is some(bin) { @bins.stow(bin) } else { @bags_with_no_bin += 1 }
+  if find.bin is some(bin) { @bins.take_space(bin) } else { @bags_with_no_bin += 1 }
   @bin_for[who] = find.bin
   if find.full_bins == 0 {
     @aisle.put(who, lifting(@line[who], spot.cell))
@@ -296,8 +297,8 @@ fn Boarding.start_hunting(edit self, who: Size, spot: Spot) {
 fn lifting(passenger: Passenger, cell: Cell) -> Place {
   proved require passenger.bag is not none
 
-  lift = passenger.bag else panic("someone is stowing a bag that they don't have")
-  doing(:stowing, cell, lift)
+  bag = passenger.bag else panic("someone is stowing a bag that they don't have")
+  doing(:stowing, cell, bag.ticks_to_lift)
 }
 
 // Those who are in the way stand in the cells just aft of the row, once there's room there.

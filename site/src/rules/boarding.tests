@@ -24,7 +24,7 @@ test "one passenger takes the time to walk, stow and sit" {
   expect ticks_to_board([traveler("1C")]) == 1 + 6 + 12 * 2 + 4
   expect ticks_to_board([traveler("10C", pace: 3)]) == 1 + 6 + 21 * 3 + 4
   expect ticks_to_board([traveler("1A")]) == 1 + 6 + 12 * 2 + 4 + 2 * 2
-  expect ticks_to_board([traveler("1C", bag: 20)]) == 1 + 6 + 12 * 2 + 20 + 4
+  expect ticks_to_board([traveler("1C", lift: 20)]) == 1 + 6 + 12 * 2 + 20 + 4
   expect ticks_to_board([]) == 0
 }
 
@@ -37,10 +37,10 @@ test "someone whose bag was checked takes longer at the scan, and then boards wi
 
 test "nobody gets past someone who is stowing a bag" {
   // 1C leaves the aisle at tick 55. Then 2C crosses two cells, and sits.
-  expect ticks_to_board([traveler("1C", bag: 20), traveler("2C")]) == 55 + 2 * 2 + 4
+  expect ticks_to_board([traveler("1C", lift: 20), traveler("2C")]) == 55 + 2 * 2 + 4
 
   // The other way round, they stow at the same time.
-  both = [traveler("2C", bag: 20), traveler("1C", bag: 20)]
+  both = [traveler("2C", lift: 20), traveler("1C", lift: 20)]
   expect ticks_to_board(both) == 1 + 6 + 6 + 12 * 2 + 20 + 4
 }
 
@@ -61,20 +61,20 @@ test "nobody stands up for someone across the aisle, or nearer to it" {
 
 fn twelve_bags_in_rows_4_and_5() -> List<Passenger> {
   names = "5A 5F 5B 5E 5C 5D 4A 4F 4B 4E 4C 4D".words().list()
-  names.map(name => traveler(name, bag: 10))
+  names.map(name => traveler(name, lift: 10))
 }
 
 test "someone who sees that their bins are full stows their bag a row before them" {
   // The one in 2A takes so long that the bins have filled before 6C comes by.
-  line = twelve_bags_in_rows_4_and_5() + [traveler("2A", bag: 60), traveler("6C", bag: 10)]
+  line = twelve_bags_in_rows_4_and_5() + [traveler("2A", lift: 60), traveler("6C", lift: 10)]
   expect stops(line, 13) == [(:stowing, 14), (:sitting, 17)]
-  expect board(line, _ => {}).bins.bags[..4] == [2, 0, 6, 6]
+  expect board(line, _ => {}).bins.spaces_taken[..4] == [2, 0, 6, 6]
 }
 
 test "someone who finds the bin over their seat full hunts for another" {
-  line = "3A 3B 3C 2A 2B 2C 1C".words().list().map(name => traveler(name, bag: 10))
+  line = "3A 3B 3C 2A 2B 2C 1C".words().list().map(name => traveler(name, lift: 10))
   expect stops(line, 6) == [(:hunting, 12), (:stowing, 12), (:sitting, 12)]
-  expect board(line, _ => {}).bins.bags[..2] == [6, 1]
+  expect board(line, _ => {}).bins.spaces_taken[..2] == [6, 1]
 }
 
 test "a hunt ends after six bins, even when the whole aircraft is full" {
@@ -114,7 +114,7 @@ test "people move one cell at a time, and each bag is stowed while there's room"
     before = boarding.aisle.places
   })
 
-  expect boarded.bins.bags.sum() == min(120, line.count(it => it.bag is not none))
+  expect boarded.bins.spaces_taken.sum() == min(120, line.count(it => it.bag is not none))
 }
 
 fn can_follow(before: Place, after: Place) -> Bool {
@@ -132,8 +132,8 @@ fn expect_to_match_the_model(line: [Passenger]) {
     expect model.places.any(place => place is not :seated(_))
     model.tick()
     expect now.aisle.places == model.places
-    expect now.bins.bags.map(count => Int(count)) == model.bags
-    expect now.bags_with_no_bin == model.with_crew
+    expect now.bins.spaces_taken.map(count => Int(count)) == model.spaces_taken
+    expect now.bags_with_no_bin == model.with_no_bin
   })
 }
 

@@ -12,12 +12,12 @@ fn ledger_costs(line: [Passenger]) -> List<Cost> {
 }
 
 test "someone who boards alone holds nobody up" {
-  expect ledger_costs([traveler("5A", bag: 30)])[seat("5A")] == Cost {}
+  expect ledger_costs([traveler("5A", lift: 30)])[seat("5A")] == Cost {}
 }
 
 test "a whole queue is charged to the person at its head" {
   // 1C lifts from tick 31 and sits from 51 to 55. The others are stuck from ticks 35 and 39.
-  line = [traveler("1C", bag: 20), traveler("20C"), traveler("10C")]
+  line = [traveler("1C", lift: 20), traveler("20C"), traveler("10C")]
   expect ledger_costs(line)[seat("1C")] == Cost { people: 2, ticks: [16 + 12, 0, 4 + 4, 0] }
   expect ledger_costs(line)[seat("20C")] == Cost {}
 }
@@ -31,14 +31,14 @@ test "a shuffle is charged to the person going in, for those who stand and those
 test "a wait for room to shuffle, and the queue behind it, are charged to whoever has that room" {
   // 3C lifts from tick 49 and sits from 109 to 113. From tick 49, 1A needs the cells beside rows 2
   // and 3, though the first of them is empty. 20C is stuck behind from tick 53.
-  line = [traveler("1B"), traveler("1C"), traveler("3C", bag: 60), traveler("1A"), traveler("20C")]
+  line = [traveler("1B"), traveler("1C"), traveler("3C", lift: 60), traveler("1A"), traveler("20C")]
   expect ledger_costs(line)[seat("3C")] == Cost { people: 2, ticks: [60 + 56, 0, 4 + 4, 0] }
   expect ledger_costs(line)[seat("1A")] == Cost { people: 3, ticks: [0, 0, 0, 3 * 40] }
 }
 
 test "a hunt is told apart from the lifting that follows it" {
-  ahead = "3A 3B 3C 2A 2B 2C".words().list().map(name => traveler(name, bag: 10))
-  line = ahead + [traveler("1C", bag: 10), traveler("9C")]
+  ahead = "3A 3B 3C 2A 2B 2C".words().list().map(name => traveler(name, lift: 10))
+  line = ahead + [traveler("1C", lift: 10), traveler("9C")]
 
   // 9C has queued right behind 1C, and so waits while one bin is opened, and for all the rest.
   expect ledger_costs(line)[seat("1C")] == Cost { people: 1, ticks: [10, 4, 4, 0] }

@@ -25,13 +25,14 @@ pub Crowd is Json
 // their numbers.
 pub type Party = Int where 0 <= it < seat_count
 
+pub data Bag { ticks_to_lift: Ticks }
+
 pub data Passenger {
   seat: Seat,
   party: Party,
   // How long it takes to walk the length of one row.
   pace: Ticks,
-  // How long it takes to lift a bag into a bin, or none if there's no bag.
-  bag: Ticks?,
+  bag: Bag?,
   // It's none unless their bag has been checked at the gate, which leaves them with no bag.
   tagging: TaggingSeconds? = none,
 }
@@ -55,7 +56,9 @@ pub fn passengers(crowd: Crowd, flight: Int) -> List<Passenger> {
   // People walk a row in 1 to 2 seconds, and lift a bag in 5 to 18, as "How it works" says.
   claim every passenger in result { ticks_per_second <= passenger.pace <= 2 * ticks_per_second }
   claim every passenger in result {
-    if passenger.bag is some(lift) { 5 * ticks_per_second <= lift <= 18 * ticks_per_second }
+    if passenger.bag is some(bag) {
+      5 * ticks_per_second <= bag.ticks_to_lift <= 18 * ticks_per_second
+    }
   }
 
   var rng = random.new(flight)
@@ -67,9 +70,9 @@ pub fn passengers(crowd: Crowd, flight: Int) -> List<Passenger> {
 
     party = parties[seat] else continue
     pace = rng.between(2, 4)
-    lift = rng.between(10, 24) + rng.between(0, 12)
+    bag = Bag { ticks_to_lift: rng.between(10, 24) + rng.between(0, 12) }
     has_bag = rng.below(100) < crowd.with_bags
-    booked.push(Passenger { seat, party, pace, bag: if has_bag { lift } else { none } })
+    booked.push(Passenger { seat, party, pace, bag: if has_bag { bag } else { none } })
   }
 
   if not is_mirrored(crowd, flight) { return booked }

@@ -9,7 +9,9 @@ fn people_on_flights(flights: Size) -> List<Passenger> {
   List.filled_by(flights, i => passengers(Crowd {}, i + 1)).flat_map(flight => flight)
 }
 
-fn lifts_slowly(passenger: Passenger) -> Bool { passenger.bag is some(lift) and lift > 23 }
+fn lifts_slowly(passenger: Passenger) -> Bool {
+  passenger.bag is some(bag) and bag.ticks_to_lift > 23
+}
 
 fn is_next_to(a: Seat, b: Seat) -> Bool {
   (row_of(a) - row_of(b)).abs() + (column_of(a) - column_of(b)).abs() == 1
@@ -45,7 +47,7 @@ test "about the share that was asked for bring bags" {
 
 test "on average, walking a row takes a second and a half, and lifting a bag eleven and a half" {
   everyone = people_on_flights(100)
-  lifts = everyone.filter_map(it => it.bag)
+  lifts = everyone.filter_map(it => it.bag?.ticks_to_lift)
   expect (F64(everyone.sum(it => it.pace)) / F64(2 * everyone.size)).to_fixed(1) == "1.5"
   expect (F64(lifts.sum()) / F64(2 * lifts.size)).to_fixed(1) == "11.5"
 }

@@ -1,7 +1,7 @@
 // A recording of one flight's boarding, which can be looked at from any moment.
 import ./aisle { Spot, cell_count }
-import ./bag_check { check_bags }
-import ./bins { Bags, Bin, bin_count }
+import ./bag_check { check_bags, unchecked_bags }
+import ./bins { Bin, BinFill, bin_count }
 import ./boarding { Boarding }
 import ./cabin { Seat }
 import ./gate { Called }
@@ -19,7 +19,7 @@ type Frame { admitted: Size, in_aisle: List<(Size, Spot)> }
 pub type Replay {
   line: List<Called>,
   is_in_family: List<Bool>,
-  // The bin that each person's bag ends in. It's none if they have no bag, or the crew takes it.
+  // The bin that each person's bag ends in. It's none if they have no bag, or every bin was full.
   bin_for: List<Bin?>,
   frames: List<Frame>,
 }
@@ -38,7 +38,7 @@ pub type Replay {
   // Only those who brought a bag aboard hold one, or have a bin. The first 120 bags have one.
   claim every frame in @frames { holds_only_own_bags(frame, @line) }
   claim @bin_for.size == @line.size
-  claim @bin_for.count(it => it is not none) == min(bags_among(@line), 120)
+  claim @bin_for.count(it => it is not none) == min(unchecked_bags(@line), 120)
   claim every who, bin in @bin_for { bin is none or @line[who].passenger.bag is not none }
 
 spec fn holds_only_own_bags(frame: Frame, line: [Called]) -> Bool {
@@ -114,7 +114,7 @@ pub data Scene {
   // Everyone who has come through the gate.
   people: List<Person>,
   // How many bags have been lifted into each bin.
-  bags: List<Bags>,
+  bags_lifted: List<BinFill>,
   // A bag counts as checked from when its owner's scan begins.
   bags_checked: Int,
   seated: Int,
@@ -122,8 +122,6 @@ pub data Scene {
   // The group of whoever is next at the gate.
   calling: Group?,
 }
-
-spec fn bags_among(line: [Called]) -> Int { line.count(it => it.passenger.bag is not none) }
 
 // After its last tick, a replay stays as it ended.
 pub fn Replay.scene_at(self, tick: Size) -> Scene {
@@ -141,10 +139,10 @@ pub fn Replay.scene_at(self, tick: Size) -> Scene {
     == @line[..result.people.size].count(it => it.passenger.tagging is not none)
 
   // No bag is in two places. Each that has boarded is in a hand or a bin, unless it's one of those
-  // that the bins' 120 spaces won't hold, which go to the crew.
-  spec boarded = bags_among(@line[..result.people.size])
-  spec in_sight = result.people.count(it => it.has_bag_in_hand) + result.bags.sum()
-  claim 0 <= boarded - in_sight <= max(bags_among(@line) - 120, 0)
+  // that the bins' 120 spaces won't hold, which have no bin.
+  spec boarded = unchecked_bags(@line[..result.people.size])
+  spec in_sight = result.people.count(it => it.has_bag_in_hand) + result.bags_lifted.sum()
+  claim 0 <= boarded - in_sight <= max(unchecked_bags(@line) - 120, 0)
 
   // No two of them are in one cell.
   claim every one, here in result.people {
@@ -180,7 +178,7 @@ pub fn Replay.scene_at(self, tick: Size) -> Scene {
 
   Scene {
     people,
-    bags: @bags_in_bins(people),
+    bags_lifted: @bags_lifted_by(people),
     bags_checked: @line[..frame.admitted].count(it => it.passenger.tagging is not none),
     seated: frame.admitted - frame.in_aisle.size,
     expected: @line.size,
@@ -188,23 +186,23 @@ pub fn Replay.scene_at(self, tick: Size) -> Scene {
   }
 }
 
-fn Replay.bags_in_bins(self, people: [Person]) -> List<Bags> {
+fn Replay.bags_lifted_by(self, people: [Person]) -> List<BinFill> {
   proved require people.size <= @line.size
   proved require every who, person in people {
     if person.has_bag_in_hand { @line[who].passenger.bag is not none }
   }
 
-  var bags = List<Bags>.filled(bin_count, 0)
+  var bags = List<BinFill>.filled(bin_count, 0)
   for who, person in people {
     // The bags so far that are out of sight are among those that get no bin.
     invariant 0
-      <= bags_among(@line[..who]) - people[..who].count(it => it.has_bag_in_hand) - bags.sum()
-      <= bags_among(@line[..who]) - @bin_for[..who].count(it => it is not none)
+      <= unchecked_bags(@line[..who]) - people[..who].count(it => it.has_bag_in_hand) - bags.sum()
+      <= unchecked_bags(@line[..who]) - @bin_for[..who].count(it => it is not none)
 
     if not person.has_bag_in_hand and @bin_for[who] is some(bin) { bags[bin] += 1 }
   }
 
-  prove @bin_for[people.size..].count(it => it is not none) <= bags_among(@line[people.size..])
+  prove @bin_for[people.size..].count(it => it is not none) <= unchecked_bags(@line[people.size..])
   bags
 }
 

@@ -50,7 +50,7 @@ test "at every tick, a replay shows the boarding that its study timed" (
 
 fn two_groups() -> Replay {
   record([
-    Called { passenger: traveler("1C", bag: 20), group: 1 },
+    Called { passenger: traveler("1C", lift: 20), group: 1 },
     Called { passenger: Passenger { ..traveler("2C"), party: 9 }, group: 3 },
     Called { passenger: Passenger { ..traveler("2D"), party: 9 }, group: 3 },
   ])
@@ -72,7 +72,7 @@ test "a scene shows who is doing what, and the bags that are up" {
   ]
   expect scene.people.map(it => it.is_in_family) == [false, true, true]
   expect scene.calling is none
-  expect [40, 50, 51].map(tick => two_groups().scene_at(tick).bags[0]) == [0, 0, 1]
+  expect [40, 50, 51].map(tick => two_groups().scene_at(tick).bags_lifted[0]) == [0, 0, 1]
   expect two_groups().scene_at(55).seated == 1
 }
 
@@ -89,7 +89,7 @@ fn expect_bags_where_the_model_has_them(crowd: Crowd, pattern: Pattern, rule: Ba
   var model = Cabin(plain_line(trial, 1, strategy))
   for tick in 0..=replay.last_tick() {
     scene = replay.scene_at(tick)
-    expect scene.bags.map(count => Int(count)) == model.lifted
+    expect scene.bags_lifted.map(count => Int(count)) == model.bags_lifted
     for who, person in scene.people { expect person.has_bag_in_hand == model.in_hand.has(who) }
     model.tick()
   }

@@ -18,7 +18,7 @@ pub fn times_as_csv(comparison: Comparison, plans: [Plan]) -> Text {
   for plan in plans {
     study = comparison.studies.get(plan.id) else continue
     heading.append(["{plan.name} (bags checked)", "{plan.name} (bags with no bin)"])
-    for i, bags in study.bags { rows[i].append(["{bags.checked}", "{bags.with_no_bin}"]) }
+    for i, tally in study.bag_tallies { rows[i].append(["{tally.checked}", "{tally.with_no_bin}"]) }
   }
 
   var out = csv.Writer.for_people(',')

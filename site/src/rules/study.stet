@@ -22,7 +22,7 @@ pub type Study {
   pub readonly strategy: Strategy,
   // How long each flight took to board.
   pub readonly ticks: List<Int>,
-  pub readonly bags: List<BagTally>,
+  pub readonly bag_tallies: List<BagTally>,
   // What each seat's occupants cost the others, over all the flights.
   pub readonly costs: List<Cost>,
   // How many people, over all the flights, went ahead of their seat's group to stay with family.
@@ -36,29 +36,29 @@ pub type Study {
   }
 
   // So is each tally of bags.
-  claim @bags.size == @trial.flights
-  claim every i, bags in @bags {
+  claim @bag_tallies.size == @trial.flights
+  claim every i, tally in @bag_tallies {
     passengers = load.passengers(@trial.crowd, i + 1)
-    bags == fly(passengers, @strategy, @trial.tagging).bags
+    tally == fly(passengers, @strategy, @trial.tagging).bag_tally
   }
 
 pub fn Study.new(trial: Trial, strategy: Strategy) -> Study {
   claim result.trial == trial and result.strategy == strategy
 
-  var ticks = List<Int>(), bags = List<BagTally>()
+  var ticks = List<Int>(), bag_tallies = List<BagTally>()
   var costs = List.filled(seat_count, Cost {}), early_boarders = 0
   for i in 0..trial.flights {
     outcome = fly(load.passengers(trial.crowd, i + 1), strategy, trial.tagging)
     ticks.push(outcome.ticks)
-    bags.push(outcome.bags)
+    bag_tallies.push(outcome.bag_tally)
     for seat, cost in outcome.costs { costs[seat].add(cost) }
     early_boarders += outcome.early_boarders
   }
 
-  Study { trial, strategy, ticks, bags, costs, early_boarders }
+  Study { trial, strategy, ticks, bag_tallies, costs, early_boarders }
 }
 
-data Outcome { ticks: Int, bags: BagTally, costs: List<Cost>, early_boarders: Int }
+data Outcome { ticks: Int, bag_tally: BagTally, costs: List<Cost>, early_boarders: Int }
 
 fn fly(passengers: [Passenger], strategy: Strategy, tagging: TaggingSeconds) -> Outcome {
   proved require has_no_seat_twice(passengers) and passengers.all(it => it.tagging is none)
@@ -72,14 +72,14 @@ fn fly(passengers: [Passenger], strategy: Strategy, tagging: TaggingSeconds) -> 
 
   // Every bag that's brought ends in just one place, and has no bin only if all 120 spaces are
   // taken.
-  claim result.bags.in_bins + result.bags.checked + result.bags.with_no_bin
+  claim result.bag_tally.in_bins + result.bag_tally.checked + result.bag_tally.with_no_bin
     == passengers.count(it => it.bag is not none)
-  claim result.bags.with_no_bin >= 0
-    and if result.bags.with_no_bin > 0 { result.bags.in_bins == 120 }
+  claim result.bag_tally.with_no_bin >= 0
+    and if result.bag_tally.with_no_bin > 0 { result.bag_tally.in_bins == 120 }
 
   // Under a limit, no more bags than that board, and none is left without a bin.
   claim if strategy.bag_rule.limit is some(limit) {
-    result.bags.in_bins <= limit and result.bags.with_no_bin == 0
+    result.bag_tally.in_bins <= limit and result.bag_tally.with_no_bin == 0
   }
 
   lined_up = gate.line_up(passengers, strategy.painting, strategy.is_by_row)
@@ -93,14 +93,14 @@ fn fly(passengers: [Passenger], strategy: Strategy, tagging: TaggingSeconds) -> 
     ticks += 1
   })
 
-  bags = BagTally {
-    in_bins: ended.bins.bags.sum(),
+  bag_tally = BagTally {
+    in_bins: ended.bins.spaces_taken.sum(),
     checked: line.count(it => it.tagging is not none),
     with_no_bin: ended.bags_with_no_bin,
   }
 
   early_boarders = called.count(it => it.group < strategy.painting.group_of(it.passenger.seat))
-  Outcome { ticks, bags, costs: ledger.by_seat, early_boarders }
+  Outcome { ticks, bag_tally, costs: ledger.by_seat, early_boarders }
 }
 
 pub fn Study.typical_ticks(self) -> Int {
@@ -126,11 +126,11 @@ pub fn Study.minutes_lost_per_flight(self, cause: Cause) -> F64 {
 }
 
 pub fn Study.bags_checked_per_flight(self) -> F64 {
-  F64(@bags.sum(it => it.checked)) / F64(@trial.flights)
+  F64(@bag_tallies.sum(it => it.checked)) / F64(@trial.flights)
 }
 
 pub fn Study.bags_with_no_bin_per_flight(self) -> F64 {
-  F64(@bags.sum(it => it.with_no_bin)) / F64(@trial.flights)
+  F64(@bag_tallies.sum(it => it.with_no_bin)) / F64(@trial.flights)
 }
 
 // The number of the first flight that took this long.

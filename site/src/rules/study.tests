@@ -102,7 +102,7 @@ test "a study under a bag rule boards, charges and tallies the line that the pla
 
   brought = load.passengers(crowd, 1).count(it => it.bag is not none)
   aboard = line.count(it => it.bag is not none)
-  expect study.bags == [
+  expect study.bag_tallies == [
     BagTally {
       in_bins: min(aboard, 120),
       checked: brought - aboard,

@@ -4,7 +4,7 @@ import ../rules/bag_rule { BagLimit, BagRule }
 import ../rules/boarding { board }
 import ../rules/cabin { Seat, seat_count, seat_name }
 import ../rules/gate
-import ../rules/load { Crowd, Passenger, Ticks }
+import ../rules/load { Bag, Crowd, Passenger, Ticks }
 import ../rules/painting { Group }
 import ../rules/patterns { Pattern }
 import ../rules/strategy { Strategy }
@@ -19,8 +19,9 @@ pub fn seat(name: Str) -> Seat {
   panic("there's no seat {name}")
 }
 
-// Someone who travels alone.
-pub fn traveler(name: Str, pace: Ticks = 2, bag: Ticks? = none) -> Passenger {
+// Someone who travels alone. They have a bag if they're given the ticks to `lift` one.
+pub fn traveler(name: Str, pace: Ticks = 2, lift: Ticks? = none) -> Passenger {
+  bag = lift.map(ticks_to_lift => Bag { ticks_to_lift })
   Passenger { seat: seat(name), party: seat(name), pace, bag }
 }
 

@@ -8,11 +8,11 @@ pub data Cabin {
   line: List<Passenger>,
   places: List<Place>,
   // The spaces that are taken in each bin, and the bags that have been lifted into it.
-  bags: List<Int> = List.filled(20, 0),
-  lifted: List<Int> = List.filled(20, 0),
+  spaces_taken: List<Int> = List.filled(20, 0),
+  bags_lifted: List<Int> = List.filled(20, 0),
   // Who is holding a bag, and the bin that it's bound for, once there is one.
   in_hand: Map<Int, Int?> = Map(),
-  with_crew: Int = 0,
+  with_no_bin: Int = 0,
 }
 
 pub fn Cabin.new(line: [Passenger]) -> Cabin {
@@ -48,22 +48,24 @@ pub fn Cabin.tick(edit self) {
 fn Cabin.after_turn(edit self, who: Int, spot: Spot) -> Place {
   passenger = @line[who]
   (row, own_row) = (spot.cell - 12, passenger.seat / 6)
-  lifting = at(spot.cell, :stowing, passenger.bag else 0)
+  lifting = at(spot.cell, :stowing, passenger.bag?.ticks_to_lift else 0)
   waiting = at(spot.cell, spot.task, 0)
 
   if spot.ticks_left > 1 { return at(spot.cell, spot.task, spot.ticks_left - 1) }
   if spot.task is :sitting | :shuffling | :standing { return :seated(passenger.seat) }
   if spot.task == :hunting { return lifting }
-  if spot.task == :stowing and @in_hand.swap_remove(who) is some(some(bin)) { @lifted[bin] += 1 }
+  if spot.task == :stowing and @in_hand.swap_remove(who) is some(some(bin)) {
+    @bags_lifted[bin] += 1
+  }
 
   if spot.task == :carrying and row == own_row {
     opened = @stow_in_first_of(who, bins_in_order(row, passenger.seat)) else 20
-    if opened == 20 { @with_crew += 1 }
+    if opened == 20 { @with_no_bin += 1 }
     return if opened == 0 { lifting } else { at(spot.cell, :hunting, 4 * min(opened, 6)) }
   }
 
   is_just_short = row >= 0 and row + 1 == own_row / 3 * 3
-  if spot.task == :carrying and is_just_short and @bags[own_row / 3 * 2..][..2] == [6, 6] {
+  if spot.task == :carrying and is_just_short and @spaces_taken[own_row / 3 * 2..][..2] == [6, 6] {
     if @stow_in_first_of(who, bins_in_order(row, passenger.seat)[..2]) is not none {
       return lifting
     }
@@ -83,8 +85,8 @@ fn bins_in_order(row: Int, seat: Int) -> List<Int> {
 
 // Returns how many full bins came before it, or none if they're all full.
 fn Cabin.stow_in_first_of(edit self, who: Int, bins: [Int]) -> Int? {
-  opened = try bins.find_where(bin => @bags[bin] < 6)
-  @bags[bins[opened]] += 1
+  opened = try bins.find_where(bin => @spaces_taken[bin] < 6)
+  @spaces_taken[bins[opened]] += 1
   @in_hand[who] = bins[opened]
   opened
 }

@@ -88,11 +88,11 @@ test "sitting down takes as long as the help says" {
 
 test "the bins hold as much, and a hunt takes as long, as the help says" {
   full_load = load.passengers(Crowd { seats_sold: 100, with_bags: 100 }, 1)
-  bags = board(full_load, _ => {}).bins.bags
+  bags = board(full_load, _ => {}).bins.spaces_taken
   expect bags.all(count => count == bags[0])
 
   // The last in each line finds one bin full, and then all of them.
-  line = "3A 3B 3C 2A 2B 2C 1C".words().list().map(name => traveler(name, bag: 10))
+  line = "3A 3B 3C 2A 2B 2C 1C".words().list().map(name => traveler(name, lift: 10))
   for_one = ticks_spent(line, spot => spot.task == :hunting)
   most = ticks_spent(full_load, spot => spot.task == :hunting) / for_one
 

@@ -1,6 +1,6 @@
 // One aircraft in the middle of boarding.
 import ../rules/aisle { Spot }
-import ../rules/bins { Bags, bags_per_bin }
+import ../rules/bins { BinFill, bags_per_bin }
 import ../rules/cabin { seat_count, seat_name }
 import ../rules/clock
 import ../rules/painting { Painting }
@@ -33,7 +33,7 @@ pub view Lane(name: Str, painting: Painting, replay: Replay, tick: Size) {
       <path class="bridge" d={layout.bridge_path()}/>
       <path class="bridge-floor" d={layout.bridge_path()}/>
       <EmptySeats painting={painting}/>
-      <OverheadBins bags={@scene.bags}/>
+      <OverheadBins bags={@scene.bags_lifted}/>
       for person in @scene.people { <Passenger person={person}/> }
     </Aircraft>
   </div>
@@ -47,7 +47,7 @@ view EmptySeats(painting: Painting) {
   </g>
 }
 
-view OverheadBins(bags: [Bags]) {
+view OverheadBins(bags: [BinFill]) {
   for bin, count in bags key bin {
     <g class="bin" class.full={count == bags_per_bin} transform={layout.bin_point(bin).transform()}>
       <rect class="shelf" x="-46" y="-4.5" width="92" height="9" rx="3"/>

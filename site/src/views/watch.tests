@@ -202,8 +202,8 @@ test "bags are drawn in the hands of those who have them, and in the bins that t
   }
 
   // Each pair of bins is centered on the middle of its three rows, and the first is on A's side.
-  expect scene.bags.has(5) and scene.bags.has(6)
-  for bin, bags in scene.bags {
+  expect scene.bags_lifted.has(5) and scene.bags_lifted.has(6)
+  for bin, bags in scene.bags_lifted {
     place = "translate({162 + 96 * (bin / 2)}.0 {if bin % 2 == 0 { 110 } else { -110 }}.0)"
     drawn = ".lane:first-child .bin[transform='{place}']"
     expect tab.count(css("{drawn} .bag")) == bags
