@@ -99,7 +99,7 @@ pub fn line_up(passengers: [Passenger], painting: Painting, is_by_row: Bool) -> 
   line.map(passenger => Called { passenger, group: groups[passenger.party] })
 }
 
-// The switch only reorders the line. Everyone keeps their group, seat, pace and bag.
+// Lining up by row only reorders the line. Everyone keeps their group, seat, pace and bag.
 pub proof fn by_row_only_reorders(passengers: [Passenger], painting: Painting) {
   claim is_permutation(
     line_up(passengers, painting, is_by_row: true),

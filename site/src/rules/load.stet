@@ -75,15 +75,16 @@ pub fn passengers(crowd: Crowd, flight: Int) -> List<Passenger> {
     booked.push(Passenger { seat, party, pace, bag: if has_bag { bag } else { none } })
   }
 
-  if not is_mirrored(crowd, flight) { return booked }
+  if not is_flipped(crowd, flight) { return booked }
   booked.map(passenger => Passenger { ..passenger, seat: opposite(passenger.seat) })
 }
 
 // Families lean to one side. They spill into the next row only where `winding` turns, and members
 // who are equally far from the aisle board in the order that they're listed. So one flight of each
-// pair, picked by chance, is mirrored. A coin for every flight would leave some of the lean in a
-// short trial.
-fn is_mirrored(crowd: Crowd, flight: Int) -> Bool {
+// pair, picked by chance, is flipped from left to right. A coin for every flight would leave some
+// of the lean in a short trial. A flight with no families has no lean to cancel, so it isn't
+// flipped.
+fn is_flipped(crowd: Crowd, flight: Int) -> Bool {
   var coin = random.stream(flight.ceil_div(2), 1)
   people_in_families(crowd) >= 2 and coin.below(2) == flight.floor_mod(2)
 }

@@ -24,8 +24,9 @@ pub fn Measure.per_flight(self, cost: Cost, flights: Int) -> F64 {
   F64(@total(cost)) / F64(flights * unit)
 }
 
-pub const darkest = 6
-pub type Shade = Int where 0 <= it <= darkest
+// A stronger shade stands out more. It's darker in the light theme, and brighter in the dark one.
+pub const strongest = 6
+pub type Shade = Int where 0 <= it <= strongest
 
 pub fn Measure.shades(self, costs: [Cost]) -> List<Shade> {
   totals = costs.map(cost => @total(cost))
@@ -33,16 +34,17 @@ pub fn Measure.shades(self, costs: [Cost]) -> List<Shade> {
   totals.map(total => shade(total, worst))
 }
 
-// Only a seat that cost nothing is left unshaded, and the worst seat is always darkest.
+// Only a seat that cost nothing is left unshaded, and the worst seat always has the strongest
+// shade.
 fn shade(total: Int, worst: Int) -> Shade {
   require 0 <= total <= worst
   claim (result == 0) == (total == 0)
-  claim if total == worst and total > 0 { result == darkest }
+  claim if total == worst and total > 0 { result == strongest }
 
-  if total == 0 { 0 } else { (darkest * total).ceil_div(worst) }
+  if total == 0 { 0 } else { (strongest * total).ceil_div(worst) }
 }
 
-// A seat that cost more is never paler.
+// A seat that cost more never has a weaker shade.
 pub proof fn shades_keep_order(less: Int, more: Int, worst: Int) {
   require 0 <= less <= more <= worst
   claim shade(less, worst) <= shade(more, worst)

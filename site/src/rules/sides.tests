@@ -14,7 +14,7 @@ fn held_up(study: Study, is_counted: fn(Seat) -> Bool) -> F64 {
   F64(seats.sum(seat => study.costs[seat].people)) / F64(seats.size * study.trial.flights)
 }
 
-test "outside in, mirror-image seats hold up as many people, to within one" {
+test "outside in, opposite seats hold up as many people, to within one" {
   set_time_limit(2m)
   (in_families, is_by_row) = each((30, true), (100, false))
   trial = Trial { crowd: Crowd { in_families }, flights: 500 }
@@ -32,7 +32,7 @@ test "outside in, mirror-image seats hold up as many people, to within one" {
   }
 }
 
-// Says whether these seats cost as much as their mirror images, but for chance. If a flight is as
+// Says whether these seats cost as much as their opposites, but for chance. If a flight is as
 // likely to lean one way as the other, it's false less than once in thirty million tries.
 fn is_level(flights: [List<Cost>], seats: [Seat], measure: fn(Cost) -> Int) -> Bool {
   leans = flights.map(costs => seats.sum(it => measure(costs[it]) - measure(costs[opposite(it)])))
@@ -69,8 +69,8 @@ test "under any painting that's the same on both sides, the sides differ only by
   }
 }
 
-// A pattern's times would be the same if these flights were mirrored, but its map wouldn't.
-test "flights with no families aren't mirrored" {
+// A pattern's times would be the same if these flights were flipped, but its map wouldn't.
+test "flights with no families aren't flipped" {
   study =
     Study(Trial { crowd: Crowd { in_families: 0 } }, Strategy.only(Pattern.pyramid.painting()))
   expect study.costs[..6].map(it => it.people) == [1103, 998, 675, 612, 1043, 1064]

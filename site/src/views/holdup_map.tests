@@ -48,7 +48,7 @@ test "with a hundred flights, the averages are over all hundred" {
   expect figures(tab)[3] == "{(study.early_boarders + 50) / 100}"
 }
 
-test "the seat that held up the most people is darkest, and is named first" {
+test "the seat that held up the most people has the strongest shade, and is named first" {
   tab = open_with_results()
   tab.click("Open One group")
   people = study_of(:one_group).costs.map(it => it.people)
