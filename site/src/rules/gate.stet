@@ -1,8 +1,11 @@
 // Lines a flight's passengers up in the order that a painting calls them, and by row if the plan
 // says so.
 import ./cabin { Row, depth, row_count, row_of, seat_count }
+import ./lining_up {
+  front_row, goes_by_arrival, goes_by_row, has_earliest_groups, has_families_together,
+  has_groups_in_order, has_windows_first, is_held, rear_row,
+}
 import ./load { Party, Passenger, has_no_seat_twice }
-import ./manners { is_in_the_way }
 import ./painting { Group, Painting, group_count }
 
 // A passenger in the line, with the group that they board in.
@@ -13,76 +16,14 @@ pub fn line_up(passengers: [Passenger], painting: Painting, is_by_row: Bool) -> 
   claim is_permutation(result.map(it => it.passenger), passengers)
   claim if has_no_seat_twice(passengers) { has_no_seat_twice(result.map(it => it.passenger)) }
 
-  // Everyone boards with the earliest group that anyone in their party holds.
-  claim every called in result {
-    every member in passengers {
-      if member.party == called.passenger.party { called.group <= painting.group_of(member.seat) }
-    }
-  }
+  // These hold whether or not it's by row.
+  claim has_earliest_groups(result, passengers, painting)
+  claim has_groups_in_order(result)
+  claim has_families_together(result)
+  claim has_windows_first(result)
 
-  claim every called in result {
-    is_held(called.group, called.passenger.party, passengers, painting)
-  }
-
-  // Groups board in order, and no stranger comes between two members of a family.
-  claim every later in 0..result.size {
-    every earlier in 0..later { result[earlier].group <= result[later].group }
-  }
-
-  claim every last in 0..result.size {
-    every between in 0..last {
-      every first in 0..between {
-        party = result[last].passenger.party
-        if result[first].passenger.party == party { result[between].passenger.party == party }
-      }
-    }
-  }
-
-  // Unless a group lines up by row, its parties keep the order that they reached the gate in,
-  // whatever their sizes and seats.
-  claim every later in 0..result.size {
-    every earlier in 0..later {
-      if not is_by_row and result[earlier].group == result[later].group {
-        result[earlier].passenger.party <= result[later].passenger.party
-      }
-    }
-  }
-
-  // By row, a group's parties line up from the back, and those with the same rows keep the order
-  // that they reached the gate in. A family's own members go from the back too.
-  claim every later in 0..result.size {
-    every earlier in 0..later {
-      (ahead, behind) = (result[earlier].passenger, result[later].passenger)
-      if is_by_row and result[earlier].group == result[later].group {
-        if ahead.party == behind.party {
-          row_of(ahead.seat) >= row_of(behind.seat)
-        } else {
-          is_before_by_row(ahead.party, behind.party, passengers)
-        }
-      }
-    }
-  }
-
-  // So nobody follows a person of their group who sits further forward, unless that person is
-  // keeping up with family who sit at least as far back.
-  claim every later in 0..result.size {
-    every earlier in 0..later {
-      if is_by_row and result[earlier].group == result[later].group {
-        any member in passengers {
-          member.party == result[earlier].passenger.party
-            and row_of(member.seat) >= row_of(result[later].passenger.seat)
-        }
-      }
-    }
-  }
-
-  // A family sends its window seat in first, so that its members seldom stand up for each other.
-  claim every later in 0..result.size {
-    every earlier in 0..later {
-      (ahead, behind) = (result[earlier].passenger, result[later].passenger)
-      if ahead.party == behind.party { not is_in_the_way(ahead.seat, behind.seat) }
-    }
-  }
+  // This is the order within a group.
+  claim if is_by_row { goes_by_row(result, passengers) } else { goes_by_arrival(result) }
 
   groups = earliest_groups(passengers, painting)
   line = if is_by_row {
@@ -127,13 +68,7 @@ fn earliest_groups(passengers: [Passenger], painting: Painting) -> List<Group> {
 fn rows_taken(passengers: [Passenger]) -> List<(Row, Row)> {
   claim result.size == seat_count
   claim every party: Party {
-    result[party].0 == 0 or sits_in(result[party].0, party, passengers)
-  }
-
-  claim every member in passengers { result[member.party].0 >= row_of(member.seat) }
-  claim every member in passengers {
-    result[member.party]
-      == (rear_row(member.party, passengers), front_row(member.party, passengers))
+    result[party] == (rear_row(party, passengers), front_row(party, passengers))
   }
 
   var rows = List<(Row, Row)>.filled(seat_count, (0, row_count - 1))
@@ -148,36 +83,4 @@ fn rows_taken(passengers: [Passenger]) -> List<(Row, Row)> {
   }
 
   rows
-}
-
-spec fn is_held(group: Group, party: Party, passengers: [Passenger], painting: Painting) -> Bool {
-  any member in passengers {
-    member.party == party and painting.group_of(member.seat) == group
-  }
-}
-
-spec fn rows_of(party: Party, passengers: [Passenger]) -> [Row] {
-  passengers.filter(it => it.party == party).map(it => row_of(it.seat))
-}
-
-spec fn rear_row(party: Party, passengers: [Passenger]) -> Row {
-  rows_of(party, passengers).max() else 0
-}
-
-spec fn front_row(party: Party, passengers: [Passenger]) -> Row {
-  rows_of(party, passengers).min() else row_count - 1
-}
-
-spec fn is_before_by_row(one: Party, other: Party, passengers: [Passenger]) -> Bool {
-  if rear_row(one, passengers) != rear_row(other, passengers) {
-    rear_row(one, passengers) > rear_row(other, passengers)
-  } else if front_row(one, passengers) != front_row(other, passengers) {
-    front_row(one, passengers) > front_row(other, passengers)
-  } else {
-    one < other
-  }
-}
-
-spec fn sits_in(row: Row, party: Party, passengers: [Passenger]) -> Bool {
-  any member in passengers { member.party == party and row_of(member.seat) == row }
 }
