@@ -37,6 +37,16 @@ pub fn line_up(passengers: [Passenger], painting: Painting, is_by_row: Bool) -> 
     passengers.sorted_by(it => (groups[it.party], it.party, -depth(it.seat)))
   }
 
+  // In either order, a family's members in one row go from the window to the aisle.
+  prove every later in 0..line.size {
+    every earlier in 0..later {
+      (ahead, behind) = (line[earlier], line[later])
+      if ahead.party == behind.party and row_of(ahead.seat) == row_of(behind.seat) {
+        depth(ahead.seat) >= depth(behind.seat)
+      }
+    }
+  }
+
   line.map(passenger => Called { passenger, group: groups[passenger.party] })
 }
 
