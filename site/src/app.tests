@@ -169,6 +169,22 @@ test "a copy that goes by row and checks bags is timed, shared and raced against
   expect tab.texts(css(".lane .checked")) == ["21 bags checked", "0 bags checked"]
 }
 
+test "README.md's example of a bag limit works as it's shown" {
+  set_time_limit(3m)
+  tab = open_tab("/")
+  tab.click("Open Outside in")
+  wait(1s)
+  expect plan_names(tab).size == 4 and figures(tab)[0] == "16:12"
+
+  tab.click("Duplicate plan")
+  set_limit(tab, "110")
+  expect times_and_bags(tab) == "15:04 16:14 11.3 0.0"
+
+  tab.set_frame_rate(1)
+  tab.click("Watch it board")
+  expect tab.texts(css(".lane h3")) == ["Outside in 2", "Outside in"]
+}
+
 test "the only plan has no rival, in its figures or in its replay" {
   set_time_limit(2m)
   tab = open_tab("/")
