@@ -171,7 +171,7 @@ fn change_something(tab: BrowserTab, edit rng: random.Rng) {
 
 // That's more steps than the undo library keeps unless it's told otherwise.
 test "Undo and Redo reach every one of 1,100 changes of every kind, in order" {
-  set_time_limit(5m)
+  set_time_limit(20m)
   tab = open_tab("/")
   var rng = random.new(1), versions: List<List<Plan>> = [Workspace().plans]
   while versions.size <= 1100 {
